@@ -1,0 +1,115 @@
+// Finds every owner that each sheet has in an assignment that's nearly as good as the best.
+import ./assignment { Owner, Weights, best_assignment, is_assignment, total }
+import ./ceilings { Market }
+import ./prices
+
+// An assignment is nearly as good if it's at most this many points behind the best.
+pub type Margin = u16
+
+// `behind` is what the whole class loses, at the least, if the sheet goes to this owner.
+pub data Contender { owner: Owner, behind: Int }
+
+// Where there are ties, `best` depends on the order of the input. The contenders don't.
+pub data Standings { best: List<Owner>, contenders: List<List<Contender>> }
+
+pub spec fn is_nearly_as_good(
+  weights: Weights,
+  rival: [Owner],
+  best: [Owner],
+  margin: Margin,
+) -> Bool {
+  is_assignment(weights, rival) and total(weights.rows, rival) >= total(weights.rows, best) - margin
+}
+
+pub spec fn includes(contenders: [Contender], owner: Owner) -> Bool {
+  any contender in contenders { contender.owner == owner }
+}
+
+pub fn standings(weights: Weights, margin: Margin) -> Standings {
+  claim is_assignment(weights, result.best) and result.contenders.size == weights.rows.size
+  claim every sheet in 0..weights.rows.size {
+    misses_none(result.contenders[sheet], weights, result.best, sheet, margin)
+  }
+
+  best = best_assignment(weights)
+  best_total = add_up(weights, best)
+  clearing = Market(weights, prices.clearing_prices(weights, best))
+  var contenders = List<List<Contender>>()
+  for sheet in 0..weights.rows.size {
+    invariant contenders.size == sheet
+    invariant every done in 0..sheet { misses_none(contenders[done], weights, best, done, margin) }
+
+    // The clearing prices settle most sheets, and the rest get prices of their own.
+    var found = not_ruled_out(clearing, weights, best, best_total, sheet, margin)
+    if found.size > 1 {
+      exact =
+        Market(weights, prices.prices_against(weights, best, clearing, sheet, Int(margin) + 1))
+      found = not_ruled_out(exact, weights, best, best_total, sheet, margin)
+    }
+
+    contenders.push(found)
+  }
+
+  Standings { best, contenders }
+}
+
+// Whoever gets this sheet in a nearly as good assignment is among the contenders.
+pub spec fn misses_none(
+  contenders: [Contender],
+  weights: Weights,
+  best: [Owner],
+  sheet: Size,
+  margin: Margin,
+) -> Bool {
+  every rival: [Owner] {
+    if is_nearly_as_good(weights, rival, best, margin) and sheet < rival.size {
+      includes(contenders, rival[sheet])
+    }
+  }
+}
+
+fn not_ruled_out(
+  market: Market,
+  weights: Weights,
+  best: [Owner],
+  best_total: Int,
+  sheet: Size,
+  margin: Margin,
+) -> List<Contender> {
+  proved require market.covers(weights) and sheet < weights.rows.size
+  proved require best_total == total(weights.rows, best)
+  claim misses_none(result, weights, best, sheet, margin)
+
+  var found = List<Contender>()
+  behind_with_nobody = best_total - market.ceiling_with(weights, sheet, none)
+  if behind_with_nobody <= margin {
+    found.push(Contender { owner: none, behind: behind_with_nobody })
+  }
+
+  for student in 0..weights.student_count {
+    invariant every rival: [Owner] {
+      if is_nearly_as_good(weights, rival, best, margin) {
+        includes(found, rival[sheet]) or rival[sheet] is some(later) and later >= student
+      }
+    }
+
+    behind = best_total - market.ceiling_with(weights, sheet, student)
+    if behind <= margin { found.push(Contender { owner: student, behind }) }
+  }
+
+  found
+}
+
+fn add_up(weights: Weights, owners: [Owner]) -> Int {
+  proved require is_assignment(weights, owners)
+  claim result == total(weights.rows, owners)
+
+  var sum = 0
+  for sheet, owner in owners {
+    invariant sum == total(weights.rows, owners[..sheet])
+
+    sum += weights.points(sheet, owner)
+  }
+
+  sum
+}

@@ -1,0 +1,42 @@
+import ./brute_force { SmallCount }
+
+test "a sheet's second choice is no contender if another sheet needs that student" {
+  found = standings(Weights([[50, 49], [-10, 60]], 2), 20).contenders
+  expect found == [[Contender { owner: 0, behind: 0 }], [Contender { owner: 1, behind: 0 }]]
+}
+
+test "three sheets that could all move round are in doubt, up to the margin exactly" {
+  weights = Weights([[90, 83, 0], [0, 90, 83], [83, 0, 90]], 3)
+  expect standings(weights, 20).contenders.all(found => found.size == 1)
+  expect standings(weights, 21).contenders[0]
+    == [Contender { owner: 0, behind: 0 }, Contender { owner: 1, behind: 21 }]
+}
+
+// The proof says that no contender is missed. This also shows that none is listed needlessly.
+test "the contenders are just those that trying every assignment finds" (
+  sheets: SmallCount,
+  students: SmallCount,
+  seed: u32,
+) {
+  weights = brute_force.random_weights(sheets, students, seed)
+  greatest = brute_force.greatest_total(weights)
+  var least_behind = Map<(Int, Owner), Int>()
+  for owners in brute_force.all_assignments(weights) {
+    behind = greatest - brute_force.total_of(weights, owners)
+    for sheet, owner in owners {
+      edit least = least_behind.get_or_insert((sheet, owner), behind)
+      least = min(least, behind)
+    }
+  }
+
+  for margin in [Margin(0), 1, 3, 8, 100] {
+    var found = Map<(Int, Owner), Int>()
+    for sheet, contenders in standings(weights, margin).contenders {
+      for contender in contenders { found[(sheet, contender.owner)] = contender.behind }
+    }
+
+    var expected = copy least_behind
+    expected.retain((_, behind) => behind <= margin)
+    expect found == expected
+  }
+}
