@@ -59,7 +59,10 @@ fn spell_out(words: [List<Char>]) -> List<Letter> {
 // The points by which this name explains the reading better than a stranger's would.
 pub fn Name.fit(self, reading: Reading) -> Int {
   // A name with no letters can't be compared.
-  @orders.map(order => best_alignment(reading.letters, order)).max() else 0
+  points = @orders.map(order => best_alignment(reading.letters, order)).max() else 0
+
+  // Even unrelated names have a few letters that can be lined up, so a loss counts double.
+  if points < 0 { 2 * points } else { points }
 }
 
 // An edit distance that also skips words. The cell for i and j is the most that `read[i..]` can

@@ -29,8 +29,8 @@ test "initials, cut-off words and a missing middle name cost little" {
 }
 
 test "a nickname does less harm than a wholly different name" {
-  expect fit("PEGGY SMITH", "Margaret Smith") == -8
-  expect fit("PEGGY JONES", "Margaret Smith") == -66
+  expect fit("PEGGY SMITH", "Margaret Smith") == -16
+  expect fit("PEGGY JONES", "Margaret Smith") == -132
 }
 
 test "a word on the roster is used only once" {

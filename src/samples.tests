@@ -18,3 +18,25 @@ pub fn readings(marks: Str) -> List<[Darkness; 10]> {
 }
 
 pub fn columns(marks: Str) -> List<Column> { readings(marks).map(column => Column(column)) }
+
+// A scanner's file. Each line of the description is "label,marks,name,room", with six marks.
+pub fn scan_csv(lines: [Text]) -> Text {
+  var text = "sheet,name,room,digit1,digit2,digit3,digit4,digit5,digit6\n"
+  for line in lines {
+    [label, marks, name, room] = line.split(',').list() else panic("a line has four parts")
+    cells = readings(marks).map(column => column[..].map(darkness => "{darkness}").join(" "))
+    text.add("{label},{name},{room},{cells.join(",")}\n")
+  }
+
+  text
+}
+
+// Ann's and Bo's numbers are one swap apart, and Cy's and Di's differ in one digit.
+pub const roster_csv = """
+  number,name,room
+  305179,Ann Lee,101
+  301579,Bo Okafor,101
+  846201,Cy Novak,102
+  846202,Di Haddad,102
+  729438,Eve Tanaka,102
+  """

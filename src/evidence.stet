@@ -1,0 +1,79 @@
+// Weighs how well each sheet fits each student. Each 10 points multiply by ten the odds that the
+// sheet is this student's, and not that of someone who's missing from the roster.
+import unicode
+import ./names { Name }
+import ./numbers { Numbers }
+import ./roster { Roster }
+import ./scan { Sheet }
+
+// Most students on a roster do sit the exam.
+const enrolled_points = 10
+
+// A number or a name can be wrong in ways that no slip explains, as when a student copies a
+// friend's number. So neither counts for more than `strongest`, or for less than `contradiction`.
+const strongest = 40
+const contradiction = -35
+
+pub type Points = i16 where contradiction <= it <= strongest
+
+pub table RoomFit | points: i16 {
+  same            | 3
+  unknown         | 0
+  different       | -10
+}
+
+pub data Evidence { number: Points, name: Points, room: RoomFit }
+
+pub fn contradicts(points: Points) -> Bool { points == contradiction }
+
+pub fn Evidence.weight(self) -> i16 { enrolled_points + @number + @name + @room.points }
+
+// The roster, prepared for comparing with many sheets.
+pub type Class { pub readonly numbers: Numbers, names: List<Name>, rooms: List<Text?> }
+
+pub fn Class.new(roster: Roster) -> Class {
+  Class {
+    numbers: Numbers(roster.width, roster.students.map(student => student.digits())),
+    names: roster.students.map(student => Name(student.name)),
+    rooms: roster.students.map(student => room_key(student.room)),
+  }
+}
+
+// The evidence that this sheet is each student's.
+pub fn Class.weigh(self, sheet: Sheet) -> List<Evidence> {
+  by_number = temper(@numbers.fits(sheet.columns))
+  reading = names.read(sheet.name)
+  by_name = temper(@names.map(name => if reading is some(letters) { name.fit(letters) } else { 0 }))
+  room = room_key(sheet.room)
+  List.filled_by(@rooms.size, student => {
+    Evidence {
+      number: by_number[student],
+      name: by_name[student],
+      room: room_fit(room, @rooms[student]),
+    }
+  })
+}
+
+// Lowers all the fits together until the best is in range, which keeps the gaps between close
+// rivals. Cutting each one off would make a long name tie with its misspellings.
+fn temper(fits: [Int]) -> List<Points> {
+  best = fits.max() else return []
+  excess = max(best - strongest, 0)
+  fits.map(fit => Points(max(fit - excess, contradiction)))
+}
+
+// Returns none if the room is blank or only partly read. A bubbled room may be padded with zeros.
+fn room_key(room: Str) -> Text? {
+  if room.is_empty() or room.has('?') { return none }
+  unicode.name_key(room[room.skip(0, "0")..].replace(" ", ""))
+}
+
+fn room_fit(written: Text?, assigned: Text?) -> RoomFit {
+  if written is none or assigned is none {
+    :unknown
+  } else if written == assigned {
+    :same
+  } else {
+    :different
+  }
+}

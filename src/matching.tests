@@ -1,0 +1,61 @@
+import ./samples
+
+// For each sheet, its student's given name, or else its contenders in the roster's order.
+fn outcome(lines: [Text]) -> List<Text> {
+  class_list = roster.parse(samples.roster_csv)
+  findings = match_sheets(class_list, scan.parse(samples.scan_csv(lines), 6), default_margin)
+  given_names = class_list.students.map(student => Text(student.name.cut(' ').0))
+  findings.decision.verdicts.map(verdict => match verdict {
+    :matched(student) => given_names[student]
+    :held(found) => {
+      owners =
+        found.map(each => if each.owner is some(student) { given_names[student] } else { "nobody" })
+      "held: {owners.join(" ")}"
+    }
+  })
+}
+
+test "one slip in a number is mended, even with no name" {
+  marks = each("72_438", "7*9438", "792438", "_72943", "29438_", "729488")
+  expect outcome(["p1,{marks},,102"]) == ["Eve"]
+}
+
+test "a partly read name is enough when the number is blank" {
+  expect outcome(["p1,______,TAN?KA E,"]) == ["Eve"]
+}
+
+test "a blank column that leaves two students is settled by the other's sheet" {
+  expect outcome(["p1,84620_,,102"]) == ["held: Cy Di"]
+  expect outcome(["p1,84620_,,102", "p2,846201,,102"]) == ["Di", "Cy"]
+}
+
+test "a swap that spells a classmate's number is settled by the names" {
+  expect outcome(["p1,301579,ANN LEE,101", "p2,301579,BO OKAFOR,101"]) == ["Ann", "Bo"]
+}
+
+test "two sheets with the same valid number and no names are both held" {
+  expect outcome(["p1,301579,,101", "p2,301579,,101"])
+    .all(each => each.starts_with("held") and each.contains("Ann Bo"))
+}
+
+test "a valid number is held if the name is another student's, or a stranger's" {
+  expect outcome(["p1,729438,BO OKAFOR,"]) == ["held: nobody Bo Eve"]
+  expect outcome(["p1,729438,ANN LEE,102", "p2,305179,ANN LEE,101"]) == ["held: nobody Eve", "Ann"]
+  expect outcome(["p1,729438,MAX POWER,102"]) == ["held: nobody Eve"]
+}
+
+test "a nickname doesn't hold a sheet with a valid number" {
+  expect outcome(["p1,729438,KIKI TANAKA,102"]) == ["Eve"]
+}
+
+test "the wrong room alone doesn't hold a sheet" { expect outcome(["p1,729438,,101"]) == ["Eve"] }
+
+test "an empty sheet isn't given to the last student left" {
+  expect outcome(["a,305179,,", "b,301579,,", "c,846201,,", "d,846202,,", "e,______,,102"])
+    == ["Ann", "Bo", "Cy", "Di", "held: nobody Eve"]
+}
+
+test "a sheet that was scanned twice is held both times" {
+  expect outcome(["p1,729438,EVE TANAKA,102", "p2,729438,EVE TANAKA,102"])
+    == ["held: nobody Eve", "held: nobody Eve"]
+}
