@@ -13,6 +13,7 @@ pub const default_margin: Margin = 20
 pub data Findings {
   roster: Roster,
   scan: Scan,
+  margin: Margin,
   class: Class,
   evidence: List<List<Evidence>>,
   weights: Weights,
@@ -49,5 +50,5 @@ pub fn match_sheets(roster: Roster, scan: Scan, margin: Margin) -> Findings {
   found = scan.sheets.map(sheet => class.weigh(sheet))
   weights = Weights(found.map(row => row.map(each => each.weight())), roster.students.size)
   decision = verdicts.decide(weights, margin)
-  Findings { roster, scan, class, evidence: found, weights, decision }
+  Findings { roster, scan, margin, class, evidence: found, weights, decision }
 }

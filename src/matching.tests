@@ -2,9 +2,8 @@ import ./samples
 
 // For each sheet, its student's given name, or else its contenders in the roster's order.
 fn outcome(lines: [Text]) -> List<Text> {
-  class_list = roster.parse(samples.roster_csv)
-  findings = match_sheets(class_list, scan.parse(samples.scan_csv(lines), 6), default_margin)
-  given_names = class_list.students.map(student => Text(student.name.cut(' ').0))
+  findings = samples.findings(lines)
+  given_names = findings.roster.students.map(student => Text(student.name.cut(' ').0))
   findings.decision.verdicts.map(verdict => match verdict {
     :matched(student) => given_names[student]
     :held(found) => {

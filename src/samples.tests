@@ -1,5 +1,8 @@
 // Builds test data from short descriptions.
 import ./bubbles { Column, Darkness, Digit }
+import ./matching { Findings }
+import ./roster
+import ./scan
 
 pub fn digits(number: Str) -> List<Digit> { number.bytes.map(byte => Digit(byte - '0')) }
 
@@ -40,3 +43,11 @@ pub const roster_csv = """
   846202,Di Haddad,102
   729438,Eve Tanaka,102
   """
+
+pub fn findings(lines: [Text]) -> Findings {
+  matching.match_sheets(
+    roster.parse(roster_csv),
+    scan.parse(scan_csv(lines), 6),
+    matching.default_margin,
+  )
+}

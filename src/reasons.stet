@@ -1,0 +1,148 @@
+// Puts the evidence into words for the instructor.
+import ./contenders { Contender }
+import ./evidence { contradicts }
+import ./matching { Findings }
+import ./names
+import ./numbers { Slip }
+import ./roster { Student }
+import ./scan { Sheet }
+import ./verdicts { Verdict }
+
+// The number as it was bubbled, with _ for a blank column and * for a double mark.
+fn bubbled(sheet: Sheet) -> Text { sheet.columns.map(column => column.symbol()).join("") }
+
+pub fn introduce(student: Student) -> Text { "{student.number} {student.name}" }
+
+pub fn for_match(findings: Findings, sheet: Size, student: Size) -> Text {
+  ([compare(findings, sheet, student)] + passed_over(findings, sheet)).join("; ")
+}
+
+pub fn for_holding(findings: Findings, sheet: Size, contenders: [Contender]) -> Text {
+  written = findings.scan.sheets[sheet]
+  cause = if contenders.size > 1 {
+    "another assignment is nearly as good"
+  } else {
+    "fits no student who is free"
+  }
+
+  var readings: List<Text> = ["number {bubbled(written)}"]
+  if not written.name.is_empty() { readings.push("name {written.name}") }
+  if not written.room.is_empty() { readings.push("room {written.room}") }
+  (["{cause} (read: {readings.join(", ")})"] + passed_over(findings, sheet)).join("; ")
+}
+
+// The likeliest come first, and ties are in the order of their numbers.
+pub fn ranked(findings: Findings, contenders: [Contender]) -> List<Contender> {
+  contenders.sorted_by(contender => {
+    number = if contender.owner is some(student) {
+      findings.roster.students[student].number[..]
+    } else {
+      ""
+    }
+
+    (contender.behind, number)
+  })
+}
+
+// How this sheet's number, name and room compare with this student's.
+pub fn compare(findings: Findings, sheet: Size, student: Size) -> Text {
+  found = findings.evidence[sheet][student]
+  written = findings.scan.sheets[sheet]
+  var parts: List<Text> = [
+    number_words(findings, sheet, student),
+    name_words(written.name, found.name),
+  ]
+  match found.room {
+    :same => parts.push("right room")
+    :different =>
+      parts.push("room {written.room} instead of {findings.roster.students[student].room}")
+    :unknown => {}
+  }
+
+  parts.join("; ")
+}
+
+fn number_words(findings: Findings, sheet: Size, student: Size) -> Text {
+  written = findings.scan.sheets[sheet]
+  if written.columns.all(column => column.is_blank()) { return "no number" }
+  if contradicts(findings.evidence[sheet][student].number) {
+    return "number {bubbled(written)} conflicts"
+  }
+
+  slips = findings.class.numbers.slips(written.columns, student)
+  if slips.is_empty() { return "exact number" }
+  "number {bubbled(written)} ({slips.map(slip => slip_words(slip)).join(", ")})"
+}
+
+fn slip_words(slip: Slip) -> Text {
+  match slip {
+    :swapped(column) => "digits {column + 1} and {column + 2} swapped"
+    :shifted_right(from, places) => shift_words("right", from, places)
+    :shifted_left(from, places) => shift_words("left", from, places)
+    :in_column(column, kind) => "{kind.words} in column {column + 1}"
+  }
+}
+
+fn shift_words(direction: Str, from: Size, places: Size) -> Text {
+  start = if from == 0 { "" } else { " from column {from + 1}" }
+  "shifted {direction} by {places}{start}"
+}
+
+fn name_words(name: Str, points: evidence.Points) -> Text {
+  if names.read(name) is none { return "no name" }
+  judgment = if contradicts(points) {
+    "conflicts"
+  } else if points > 0 {
+    "fits"
+  } else {
+    "fits poorly"
+  }
+
+  "name {name} {judgment}"
+}
+
+// Names the students whom someone who saw only this sheet might have picked, and says why they
+// weren't: the one whose number it bears, and the one who fits it best among the rest.
+fn passed_over(findings: Findings, sheet: Size) -> List<Text> {
+  students = findings.roster.students
+  verdict = findings.decision.verdicts[sheet]
+  number = bubbled(findings.scan.sheets[sheet])
+  var notes = List<Text>(), others = List<Size>()
+  for at, student in students {
+    if is_in_the_running(verdict, at) { continue }
+    if student.number == number {
+      notes.push("bears the number of {student.name}{whereabouts(findings, at)}")
+    } else {
+      others.push(at)
+    }
+  }
+
+  points = findings.weights.rows[sheet]
+  if others.min_by(at => (-points[at], students[at].number[..])) is some(closest) {
+    best = points.max() else panic("there's a student")
+    if points[closest] > findings.margin and best - points[closest] <= Int(findings.margin) {
+      notes.push("also fits {introduce(students[closest])}{whereabouts(findings, closest)}")
+    }
+  }
+
+  notes
+}
+
+pub fn is_in_the_running(verdict: Verdict, student: Size) -> Bool {
+  match verdict {
+    :matched(owner) => owner == student
+    :held(contenders) => contenders.any(contender => contender.owner == student)
+  }
+}
+
+fn whereabouts(findings: Findings, student: Size) -> Text {
+  if findings.decision.verdicts.find(:matched(student)) is some(sheet) {
+    return ", who has sheet {findings.scan.sheets[sheet].label}"
+  }
+
+  if findings.decision.absent.has(student) {
+    ", who appears absent"
+  } else {
+    ", who may have another sheet"
+  }
+}

@@ -1,0 +1,32 @@
+import ./samples
+
+fn compared_with_eve(line: Str) -> Text { compare(samples.findings([line]), 0, 4) }
+
+test "the number, the name and the room each get a reason" {
+  expect compared_with_eve("p1,729438,EVE T?NAKA,102")
+    == "exact number; name EVE T?NAKA fits; right room"
+  expect compared_with_eve("p1,______,???,") == "no number; no name"
+  expect compared_with_eve("p1,305179,ANN LEE,101")
+    == "number 305179 conflicts; name ANN LEE conflicts; room 101 instead of 102"
+  expect compared_with_eve("p1,729438,KIKI TANAKA,") == "exact number; name KIKI TANAKA fits poorly"
+}
+
+test "slips are named, with columns counted from 1" {
+  expect compared_with_eve("p1,279438,,") == "number 279438 (digits 1 and 2 swapped); no name"
+  expect compared_with_eve("p1,29438_,,") == "number 29438_ (shifted left by 1); no name"
+  expect compared_with_eve("p1,72_943,,")
+    == "number 72_943 (shifted right by 1 from column 3); no name"
+  expect compared_with_eve("p1,7*943_,,")
+    == "number 7*943_ (double mark in column 2, blank in column 6); no name"
+}
+
+test "a match says whose number the sheet bears, if it's someone else's" {
+  expect passed_over(samples.findings(["p1,301579,ANN LEE,"]), 0)
+    == ["bears the number of Bo Okafor, who appears absent"]
+}
+
+test "a match that rests on another sheet says so" {
+  findings = samples.findings(["p1,84620_,,", "p2,846201,,"])
+  expect passed_over(findings, 0) == ["also fits 846201 Cy Novak, who has sheet p2"]
+  expect passed_over(findings, 1) == []
+}
