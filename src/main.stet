@@ -6,6 +6,7 @@ import cli
 import io
 import system
 import ./contenders { Margin }
+import ./export
 import ./matching
 import ./records { Problem }
 import ./report
@@ -17,6 +18,7 @@ data Options {
   roster: cli.File,  // a CSV file with the columns number, name and room
   sheets: cli.File,  // a CSV file with the columns sheet, name, room, digit1, digit2 and so on
   margin: Margin = matching.default_margin,  // hold a sheet if another assignment is this close
+  csv: Bool,  // print CSV in place of the report
 }
 
 Options is cli.Cli {
@@ -38,7 +40,8 @@ fn run(options: Options) {
   sheets_text = read_text(options.sheets)
   class_list = roster.parse(roster_text) catch e { fail mistake_in(options.roster, e) }
   scanned = scan.parse(sheets_text, class_list.width) catch e { fail mistake_in(options.sheets, e) }
-  output = report.render(matching.match_sheets(class_list, scanned, options.margin))
+  findings = matching.match_sheets(class_list, scanned, options.margin)
+  output = if options.csv { export.render(findings) } else { report.render(findings) }
   io.with_stdout(add => add(output)) catch e {
     fail Failure { exit_code: 3, message: "the output is incomplete: {e.text()}" }
   }

@@ -1,4 +1,5 @@
 // These tests run the real main on a simulated machine.
+import csv
 import server/scenarios { CommandResult, run_command, start_command, write_file }
 import ./samples
 
@@ -18,6 +19,13 @@ fn with_tool(scene: fn()) {
 test "the example gives its report" with scenarios {
   with_tool(() => {
     expect run_command("roster sheets") == CommandResult { stdout: example_report }
+  })
+}
+
+test "--csv prints CSV" with scenarios {
+  with_tool(() => {
+    rows = csv.rows(run_command("roster sheets --csv").stdout, ',')
+    expect rows[5][..4].join("|") == "matched|p5|058816|José de la Peña"
   })
 }
 

@@ -44,6 +44,18 @@ pub fn ranked(findings: Findings, contenders: [Contender]) -> List<Contender> {
   })
 }
 
+// The labels of the sheets that may be this student's, those that fit them best first.
+pub fn possible_sheets(findings: Findings, student: Size) -> List<Text> {
+  var sheets = List<(Int, Text)>()
+  for sheet, verdict in findings.decision.verdicts {
+    if is_in_the_running(verdict, student) {
+      sheets.push((-findings.weights.points(sheet, student), findings.scan.sheets[sheet].label))
+    }
+  }
+
+  sheets.sorted().map(((_, label)) => label)
+}
+
 // How this sheet's number, name and room compare with this student's.
 pub fn compare(findings: Findings, sheet: Size, student: Size) -> Text {
   found = findings.evidence[sheet][student]
@@ -128,7 +140,7 @@ fn passed_over(findings: Findings, sheet: Size) -> List<Text> {
   notes
 }
 
-pub fn is_in_the_running(verdict: Verdict, student: Size) -> Bool {
+fn is_in_the_running(verdict: Verdict, student: Size) -> Bool {
   match verdict {
     :matched(owner) => owner == student
     :held(contenders) => contenders.any(contender => contender.owner == student)

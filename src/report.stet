@@ -22,7 +22,11 @@ pub fn render(findings: Findings) -> Text {
     if findings.decision.absent.has(at) {
       absent.push([student.number, student.name])
     } else if not findings.decision.verdicts.has(:matched(at)) {
-      undecided.push([student.number, student.name, "see {abridge(possible_sheets(findings, at))}"])
+      undecided.push([
+        student.number,
+        student.name,
+        "see {abridge(reasons.possible_sheets(findings, at))}",
+      ])
     }
   }
 
@@ -77,18 +81,6 @@ fn contender_row(findings: Findings, sheet: Size, contender: Contender) -> List<
     reasons.introduce(findings.roster.students[student]),
     reasons.compare(findings, sheet, student),
   ]
-}
-
-// The labels of the sheets that may be this student's, those that fit them best first.
-pub fn possible_sheets(findings: Findings, student: Size) -> List<Text> {
-  var sheets = List<(Int, Text)>()
-  for sheet, verdict in findings.decision.verdicts {
-    if reasons.is_in_the_running(verdict, student) {
-      sheets.push((-findings.weights.points(sheet, student), findings.scan.sheets[sheet].label))
-    }
-  }
-
-  sheets.sorted().map(((_, label)) => label)
 }
 
 fn abridge(items: [Text]) -> Text {
