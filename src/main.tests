@@ -72,6 +72,36 @@ test "control characters in the files don't reach the terminal" with scenarios {
   })
 }
 
+// Sheets that compete for the same few students, so that ties are common.
+table Written | text: Str {
+  ann         | "305179,ANN LEE,101"
+  bo_or_ann   | "301579,,101"
+  bo          | "301579,BO OKAFOR,"
+  cy_or_di    | "84620_,,102"
+  cy          | "846201,,"
+  empty       | "______,,"
+}
+
+// A scanner may sort its file by score, so the order mustn't break a tie either.
+test "neither the scores nor the order of the files changes any row" (sheets: List<(Written, u8)>)
+    with scenarios {
+  plain = samples.scan_csv(List.filled_by(sheets.size, at => "p{at},{sheets[at].0.text}"))
+  lines = plain.lines()
+  by_score = List.filled_by(sheets.size, at => (sheets[at].1, lines[at + 1])).sorted().reversed()
+  scored = "score,{lines[0]}\n" + by_score.map(((score, line)) => "{score},{line}\n").join("")
+  students = samples.roster_csv.lines()
+  with_tool(() => {
+    write_file("roster", samples.roster_csv)
+    write_file("sheets", plain)
+    write_file("reversed", "{students[0]}\n{students[1..].reversed().join("\n")}")
+    write_file("scored", scored)
+    without_scores = run_command("roster sheets --csv")
+    with_scores = run_command("reversed scored --csv")
+    expect without_scores.exit_code == 0
+    expect with_scores.stdout.lines().sorted() == without_scores.stdout.lines().sorted()
+  })
+}
+
 // Changes one byte of a valid file, or cuts the file off there.
 test "a damaged file gives a report or a message" (is_roster: Bool, position: u16, new_byte: u8?)
     with scenarios {
