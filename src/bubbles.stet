@@ -77,7 +77,7 @@ pub fn Column.slip(self, digit: Digit) -> Slip? {
   if own > other { :faint } else if other >= marked { :wrong_digit } else { :blank }
 }
 
-pub fn Column.is_blank(self) -> Bool { @strengths.all(strength => strength == 0) }
+pub fn Column.is_unmarked(self) -> Bool { @strengths.all(strength => strength < marked) }
 
 // The marked digit, or _ if there's none and * if there are several.
 pub fn Column.symbol(self) -> Text {

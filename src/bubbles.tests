@@ -13,7 +13,7 @@ test "a clean mark fits its own digit and no other" {
 test "a blank column fits all digits alike, on white, gray or struck-out paper" {
   column = column_with([], paper: each(Darkness(0), 40, 100))
   digit = each(0..10)
-  expect column.is_blank()
+  expect column.is_unmarked()
   expect (column.symbol(), column.penalty(digit), column.slip(digit)) == ("_", 18, :blank)
 }
 

@@ -76,7 +76,7 @@ pub fn compare(findings: Findings, sheet: Size, student: Size) -> Text {
 
 fn number_words(findings: Findings, sheet: Size, student: Size) -> Text {
   written = findings.scan.sheets[sheet]
-  if written.columns.all(column => column.is_blank()) { return "no number" }
+  if written.columns.all(column => column.is_unmarked()) { return "no clear number" }
   if contradicts(findings.evidence[sheet][student].number) {
     return "number {bubbled(written)} conflicts"
   }

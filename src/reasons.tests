@@ -1,14 +1,22 @@
+import ./roster
 import ./samples
+import ./scan
 
 fn compared_with_eve(line: Str) -> Text { compare(samples.findings([line]), 0, 4) }
 
 test "the number, the name and the room each get a reason" {
   expect compared_with_eve("p1,729438,EVE T?NAKA,102")
     == "exact number; name EVE T?NAKA fits; right room"
-  expect compared_with_eve("p1,______,???,") == "no number; no name"
+  expect compared_with_eve("p1,______,???,") == "no clear number; no name"
   expect compared_with_eve("p1,305179,ANN LEE,101")
     == "number 305179 conflicts; name ANN LEE conflicts; room 101 instead of 102"
   expect compared_with_eve("p1,729438,KIKI TANAKA,") == "exact number; name KIKI TANAKA fits poorly"
+}
+
+test "an empty grid with a smudge isn't described column by column" {
+  smudged = samples.scan_csv(["p1,_____8,,"]).replace("90", "30")
+  findings = matching.match_sheets(roster.parse(samples.roster_csv), scan.parse(smudged, 6), 20)
+  expect compare(findings, 0, 4) == "no clear number; no name"
 }
 
 test "slips are named, with columns counted from 1" {

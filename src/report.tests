@@ -14,6 +14,6 @@ test "long lists of contenders and of sheets are cut short" {
   class_list = roster.parse("number,name\n" + List.filled_by(8, at => "10000{at},Al\n").join(""))
   sheets = scan.parse(samples.scan_csv(List.filled_by(7, at => "p{at},______,,")), 6)
   text = render(matching.match_sheets(class_list, sheets, 20))
-  expect text.contains("  best  100004 Al  no number; no name\n  and 4 more\n")
+  expect text.contains("  best  100004 Al  no clear number; no name\n  and 4 more\n")
   expect text.contains("100007  Al  see p0, p1, p2, p3, p4 and 2 more\n")
 }
