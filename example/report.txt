@@ -1,5 +1,5 @@
 Sheets: 5 matched, 2 to inspect
-Students: 5 matched, 1 absent, 3 undecided
+Students: 5 matched, 3 undecided, 0 likely absent, 1 absent
 
 INSPECT BY HAND
 p3: another assignment is nearly as good (read: number 84620_, room 102)
@@ -10,13 +10,13 @@ p7: another assignment is nearly as good (read: number 962054, name MAX POWER, r
   best       962054 Ravi Iyer      exact number; name MAX POWER conflicts; right room
   18 behind  nobody on the roster
 
-APPEAR TO BE ABSENT
-583967  Tom Becker
-
-UNDECIDED: ABSENT UNLESS A HELD SHEET IS THEIRS
+UNDECIDED: A HELD SHEET POINTS TO THEM
 846201  Cy Novak   see p3
 846202  Di Haddad  see p3
 962054  Ravi Iyer  see p7
+
+APPEAR TO BE ABSENT
+583967  Tom Becker
 
 CONFIDENT MATCHES
 p1  305179  Ann Lee          number 301579 (digits 3 and 4 swapped); name ANN L?E fits; right room; bears the number of Bo Okafor, who has sheet p2

@@ -1,5 +1,6 @@
 // The findings as CSV, to join with the scores by sheet or with a gradebook by student number.
 import csv
+import ./attendance
 import ./matching { Findings }
 import ./reasons
 
@@ -28,10 +29,10 @@ pub fn render(findings: Findings) -> Text {
   }
 
   for at, student in students {
-    if findings.decision.verdicts.has(:matched(at)) { continue }
-    status = if findings.decision.absent.has(at) { "absent" } else { "undecided" }
-    candidates = reasons.possible_sheets(findings, at).join("; ")
-    out.write_row([status, "", student.number, student.name, "", candidates])
+    status = attendance.status(findings, at)
+    if status == :matched { continue }
+    candidates = attendance.possible_labels(findings, at).join("; ")
+    out.write_row([status.words, "", student.number, student.name, "", candidates])
   }
 
   out.take_text()

@@ -40,8 +40,9 @@ test "a wider margin holds more sheets, and a narrower one fewer" with scenarios
 test "with no sheets, everyone is absent" with scenarios {
   with_tool(() => {
     write_file("sheets", samples.scan_csv([]))
-    expect run_command("roster sheets").stdout
-      .starts_with("Sheets: 0 matched, 0 to inspect\nStudents: 0 matched, 9 absent, 0 undecided\n")
+    expect run_command("roster sheets").stdout.starts_with(
+      "Sheets: 0 matched, 0 to inspect\nStudents: 0 matched, 0 undecided, 0 likely absent, 9 absent\n"
+    )
   })
 }
 

@@ -6,7 +6,6 @@ import ./names
 import ./numbers { Slip }
 import ./roster { Student }
 import ./scan { Sheet }
-import ./verdicts { Verdict }
 
 // The number as it was bubbled, with _ for a blank column and * for a double mark.
 fn bubbled(sheet: Sheet) -> Text { sheet.columns.map(column => column.symbol()).join("") }
@@ -42,18 +41,6 @@ pub fn ranked(findings: Findings, contenders: [Contender]) -> List<Contender> {
 
     (contender.behind, number)
   })
-}
-
-// The labels of the sheets that may be this student's, those that fit them best first.
-pub fn possible_sheets(findings: Findings, student: Size) -> List<Text> {
-  var sheets = List<(Int, Text)>()
-  for sheet, verdict in findings.decision.verdicts {
-    if is_in_the_running(verdict, student) {
-      sheets.push((-findings.weights.points(sheet, student), findings.scan.sheets[sheet].label))
-    }
-  }
-
-  sheets.sorted().map(((_, label)) => label)
 }
 
 // How this sheet's number, name and room compare with this student's.
@@ -121,7 +108,7 @@ fn passed_over(findings: Findings, sheet: Size) -> List<Text> {
   number = bubbled(findings.scan.sheets[sheet])
   var notes = List<Text>(), others = List<Size>()
   for at, student in students {
-    if is_in_the_running(verdict, at) { continue }
+    if verdict.leaves_room_for(at) { continue }
     if student.number == number {
       notes.push("bears the number of {student.name}{whereabouts(findings, at)}")
     } else {
@@ -138,13 +125,6 @@ fn passed_over(findings: Findings, sheet: Size) -> List<Text> {
   }
 
   notes
-}
-
-fn is_in_the_running(verdict: Verdict, student: Size) -> Bool {
-  match verdict {
-    :matched(owner) => owner == student
-    :held(contenders) => contenders.any(contender => contender.owner == student)
-  }
 }
 
 fn whereabouts(findings: Findings, student: Size) -> Text {

@@ -1,6 +1,7 @@
 // The instructor's report, with what needs attention first.
 import printf
 import unicode
+import ./attendance { Status }
 import ./contenders { Contender }
 import ./matching { Findings }
 import ./reasons
@@ -17,25 +18,20 @@ pub fn render(findings: Findings) -> Text {
     }
   }
 
-  var absent = List<List<Text>>(), undecided = List<List<Text>>()
-  for at, student in findings.roster.students {
-    if findings.decision.absent.has(at) {
-      absent.push([student.number, student.name])
-    } else if not findings.decision.verdicts.has(:matched(at)) {
-      undecided.push([
-        student.number,
-        student.name,
-        "see {abridge(reasons.possible_sheets(findings, at))}",
-      ])
-    }
-  }
-
+  absent = student_rows(findings, :absent)
+  likely_absent = student_rows(findings, :likely_absent)
+  undecided = student_rows(findings, :undecided)
   [
     "Sheets: {matched.size} matched, {held.size} to inspect\n",
-    "Students: {matched.size} matched, {absent.size} absent, {undecided.size} undecided\n",
+    "Students: {matched.size} matched, {undecided.size} undecided, ",
+    "{likely_absent.size} likely absent, {absent.size} absent\n",
     section("INSPECT BY HAND", held.join("\n")),
+    section("UNDECIDED: A HELD SHEET POINTS TO THEM", aligned(undecided)),
+    section(
+      "LIKELY ABSENT: A HELD SHEET COULD BE THEIRS, BUT NONE POINTS TO THEM",
+      aligned(likely_absent),
+    ),
     section("APPEAR TO BE ABSENT", aligned(absent)),
-    section("UNDECIDED: ABSENT UNLESS A HELD SHEET IS THEIRS", aligned(undecided)),
     section("CONFIDENT MATCHES", aligned(matched)),
   ].join("")
 }
@@ -45,6 +41,21 @@ fn section(title: Str, body: Str) -> Text {
 }
 
 fn aligned(rows: [List<Text>]) -> Text { unicode.format_table(rows, []) }
+
+fn student_rows(findings: Findings, status: Status) -> List<List<Text>> {
+  var rows = List<List<Text>>()
+  for at, student in findings.roster.students {
+    if attendance.status(findings, at) != status { continue }
+    var row: List<Text> = [student.number, student.name]
+    if status != :absent {
+      row.push("see {abridge(attendance.possible_labels(findings, at))}")
+    }
+
+    rows.push(row)
+  }
+
+  rows
+}
 
 fn match_row(findings: Findings, sheet: Size, student: Size) -> List<Text> {
   owner = findings.roster.students[student]

@@ -4,6 +4,14 @@ import ./contenders { Contender, Margin, Standings, includes, is_nearly_as_good,
 
 pub type Verdict = matched(student: Size) | held(List<Contender>)
 
+// Whether the sheet is this student's, or may be.
+pub fn Verdict.leaves_room_for(self, student: Size) -> Bool {
+  match self {
+    :matched(owner) => owner == student
+    :held(found) => found.any(contender => contender.owner == student)
+  }
+}
+
 // There's one verdict for each sheet.
 pub data Decision { verdicts: List<Verdict>, absent: List<Size> }
 

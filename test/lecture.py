@@ -95,14 +95,17 @@ def check_course(seed, numbers, most_held):
     assert [row for row in matched if row["number"] != owners[row["sheet"]]] == []
     assert [row for row in absent if row["number"] in owners.values()] == []
     assert len(held) <= most_held
+    missing = {student[0] for student in roster[:ABSENT]}
+    noticed = {row["number"] for row in rows if row["status"] in ["absent", "likely absent"]}
+    assert len(missing & noticed) >= ABSENT // 2
 
 
 def check_empty_sheets():
     """This is the slowest input of its size, since every sheet could be anyone's."""
     rng = random.Random(0)
     roster = enroll(rng, range(10**7, 10**8))[:STUDENTS]
-    sheets = [[f"s{at}", "", ""] + [darkness(rng, "")] * WIDTH for at in range(STUDENTS)]
-    assert {row["status"] for row in run(roster, sheets)} == {"inspect", "undecided"}
+    sheets = [[f"s{at}", "", ""] + ["4 4 4 4 4 4 4 4 4 4"] * WIDTH for at in range(STUDENTS)]
+    assert {row["status"] for row in run(roster, sheets)} == {"inspect", "likely absent"}
 
 
 check_course(1, range(10**7, 10**8), most_held=20)

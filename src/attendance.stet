@@ -1,0 +1,45 @@
+// Where each student stands, once the sheets are decided.
+import ./matching { Findings }
+
+pub table Status | words: Str {
+  matched        | "matched"
+  absent         | "absent"
+  likely_absent  | "likely absent"
+  undecided      | "undecided"
+}
+
+// A sheet points to a student if either its number or its name earns this much.
+const clue_points = 10
+
+// One empty sheet could belong to any of forty missing students. That keeps them all from being
+// called absent, so they're told apart from those whom a held sheet really points to.
+pub fn status(findings: Findings, student: Size) -> Status {
+  claim (result == :absent) == findings.decision.absent.has(student)
+
+  if findings.decision.absent.has(student) { return :absent }
+  if findings.decision.verdicts.has(:matched(student)) { return :matched }
+  is_pointed_to = possible_sheets(findings, student).any(sheet => {
+    found = findings.evidence[sheet][student]
+    max(found.number, found.name) >= clue_points
+  })
+
+  if is_pointed_to { :undecided } else { :likely_absent }
+}
+
+// The labels of the sheets that may be this student's, those that fit them best first.
+pub fn possible_labels(findings: Findings, student: Size) -> List<Text> {
+  ranked = possible_sheets(findings, student).map(sheet => {
+    (-findings.weights.points(sheet, student), findings.scan.sheets[sheet].label)
+  })
+
+  ranked.sorted().map(((_, label)) => label)
+}
+
+fn possible_sheets(findings: Findings, student: Size) -> List<Size> {
+  var sheets = List<Size>()
+  for sheet, verdict in findings.decision.verdicts {
+    if verdict.leaves_room_for(student) { sheets.push(sheet) }
+  }
+
+  sheets
+}
