@@ -1,7 +1,6 @@
 // One column of the number grid: ten bubbles, for the digits 0 to 9.
 //
 // A penalty says how unlikely some marks are. Each 10 points make them ten times less likely.
-import arrays
 
 pub type Digit = Int where 0 <= it <= 9
 
@@ -45,9 +44,9 @@ pub fn Column.new(readings: [Darkness; 10]) -> Column {
 
   threshold = lightest + smudge
   full = max(darkest - threshold, full_mark)
-  Column {
-    strengths: arrays.map(readings, reading => Strength(max(reading - threshold, 0) * 100 / full)),
-  }
+  var strengths: [Strength; 10] = [0; 10]
+  for digit, reading in readings { strengths[digit] = max(reading - threshold, 0) * 100 / full }
+  Column { strengths }
 }
 
 // The penalty if the student meant this digit. It blends the four clear cases, by how strongly the

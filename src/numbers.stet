@@ -1,5 +1,4 @@
 // Compares a sheet's bubbles with the roster's numbers, allowing for the slips that people make.
-import arrays
 import ./bubbles { Column, Digit }
 
 // Columns are counted from 0.
@@ -24,7 +23,7 @@ pub type Numbers {
   width: Size,
   numbers: List<List<Digit>>,
   layouts: List<Layout>,
-  digit_shares: List<[F64; 10]>,  // for each position
+  digit_shares: List<List<F64>>,  // for each position
 }
 
 pub fn Numbers.new(width: Size, take numbers: List<List<Digit>>) -> Numbers {
@@ -35,10 +34,10 @@ pub fn Numbers.new(width: Size, take numbers: List<List<Digit>>) -> Numbers {
 }
 
 // Every digit is counted once more than it's seen, since a stranger's number could have any.
-fn digit_shares_at(numbers: [List<Digit>], position: Size) -> [F64; 10] {
+fn digit_shares_at(numbers: [List<Digit>], position: Size) -> List<F64> {
   var counts = [1; 10]
   for number in numbers { counts[number[position]] += 1 }
-  arrays.map(counts, count => F64(count) / F64(numbers.size + 10))
+  counts[..].map(count => F64(count) / F64(numbers.size + 10))
 }
 
 fn layouts(width: Size) -> List<Layout> {
@@ -150,7 +149,7 @@ fn Numbers.likeliest_layout(self, grid: Grid, penalty_of: fn(Size, Size) -> Int)
 }
 
 // Penalties are logarithms, so it's the chances behind them that are averaged.
-fn average_penalty(penalties: [Int; 10], shares: [F64; 10]) -> Int {
+fn average_penalty(penalties: [Int; 10], shares: [F64]) -> Int {
   var chance = 0.0
   for digit, share in shares { chance += share * F64(10).pow(F64(-penalties[digit]) / 10.0) }
   (-10.0 * chance.log10()).round().to_int() else panic("every digit has some chance")
