@@ -16,3 +16,20 @@ SPEC.md is a brief, so these were decided without the owner.
 5. Nobody is listed as absent if a nearly as good assignment gives them a sheet.
 6. A sheet isn't matched to a student whom its name or its number flatly contradicts, at the
    default margin or a wider one.
+
+## Other rules
+- A sheet with no number and no name is held at the default margin, even if just one student is left.
+- A student whom a held sheet could belong to is "undecided" if its number or its name earns them
+  10 points, and otherwise "likely absent".
+- A sheet that was scanned twice under two labels is held both times.
+- One swap or one shift is allowed for in a number, along with any slips in its columns. A shift is by
+  one place from any column, or by two for the whole number.
+- A column's lightest bubble stands for the paper, so a column with all ten filled counts as blank.
+- Names are compared without case, accents or spacing, and may begin at any of their words. A word
+  that the roster lacks, such as a nickname, costs 30. A name's loss counts double.
+- Rooms are compared without case, spaces or leading zeros. One with a `?` counts as unknown.
+- The scan has to have as many digit columns as the roster's numbers have digits.
+- A roster with no students is refused. With a scan that has no sheets, everyone is absent.
+- Headings may be in any case, cells are trimmed, and rows of empty cells are skipped.
+- The report lists at most five candidates for a sheet or a student, and `--csv` lists them all.
+- In `--csv`, a cell that a spreadsheet would run as a formula begins with an added `'`.
