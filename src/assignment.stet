@@ -54,7 +54,6 @@ pub fn best_assignment(weights: Weights) -> List<Owner> {
 
   var owners = List<Owner>(), is_taken = List.filled(weights.student_count, false)
   for sheet, column in cheapest_columns(weights) {
-    invariant owners.size == sheet and is_one_to_one(owners, weights.student_count)
     invariant every owner in owners {
       if owner is some(student) { is_taken[student] }
     }

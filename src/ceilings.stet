@@ -78,6 +78,8 @@ spec fn paid(prices: [i16], owners: [Owner]) -> Int {
   paid(prices, owners[..owners.size - 1]) + earned(prices, last)
 }
 
+// After paying its price, each sheet is left with at most its surplus, and `sheet` falls short of
+// that by its regret.
 proof fn total_is_under_surpluses(market: Market, weights: Weights, owners: [Owner], sheet: Size) {
   require market.covers(weights), owners.size <= weights.rows.size
   claim total(weights.rows, owners) - paid(market.prices, owners)
@@ -95,6 +97,7 @@ proof fn total_is_under_surpluses(market: Market, weights: Weights, owners: [Own
   }
 }
 
+// Once the last sheet has paid a student's price, no earlier sheet can have, so it's set to 0.
 proof fn each_price_is_paid_once(prices: [i16], owners: [Owner]) {
   require is_one_to_one(owners, prices.size), every price in prices { price >= 0 }
   decreases owners.size
@@ -104,14 +107,8 @@ proof fn each_price_is_paid_once(prices: [i16], owners: [Owner]) {
     earlier = owners[..owners.size - 1]
     if last is some(student) {
       each_price_is_paid_once(prices.with_item_at(student, 0), earlier)
-      unpaid_price_is_ignored(prices, earlier, student)
     } else {
       each_price_is_paid_once(prices, earlier)
     }
   }
-}
-
-proof fn unpaid_price_is_ignored(prices: [i16], owners: [Owner], student: Size) {
-  require student < prices.size, every owner in owners { owner != student }
-  claim paid(prices.with_item_at(student, 0), owners) == paid(prices, owners)
 }

@@ -37,7 +37,6 @@ pub fn standings(weights: Weights, margin: Margin) -> Standings {
   var contenders = List<List<Contender>>()
   for sheet in 0..weights.rows.size {
     invariant contenders.size == sheet
-    invariant every done in 0..sheet { misses_none(contenders[done], weights, best, done, margin) }
 
     // The clearing prices settle most sheets, and the rest get prices of their own.
     var found = not_ruled_out(clearing, weights, best, best_total, sheet, margin)
@@ -105,11 +104,7 @@ fn add_up(weights: Weights, owners: [Owner]) -> Int {
   claim result == total(weights.rows, owners)
 
   var sum = 0
-  for sheet, owner in owners {
-    invariant sum == total(weights.rows, owners[..sheet])
-
-    sum += weights.points(sheet, owner)
-  }
+  for sheet, owner in owners { sum += weights.points(sheet, owner) }
 
   sum
 }

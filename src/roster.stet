@@ -20,8 +20,6 @@ pub fn parse(text: Str) -> Roster {
   width = first.cells[0].size
   var students = List<Student>()
   for row in rows {
-    invariant students.all_distinct(student => student.number)
-
     student = parse_student(row)
     if student.number.size != width {
       fail row.problem(

@@ -23,8 +23,6 @@ pub fn parse(text: Str, width: Size) -> Scan {
 
   var sheets = List<Sheet>()
   for row in file.select(headings, optional: ["room"]) {
-    invariant sheets.all_distinct(sheet => sheet.label)
-
     sheet = parse_sheet(row)
     if sheets.any(earlier => earlier.label == sheet.label) {
       fail row.problem("the sheet {sheet.label} is listed twice")

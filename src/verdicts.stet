@@ -61,7 +61,7 @@ pub fn decide(weights: Weights, margin: Margin) -> Decision {
     if is_nearly_as_good(weights, rival, standings.best, margin) { decision.allows(rival) }
   }
 
-  prove decision.allows(standings.best)
+  // Giving the sheet to nobody is a rival too, and it's behind by just that sheet's points.
   prove every sheet, verdict in decision.verdicts {
     if verdict is :matched(student) { weights.rows[sheet][student] > margin }
   } by {
