@@ -25,8 +25,8 @@ SPEC.md is a brief, so these were decided without the owner.
 - One swap or one shift is allowed for in a number, along with any slips in its columns. A shift is by
   one place from any column, or by two for the whole number.
 - A column's lightest bubble stands for the paper, so a column with all ten filled counts as blank.
-- Names are compared without case, accents or spacing, and may begin at any of their words. A word
-  that the roster lacks, such as a nickname, costs 30. A name's loss counts double.
+- Names are compared without case, accents or spacing, and may begin at any of their first or last
+  four words. A word that the roster lacks, such as a nickname, costs 30. A name's loss counts double.
 - Rooms are compared without case, spaces or leading zeros. One with a `?` counts as unknown.
 - The scan has to have as many digit columns as the roster's numbers have digits.
 - A roster with no students is refused. With a scan that has no sheets, everyone is absent.

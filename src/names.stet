@@ -8,6 +8,10 @@ const unread_extra_penalty = 3   // The scanner saw an unreadable letter where t
 const cut_short_penalty = 3      // A word on the roster is left out, or only its start was read.
 const unknown_word_penalty = 30  // The sheet has a word that the roster lacks, such as a nickname.
 
+// A student may begin at any word this near to either end of their name. Trying every word would
+// take minutes if a cell held a whole paragraph.
+const end_words = 4
+
 const unread = Char('?')
 
 // `word_end` is the position just after the word that the letter is in.
@@ -27,7 +31,14 @@ pub fn read(text: Str) -> Reading? {
 
 pub fn Name.new(text: Str) -> Name {
   words = words_of(text)
-  Name { orders: List.filled_by(words.size, first => spell_out(words[first..] + words[..first])) }
+  var orders = List<List<Letter>>()
+  for first in 0..words.size {
+    if first < end_words or first >= words.size - end_words {
+      orders.push(spell_out(words[first..] + words[..first]))
+    }
+  }
+
+  Name { orders }
 }
 
 // Digits and symbols in a name can only be letters that weren't read.
@@ -65,37 +76,31 @@ pub fn Name.fit(self, reading: Reading) -> Int {
   if points < 0 { 2 * points } else { points }
 }
 
-// An edit distance that also skips words. The cell for i and j is the most that `read[i..]` can
-// earn against `name[j..]`.
+// An edit distance that also skips words. It goes backward through the reading, and `row[j]` is
+// the most that the rest of the reading can earn against `name[j..]`.
 fn best_alignment(read: [Letter], name: [Letter]) -> Int {
-  stride = name.size + 1
-  var cells = List.filled((read.size + 1) * stride, 0)
-  last_row = read.size * stride
-  for j, letter in reverse name {
-    cells[last_row + j] = cells[last_row + letter.word_end] - cut_short_penalty
-  }
+  var row = List.filled(name.size + 1, 0)
+  for j, letter in reverse name { row[j] = row[letter.word_end] - cut_short_penalty }
 
-  for i, seen in reverse read {
-    row = i * stride
-    next_row = row + stride
+  var after_letter = copy row, after_word = copy row
+  for seen in reverse read {
+    swap(edit row, edit after_letter)
     extra_penalty = if seen.char == unread { unread_extra_penalty } else { wrong_letter_penalty }
-    for j in reverse 0..stride {
-      var best = cells[next_row + j] - extra_penalty
-      if seen.starts_word {
-        best = max(best, cells[seen.word_end * stride + j] - unknown_word_penalty)
-      }
-
+    for j in reverse 0..row.size {
+      var best = after_letter[j] - extra_penalty
+      if seen.starts_word { best = max(best, after_word[j] - unknown_word_penalty) }
       if name.get(j) is some(letter) {
-        best = max(best, cells[next_row + j + 1] + letter_points(seen.char, letter.char))
-        best = max(best, cells[row + letter.word_end] - cut_short_penalty)
-        best = max(best, cells[row + j + 1] - wrong_letter_penalty)
+        best = max(best, after_letter[j + 1] + letter_points(seen.char, letter.char))
+        best = max(best, row[letter.word_end] - cut_short_penalty)
+        best = max(best, row[j + 1] - wrong_letter_penalty)
       }
 
-      cells[row + j] = best
+      row[j] = best
+      if seen.starts_word { after_word[j] = best }
     }
   }
 
-  cells[0]
+  row[0]
 }
 
 fn letter_points(seen: Char, expected: Char) -> Int {

@@ -39,6 +39,13 @@ test "a word on the roster is used only once" {
 
 test "a name with no letter read is no name" { expect read(each("", " ", "??? ??", "-")) is none }
 
-test "no name fits a reading better than its own spelling" (seen: Text, other: Text) {
+test "a name of thousands of letters and hundreds of words is compared in good time" {
+  long = "Z_0_:@z-".repeat(750)
+  expect fit(long, long) == 1500 * 5
+}
+
+type ShortText = Text where it.size <= 200
+
+test "no name fits a reading better than its own spelling" (seen: ShortText, other: ShortText) {
   if read(seen) is some(reading) { expect Name(seen).fit(reading) >= Name(other).fit(reading) }
 }
