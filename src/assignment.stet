@@ -48,6 +48,13 @@ pub spec fn total(rows: [List<i16>], owners: [Owner]) -> Int {
   total(rows, owners[..last]) + earned(rows[last], owners[last])
 }
 
+// No assignment earns more than this many points.
+pub spec fn is_unbeaten(weights: Weights, points: Int) -> Bool {
+  every owners: [Owner] {
+    if is_assignment(weights, owners) { total(weights.rows, owners) <= points }
+  }
+}
+
 // Returns each sheet's owner in an assignment with the greatest total.
 pub fn best_assignment(weights: Weights) -> List<Owner> {
   claim is_assignment(weights, result)

@@ -4,7 +4,7 @@
 // even if another sheet buys them too. A real assignment gives no sheet a greater surplus than
 // that, and pays each price at most once. So its total is at most the surpluses plus the prices.
 // That holds for all prices, and good ones only make the ceiling lower.
-import ./assignment { Owner, Weights, earned, is_assignment, is_one_to_one, total }
+import ./assignment { Owner, Weights, earned, is_assignment, is_one_to_one, is_unbeaten, total }
 
 pub data Market { prices: List<i16>, surpluses: List<Int>, ceiling: Int }
 
@@ -58,6 +58,18 @@ pub fn Market.ceiling_with(self, weights: Weights, sheet: Size, owner: Owner) ->
   }
 
   @ceiling - @regret(weights, sheet, owner)
+}
+
+pub proof fn ceiling_is_unbeaten(market: Market, weights: Weights) {
+  require market.covers(weights)
+  claim is_unbeaten(weights, market.ceiling)
+
+  prove every owners: [Owner] {
+    if is_assignment(weights, owners) { total(weights.rows, owners) <= market.ceiling }
+  } by {
+    total_is_under_surpluses(market, weights, owners, weights.rows.size)
+    each_price_is_paid_once(market.prices, owners)
+  }
 }
 
 proof fn total_is_under_ceiling(market: Market, weights: Weights, owners: [Owner], sheet: Size) {

@@ -1,5 +1,5 @@
 // Finds every owner that each sheet has in an assignment that's nearly as good as the best.
-import ./assignment { Owner, Weights, best_assignment, is_assignment, total }
+import ./assignment { Owner, Weights, best_assignment, is_assignment, is_unbeaten, total }
 import ./ceilings { Market }
 import ./prices
 
@@ -27,13 +27,14 @@ pub spec fn includes(contenders: [Contender], owner: Owner) -> Bool {
 
 pub fn standings(weights: Weights, margin: Margin) -> Standings {
   claim is_assignment(weights, result.best) and result.contenders.size == weights.rows.size
+  claim is_unbeaten(weights, total(weights.rows, result.best))
   claim every sheet in 0..weights.rows.size {
     misses_none(result.contenders[sheet], weights, result.best, sheet, margin)
   }
 
   best = best_assignment(weights)
-  best_total = add_up(weights, best)
-  clearing = Market(weights, prices.clearing_prices(weights, best))
+  clearing = confirm_best(weights, best)
+  best_total = clearing.ceiling
   var contenders = List<List<Contender>>()
   for sheet in 0..weights.rows.size {
     invariant contenders.size == sheet
@@ -50,6 +51,19 @@ pub fn standings(weights: Weights, margin: Margin) -> Standings {
   }
 
   Standings { best, contenders }
+}
+
+// The solver is a library's, and promises nothing about its total. An assignment that reaches a
+// ceiling has to be the best, so this checks that it does, and returns the market that shows it.
+fn confirm_best(weights: Weights, best: [Owner]) -> Market {
+  proved require is_assignment(weights, best)
+  claim result.covers(weights) and result.ceiling == total(weights.rows, best)
+  claim is_unbeaten(weights, result.ceiling)
+
+  clearing = Market(weights, prices.clearing_prices(weights, best))
+  if clearing.ceiling != add_up(weights, best) { panic("the solver finds the best assignment") }
+  proof ceilings.ceiling_is_unbeaten(clearing, weights)
+  clearing
 }
 
 // Whoever gets this sheet in a nearly as good assignment is among the contenders.

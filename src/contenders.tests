@@ -1,3 +1,5 @@
+import sim
+import tasks
 import ./brute_force { SmallCount }
 
 test "a sheet's second choice is no contender if another sheet needs that student" {
@@ -10,6 +12,16 @@ test "three sheets that could all move round are in doubt, up to the margin exac
   expect standings(weights, 20).contenders.all(found => found.size == 1)
   expect standings(weights, 21).contenders[0]
     == [Contender { owner: 0, behind: 0 }, Contender { owner: 1, behind: 21 }]
+}
+
+test "a solver's answer that isn't the best stops the program" {
+  weights = Weights([[50, 40, 30], [45, -10, -10]], 3)
+  expect confirm_best(weights, [1, 0]).ceiling == 85
+
+  // The first has prices that keep both sheets content, but only by charging for a free student.
+  worse: List<Owner> = each([2, 0], [0, none], [none, none], [0, 1])
+  sim.allow_panics(1)
+  expect tasks.isolated(() => confirm_best(weights, worse).ceiling) fails tasks.StopReport { .. }
 }
 
 // The proof says that no contender is missed. This also shows that none is listed needlessly.
