@@ -48,6 +48,14 @@ pub spec fn total(rows: [List<i16>], owners: [Owner]) -> Int {
   total(rows, owners[..last]) + earned(rows[last], owners[last])
 }
 
+pub proof fn moving_changes_total(weights: Weights, owners: [Owner], sheet: Size, owner: Owner) {
+  require sheet < owners.size <= weights.rows.size
+  claim total(weights.rows, owners.with_item_at(sheet, owner))
+    == total(weights.rows, owners)
+      - earned(weights.rows[sheet], owners[sheet])
+      + earned(weights.rows[sheet], owner)
+}
+
 // No assignment earns more than this many points.
 pub spec fn is_unbeaten(weights: Weights, points: Int) -> Bool {
   every owners: [Owner] {

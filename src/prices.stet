@@ -2,6 +2,7 @@
 // poor prices would hold more sheets, but could never let a doubtful one through.
 import ./assignment { Owner, Weights }
 import ./ceilings { Market }
+import ./chains { Vacancy }
 
 // The lowest prices at which every sheet is content with its owner in the best assignment. At these
 // prices, the ceiling is that assignment's total.
@@ -36,63 +37,12 @@ pub fn prices_against(
   sheet: Size,
   limit: Int,
 ) -> List<i16> {
-  losses = losses_to_make_room(weights, best, clearing, sheet, limit)
+  proved require Vacancy { weights, best, clearing, leaving: sheet }.is_valid() and limit > 0
+
+  losses = chains.losses_to_make_room(weights, best, clearing, sheet, limit)
   nobody = weights.student_count
   List.filled_by(
     nobody,
     student => i16(clearing.prices[student] + losses[student] - losses[nobody]),
   )
-}
-
-// When a sheet leaves its owner, a second can move there, a third can take the second's place, and
-// so on. This is Dijkstra's search for the cheapest such chain that frees each place, up to
-// `limit`. There's a place for each student, and a last one for nobody.
-fn losses_to_make_room(
-  weights: Weights,
-  best: [Owner],
-  clearing: Market,
-  leaving: Size,
-  limit: Int,
-) -> List<Int> {
-  nobody = weights.student_count
-  places = best.map(owner => owner else nobody)
-  var has_sheet = List.filled(nobody + 1, false)
-  for place in places { has_sheet[place] = true }
-
-  var losses = List.filled(nobody + 1, limit), is_done = List.filled(nobody + 1, false)
-  losses[places[leaving]] = 0
-  while cheapest_open(losses, is_done, limit) is some(place) {
-    is_done[place] = true
-    loss = losses[place]
-    owner: Owner = if place == nobody { none } else { place }
-
-    // Any sheet can move here, which frees its own place.
-    for sheet, freed in places {
-      losses[freed] = min(losses[freed], loss + clearing.regret(weights, sheet, owner))
-    }
-
-    if owner is some(student) {
-      // Or this student goes without a sheet, and their price is lost.
-      losses[nobody] = min(losses[nobody], loss + clearing.prices[student])
-    } else {
-      // A student who had no sheet is as free as nobody is.
-      for student in 0..nobody {
-        if not has_sheet[student] { losses[student] = loss }
-      }
-    }
-  }
-
-  losses
-}
-
-fn cheapest_open(losses: [Int], is_done: [Bool], limit: Int) -> Size? {
-  var cheapest: Size? = none, least = limit
-  for place, loss in losses {
-    if loss < least and not is_done[place] {
-      cheapest = place
-      least = loss
-    }
-  }
-
-  cheapest
 }

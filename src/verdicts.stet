@@ -1,5 +1,5 @@
 // Decides which sheets are matched, which are held, and who was absent.
-import ./assignment { Owner, Weights, earned, is_assignment, total }
+import ./assignment { Owner, Weights, is_assignment, total }
 import ./contenders { Contender, Margin, Standings, includes, is_nearly_as_good, misses_none }
 
 pub type Verdict = matched(student: Size) | held(List<Contender>)
@@ -65,7 +65,7 @@ pub fn decide(weights: Weights, margin: Margin) -> Decision {
   prove every sheet, verdict in decision.verdicts {
     if verdict is :matched(student) { weights.rows[sheet][student] > margin }
   } by {
-    withholding_loses_its_points(weights, standings.best, sheet)
+    assignment.moving_changes_total(weights, standings.best, sheet, none)
   }
 
   decision
@@ -93,10 +93,4 @@ fn uncontested(by_sheet: [List<Contender>], student_count: Size) -> List<Size> {
   }
 
   students
-}
-
-proof fn withholding_loses_its_points(weights: Weights, owners: [Owner], sheet: Size) {
-  require sheet < owners.size <= weights.rows.size
-  claim total(weights.rows, owners.with_item_at(sheet, none))
-    == total(weights.rows, owners) - earned(weights.rows[sheet], owners[sheet])
 }
