@@ -23,6 +23,10 @@ pub fn Weights.points(self, sheet: Size, owner: Owner) -> Int {
   if owner is some(student) { @rows[sheet][student] } else { 0 }
 }
 
+pub spec fn Weights.knows(self, owner: Owner) -> Bool {
+  if owner is some(student) { student < @student_count }
+}
+
 // Each sheet has one entry, and no student is in two of them.
 pub spec fn is_assignment(weights: Weights, owners: [Owner]) -> Bool {
   owners.size == weights.rows.size and is_one_to_one(owners, weights.student_count)
@@ -60,6 +64,16 @@ pub proof fn moving_changes_total(weights: Weights, owners: [Owner], sheet: Size
 pub spec fn is_unbeaten(weights: Weights, points: Int) -> Bool {
   every owners: [Owner] {
     if is_assignment(weights, owners) { total(weights.rows, owners) <= points }
+  }
+}
+
+// Some assignment gives this sheet to this owner, and earns at least this many points.
+pub spec fn is_reached(weights: Weights, sheet: Size, owner: Owner, points: Int) -> Bool {
+  any owners: [Owner] {
+    is_assignment(weights, owners)
+      and sheet < owners.size
+      and owners[sheet] == owner
+      and total(weights.rows, owners) >= points
   }
 }
 

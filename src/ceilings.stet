@@ -4,7 +4,9 @@
 // even if another sheet buys them too. A real assignment gives no sheet a greater surplus than
 // that, and pays each price at most once. So its total is at most the surpluses plus the prices.
 // That holds for all prices, and good ones only make the ceiling lower.
-import ./assignment { Owner, Weights, earned, is_assignment, is_one_to_one, is_unbeaten, total }
+import ./assignment {
+  Owner, Weights, earned, is_assignment, is_one_to_one, is_reached, is_unbeaten, total,
+}
 
 pub data Market { prices: List<i16>, surpluses: List<Int>, ceiling: Int }
 
@@ -23,9 +25,15 @@ spec fn is_at_least_best(surplus: Int, row: [i16], prices: [i16]) -> Bool {
     and every student in 0..row.size { row[student] - prices[student] <= surplus }
 }
 
+pub spec fn is_at_most_best(surplus: Int, row: [i16], prices: [i16]) -> Bool {
+  surplus <= 0
+    or any student in 0..min(row.size, prices.size) { surplus <= row[student] - prices[student] }
+}
+
 pub fn Market.new(weights: Weights, prices: [i16]) -> Market {
   require prices.size == weights.student_count, prices.all(price => price >= 0)
-  claim result.covers(weights)
+  claim result.covers(weights) and result.prices == prices
+  claim every sheet, row in weights.rows { is_at_most_best(result.surpluses[sheet], row, prices) }
 
   surpluses = weights.rows.map(row => best_surplus(row, prices))
   Market { prices, surpluses, ceiling: surpluses.sum() + prices.sum(price => Int(price)) }
@@ -33,7 +41,7 @@ pub fn Market.new(weights: Weights, prices: [i16]) -> Market {
 
 fn best_surplus(row: [i16], prices: [i16]) -> Int {
   require row.size == prices.size
-  claim is_at_least_best(result, row, prices)
+  claim is_at_least_best(result, row, prices) and is_at_most_best(result, row, prices)
 
   var best: i32 = 0
   for student, points in row { best = max(best, i32(points) - prices[student]) }
@@ -46,9 +54,24 @@ pub fn Market.regret(self, weights: Weights, sheet: Size, owner: Owner) -> Int {
   @surpluses[sheet] - (weights.points(sheet, owner) - price)
 }
 
+// The ceiling, less this sheet's regret at this owner.
+pub spec fn Market.bound(self, weights: Weights, sheet: Size, owner: Owner) -> Int {
+  if sheet >= min(@surpluses.size, weights.rows.size) { return @ceiling }
+  @ceiling - @surpluses[sheet] + earned(weights.rows[sheet], owner) - earned(@prices, owner)
+}
+
+// Each of this sheet's bounds that's above the floor is the total of a real assignment.
+pub spec fn Market.is_exact_above(self, weights: Weights, sheet: Size, floor: Int) -> Bool {
+  every owner: Owner {
+    bound = @bound(weights, sheet, owner)
+    if weights.knows(owner) and bound > floor { is_reached(weights, sheet, owner, bound) }
+  }
+}
+
 // No assignment that gives this sheet to this owner has a greater total than the result.
 pub fn Market.ceiling_with(self, weights: Weights, sheet: Size, owner: Owner) -> Int {
   proved require @covers(weights) and sheet < weights.rows.size
+  claim result == @bound(weights, sheet, owner)
   claim every owners: [Owner] {
     if is_assignment(weights, owners) and owners[sheet] == owner {
       total(weights.rows, owners) <= result
@@ -72,13 +95,14 @@ pub proof fn ceiling_is_unbeaten(market: Market, weights: Weights) {
   }
 }
 
-proof fn total_is_under_ceiling(market: Market, weights: Weights, owners: [Owner], sheet: Size) {
+pub proof fn total_is_under_ceiling(
+  market: Market,
+  weights: Weights,
+  owners: [Owner],
+  sheet: Size,
+) {
   require market.covers(weights), is_assignment(weights, owners), sheet < owners.size
-  claim total(weights.rows, owners)
-    <= market.ceiling
-      - market.surpluses[sheet]
-      + earned(weights.rows[sheet], owners[sheet])
-      - earned(market.prices, owners[sheet])
+  claim total(weights.rows, owners) <= market.bound(weights, sheet, owners[sheet])
 
   total_is_under_surpluses(market, weights, owners, sheet)
   each_price_is_paid_once(market.prices, owners)

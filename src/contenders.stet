@@ -42,8 +42,7 @@ pub fn standings(weights: Weights, margin: Margin) -> Standings {
     // The clearing prices settle most sheets, and the rest get prices of their own.
     var found = not_ruled_out(clearing, weights, best, best_total, sheet, margin)
     if found.size > 1 {
-      exact =
-        Market(weights, prices.prices_against(weights, best, clearing, sheet, Int(margin) + 1))
+      exact = prices.market_against(weights, best, clearing, sheet, Int(margin) + 1)
       found = not_ruled_out(exact, weights, best, best_total, sheet, margin)
     }
 

@@ -1,7 +1,9 @@
-// Finds prices that make the ceilings exact. Nothing is proved about them, and nothing has to be:
-// poor prices would hold more sheets, but could never let a doubtful one through.
-import ./assignment { Owner, Weights }
-import ./ceilings { Market }
+// Finds prices that make the ceilings exact. Poor prices could never let a doubtful sheet through,
+// but would hold others needlessly.
+part proofs/prices
+
+import ./assignment { Owner, Weights, earned, is_one_to_one, is_reached }
+import ./ceilings { Market, is_at_most_best }
 import ./chains { Vacancy }
 
 // The lowest prices at which every sheet is content with its owner in the best assignment. At these
@@ -30,19 +32,23 @@ pub fn clearing_prices(weights: Weights, best: [Owner]) -> List<i16> {
 
 // Adds to each clearing price what the other sheets would lose by making room there for this one.
 // That makes this sheet's ceilings exact, wherever they're less than `limit` below the best total.
-pub fn prices_against(
+pub fn market_against(
   weights: Weights,
   best: [Owner],
   clearing: Market,
   sheet: Size,
   limit: Int,
-) -> List<i16> {
+) -> Market {
   proved require Vacancy { weights, best, clearing, leaving: sheet }.is_valid() and limit > 0
+  claim result.covers(weights) and result.is_exact_above(weights, sheet, clearing.ceiling - limit)
 
   losses = chains.losses_to_make_room(weights, best, clearing, sheet, limit)
   nobody = weights.student_count
-  List.filled_by(
+  raised = List.filled_by(
     nobody,
     student => i16(clearing.prices[student] + losses[student] - losses[nobody]),
   )
+  market = Market(weights, raised)
+  proof raising_is_exact(Vacancy { weights, best, clearing, leaving: sheet }, losses, limit, market)
+  market
 }
