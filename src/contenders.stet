@@ -1,5 +1,7 @@
 // Finds every owner that each sheet has in an assignment that's nearly as good as the best.
-import ./assignment { Owner, Weights, best_assignment, is_assignment, is_unbeaten, total }
+import ./assignment {
+  Owner, Weights, best_assignment, is_assignment, is_reached, is_unbeaten, total,
+}
 import ./ceilings { Market }
 import ./prices
 
@@ -32,6 +34,10 @@ pub fn standings(weights: Weights, margin: Margin) -> Standings {
     misses_none(result.contenders[sheet], weights, result.best, sheet, margin)
   }
 
+  claim every sheet in 0..weights.rows.size {
+    invents_none(result.contenders[sheet], weights, result.best, sheet, margin)
+  }
+
   best = best_assignment(weights)
   clearing = confirm_best(weights, best)
   best_total = clearing.ceiling
@@ -44,8 +50,14 @@ pub fn standings(weights: Weights, margin: Margin) -> Standings {
     if found.size > 1 {
       exact = prices.market_against(weights, best, clearing, sheet, Int(margin) + 1)
       found = not_ruled_out(exact, weights, best, best_total, sheet, margin)
+    } else {
+      // The one that's left is the sheet's owner in the best assignment.
+      proof ceilings.total_is_under_ceiling(clearing, weights, best, sheet)
+      prove includes(found, best[sheet])
+      prove is_reached(weights, sheet, best[sheet], best_total)
     }
 
+    prove invents_none(found, weights, best, sheet, margin)
     contenders.push(found)
   }
 
@@ -80,6 +92,20 @@ pub spec fn misses_none(
   }
 }
 
+// Each contender is listed once, and gets this sheet in a nearly as good assignment.
+pub spec fn invents_none(
+  contenders: [Contender],
+  weights: Weights,
+  best: [Owner],
+  sheet: Size,
+  margin: Margin,
+) -> Bool {
+  contenders.all_distinct(contender => contender.owner) and every contender in contenders {
+    contender.behind <= margin
+      and is_reached(weights, sheet, contender.owner, total(weights.rows, best) - contender.behind)
+  }
+}
+
 fn not_ruled_out(
   market: Market,
   weights: Weights,
@@ -91,6 +117,12 @@ fn not_ruled_out(
   proved require market.covers(weights) and sheet < weights.rows.size
   proved require best_total == total(weights.rows, best)
   claim misses_none(result, weights, best, sheet, margin)
+  claim result.all_distinct(contender => contender.owner)
+  claim every contender in result {
+    weights.knows(contender.owner)
+      and contender.behind == best_total - market.bound(weights, sheet, contender.owner)
+      and contender.behind <= margin
+  }
 
   var found = List<Contender>()
   behind_with_nobody = best_total - market.ceiling_with(weights, sheet, none)
@@ -99,6 +131,10 @@ fn not_ruled_out(
   }
 
   for student in 0..weights.student_count {
+    invariant every contender in found {
+      if contender.owner is some(earlier) { earlier < student }
+    }
+
     invariant every rival: [Owner] {
       if is_nearly_as_good(weights, rival, best, margin) {
         includes(found, rival[sheet]) or rival[sheet] is some(later) and later >= student

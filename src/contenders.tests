@@ -24,7 +24,6 @@ test "a solver's answer that isn't the best stops the program" {
   expect tasks.isolated(() => confirm_best(weights, worse).ceiling) fails tasks.StopReport { .. }
 }
 
-// The proof says that no contender is missed. This also shows that none is listed needlessly.
 test "the contenders are just those that trying every assignment finds" (
   sheets: SmallCount,
   students: SmallCount,

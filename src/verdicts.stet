@@ -1,6 +1,8 @@
 // Decides which sheets are matched, which are held, and who was absent.
 import ./assignment { Owner, Weights, is_assignment, total }
-import ./contenders { Contender, Margin, Standings, includes, is_nearly_as_good, misses_none }
+import ./contenders {
+  Contender, Margin, Standings, includes, invents_none, is_nearly_as_good, misses_none,
+}
 
 pub type Verdict = matched(student: Size) | held(List<Contender>)
 
@@ -33,6 +35,42 @@ pub spec fn Decision.allows(self, owners: [Owner]) -> Bool {
     and every student in @absent { not owners.has(student) }
 }
 
+// Some nearly as good assignment gives this sheet to this owner.
+pub spec fn may_go_to(weights: Weights, margin: Margin, sheet: Size, owner: Owner) -> Bool {
+  any rival: [Owner] {
+    is_nearly_best(weights, rival, margin) and sheet < rival.size and rival[sheet] == owner
+  }
+}
+
+// They all give it to this student.
+pub spec fn must_go_to(weights: Weights, margin: Margin, sheet: Size, student: Size) -> Bool {
+  every rival: [Owner] {
+    if is_nearly_best(weights, rival, margin) { sheet < rival.size and rival[sheet] == student }
+  }
+}
+
+// All that the nearly as good assignments agree on is decided, and nothing else is. A held sheet's
+// contenders are just the owners that they give it.
+pub spec fn Decision.is_exact(self, weights: Weights, margin: Margin) -> Bool {
+  @verdicts.size == weights.rows.size
+    and (every sheet, verdict in @verdicts { verdict.is_exact(weights, margin, sheet) })
+    and every student in 0..weights.student_count {
+      @absent.has(student)
+        == every sheet in 0..@verdicts.size { not may_go_to(weights, margin, sheet, student) }
+    }
+}
+
+pub spec fn Verdict.is_exact(self, weights: Weights, margin: Margin, sheet: Size) -> Bool {
+  (every student: Size {
+    (self == :matched(student)) == must_go_to(weights, margin, sheet, student)
+  })
+    and if self is :held(found) {
+      every owner: Owner {
+        includes(found, owner) == may_go_to(weights, margin, sheet, owner)
+      }
+    }
+}
+
 pub fn decide(weights: Weights, margin: Margin) -> Decision {
   claim result.verdicts.size == weights.rows.size
 
@@ -49,6 +87,9 @@ pub fn decide(weights: Weights, margin: Margin) -> Decision {
     if is_nearly_best(weights, rival, margin) { result.allows(rival) }
   }
 
+  // No sheet is held needlessly, and no absence is overlooked.
+  claim result.is_exact(weights, margin)
+
   // A sheet is never matched only because the student is the last one left.
   claim every sheet, verdict in result.verdicts {
     if verdict is :matched(student) { weights.rows[sheet][student] > margin }
@@ -59,6 +100,8 @@ pub fn decide(weights: Weights, margin: Margin) -> Decision {
   decision = Decision { verdicts, absent: uncontested(standings.contenders, weights.student_count) }
   prove every rival: [Owner] {
     if is_nearly_as_good(weights, rival, standings.best, margin) { decision.allows(rival) }
+  } by {
+    prove every sheet, owner in rival { includes(standings.contenders[sheet], owner) }
   }
 
   // Giving the sheet to nobody is a rival too, and it's behind by just that sheet's points.
@@ -68,21 +111,41 @@ pub fn decide(weights: Weights, margin: Margin) -> Decision {
     assignment.moving_changes_total(weights, standings.best, sheet, none)
   }
 
+  // The contenders are exact, and the verdicts and the absences are read from them.
+  prove is_nearly_best(weights, standings.best, margin)
+  prove every sheet, found in standings.contenders {
+    every owner: Owner {
+      includes(found, owner) == may_go_to(weights, margin, sheet, owner)
+    }
+  } by {
+    contenders_are_exact(found, weights, standings.best, sheet, margin)
+  }
+
+  prove every sheet, verdict in decision.verdicts { verdict.is_exact(weights, margin, sheet) } by {
+    verdict_is_exact(verdict, standings.contenders[sheet], weights, standings.best, sheet, margin)
+  }
+
   decision
 }
 
 fn verdict_for(found: [Contender]) -> Verdict {
-  claim if result is :matched(student) {
-    every contender in found { contender.owner == student }
-  }
+  claim follows_from(result, found)
 
   if found is [only] and only.owner is some(student) { :matched(student) } else { :held(found) }
 }
 
+spec fn follows_from(verdict: Verdict, found: [Contender]) -> Bool {
+  match verdict {
+    :matched(student) => found.size == 1 and found[0].owner == student
+    :held(listed) => listed == found and (found.size != 1 or found[0].owner is none)
+  }
+}
+
 // The students who are a contender for no sheet.
 fn uncontested(by_sheet: [List<Contender>], student_count: Size) -> List<Size> {
-  claim every student in result {
-    every found in by_sheet { not includes(found, student) }
+  claim every student in result { student < student_count }
+  claim every student in 0..student_count {
+    result.has(student) == every found in by_sheet { not includes(found, student) }
   }
 
   var students = List<Size>()
@@ -93,4 +156,52 @@ fn uncontested(by_sheet: [List<Contender>], student_count: Size) -> List<Size> {
   }
 
   students
+}
+
+proof fn contenders_are_exact(
+  found: [Contender],
+  weights: Weights,
+  best: [Owner],
+  sheet: Size,
+  margin: Margin,
+) {
+  require is_assignment(weights, best), assignment.is_unbeaten(weights, total(weights.rows, best))
+  require misses_none(found, weights, best, sheet, margin)
+  require invents_none(found, weights, best, sheet, margin)
+  claim every owner: Owner {
+    includes(found, owner) == may_go_to(weights, margin, sheet, owner)
+  }
+
+  prove every rival: [Owner] {
+    is_nearly_best(weights, rival, margin) == is_nearly_as_good(weights, rival, best, margin)
+  }
+
+  prove every contender in found { may_go_to(weights, margin, sheet, contender.owner) }
+}
+
+proof fn verdict_is_exact(
+  verdict: Verdict,
+  found: [Contender],
+  weights: Weights,
+  best: [Owner],
+  sheet: Size,
+  margin: Margin,
+) {
+  require is_nearly_best(weights, best, margin), sheet < weights.rows.size
+  require follows_from(verdict, found), found.all_distinct(contender => contender.owner)
+  require every owner: Owner {
+    includes(found, owner) == may_go_to(weights, margin, sheet, owner)
+  }
+
+  claim verdict.is_exact(weights, margin, sheet)
+
+  prove may_go_to(weights, margin, sheet, best[sheet])
+  prove every contender in found { may_go_to(weights, margin, sheet, contender.owner) }
+  prove every rival: [Owner] {
+    if is_nearly_best(weights, rival, margin) { includes(found, rival[sheet]) }
+  } by {
+    prove may_go_to(weights, margin, sheet, rival[sheet])
+  }
+
+  prove if found.size > 1 { found[0].owner != found[1].owner }
 }
