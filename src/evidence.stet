@@ -24,14 +24,44 @@ pub table RoomFit | points: i16 {
 
 pub data Evidence { number: Points, name: Points, room: RoomFit }
 
-pub fn contradicts(points: Points) -> Bool { points == contradiction }
+pub fn contradicts(points: Points) -> Bool {
+  claim result == (points <= -35)
 
-pub fn Evidence.weight(self) -> i16 { enrolled_points + @number + @name + @room.points }
+  points == contradiction
+}
+
+// The sum, as README.md gives it.
+pub spec fn Evidence.sum(self) -> Int {
+  10 + @number + @name + match @room {
+    :same => 3
+    :unknown => 0
+    :different => -10
+  }
+}
+
+pub fn Evidence.weight(self) -> i16 {
+  claim result == @sum()
+
+  enrolled_points + @number + @name + @room.points
+}
 
 // The roster, prepared for comparing with many sheets.
 pub type Class { pub readonly numbers: Numbers, names: List<Name>, rooms: List<Text?> }
+  claim @names.size == @rooms.size
+
+pub spec fn Class.size(self) -> Int { @names.size }
 
 pub fn Class.new(roster: Roster) -> Class {
+  // Each student keeps their position.
+  claim result.size() == roster.students.size
+  claim identical(
+    result.numbers,
+    Numbers(roster.width, roster.students.map(student => student.digits())),
+  )
+  claim every at, student in roster.students {
+    result.names[at] == Name(student.name) and result.rooms[at] == room_key(student.room)
+  }
+
   Class {
     numbers: Numbers(roster.width, roster.students.map(student => student.digits())),
     names: roster.students.map(student => Name(student.name)),
@@ -41,9 +71,15 @@ pub fn Class.new(roster: Roster) -> Class {
 
 // The evidence that this sheet is each student's.
 pub fn Class.weigh(self, sheet: Sheet) -> List<Evidence> {
+  claim result.size == @size()
+  claim every student, found in result {
+    found.number == temper(@numbers.fits(sheet.columns))[student]
+      and found.name == temper(@name_fits(sheet.name))[student]
+      and found.room == room_fit(room_key(sheet.room), @rooms[student])
+  }
+
   by_number = temper(@numbers.fits(sheet.columns))
-  reading = names.read(sheet.name)
-  by_name = temper(@names.map(name => if reading is some(letters) { name.fit(letters) } else { 0 }))
+  by_name = temper(@name_fits(sheet.name))
   room = room_key(sheet.room)
   List.filled_by(@rooms.size, student => {
     Evidence {
@@ -54,9 +90,33 @@ pub fn Class.weigh(self, sheet: Sheet) -> List<Evidence> {
   })
 }
 
+fn Class.name_fits(self, written: Str) -> List<Int> {
+  claim result.size == @names.size
+  claim every student, fit in result {
+    fit == if names.read(written) is some(reading) { @names[student].fit(reading) } else { 0 }
+  }
+
+  reading = names.read(written) else return List.filled(@names.size, 0)
+  @names.map(name => name.fit(reading))
+}
+
 // Lowers all the fits together until the best is in range, which keeps the gaps between close
 // rivals. Cutting each one off would make a long name tie with its misspellings.
 fn temper(fits: [Int]) -> List<Points> {
+  claim result.size == fits.size
+
+  // Nobody is raised, except to the lowest points that there are.
+  claim every student, points in result { points <= max(fits[student], -35) }
+
+  // The gap between two students is kept, unless the worse one conflicts.
+  claim every student, points in result {
+    every rival, fit in fits {
+      if fit >= fits[student] {
+        result[rival] >= points and (points == -35 or result[rival] - points == fit - fits[student])
+      }
+    }
+  }
+
   best = fits.max() else return []
   excess = max(best - strongest, 0)
   fits.map(fit => Points(max(fit - excess, contradiction)))

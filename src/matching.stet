@@ -10,17 +10,35 @@ import ./verdicts { Decision, is_nearly_best }
 pub const default_margin: Margin = 20
 
 // `evidence` and `weights` have a row for each sheet and a column for each student.
-pub data Findings {
-  roster: Roster,
-  scan: Scan,
-  margin: Margin,
-  class: Class,
-  evidence: List<List<Evidence>>,
-  weights: Weights,
-  decision: Decision,
+pub type Findings {
+  pub readonly roster: Roster,
+  pub readonly scan: Scan,
+  pub readonly margin: Margin,
+  pub readonly class: Class,
+  pub readonly evidence: List<List<Evidence>>,
+  pub readonly weights: Weights,
+  pub readonly decision: Decision,
+}
+  claim @weights.rows.size == @scan.sheets.size and @weights.student_count == @roster.students.size
+  claim @decision.is_consistent(@scan.sheets.size, @roster.students.size)
+
+  // The decision is made on the same evidence that the reasons describe.
+  claim are_sums(@weights, @evidence)
+
+pub spec fn are_sums(weights: Weights, evidence: [List<Evidence>]) -> Bool {
+  evidence.size == weights.rows.size and every sheet, row in weights.rows {
+    evidence[sheet].size == row.size
+      and every student, points in row { points == evidence[sheet][student].sum() }
+  }
 }
 
 pub fn match_sheets(roster: Roster, scan: Scan, margin: Margin) -> Findings {
+  claim result.roster == roster and result.scan == scan and result.margin == margin
+
+  // Each sheet is weighed by itself, against this roster.
+  claim identical(result.class, Class(roster))
+  claim every at, sheet in scan.sheets { result.evidence[at] == result.class.weigh(sheet) }
+
   // Each sheet has just one verdict.
   claim result.decision.verdicts.size == scan.sheets.size
 
@@ -36,6 +54,16 @@ pub fn match_sheets(roster: Roster, scan: Scan, margin: Margin) -> Findings {
   // Every nearly as good assignment agrees with the matches and the absences.
   claim every rival: [Owner] {
     if is_nearly_best(result.weights, rival, margin) { result.decision.allows(rival) }
+  }
+
+  // And all that they agree on is decided.
+  claim result.decision.is_exact(result.weights, margin)
+
+  // No sheet is matched on its room alone, unless the margin was narrowed.
+  claim every sheet, verdict in result.decision.verdicts {
+    if margin >= 20 and verdict is :matched(student) {
+      result.evidence[sheet][student].name > 0 or result.evidence[sheet][student].number > 0
+    }
   }
 
   // Nobody gets a sheet whose name or number contradicts theirs, unless the margin was narrowed.

@@ -17,6 +17,17 @@ pub fn Verdict.leaves_room_for(self, student: Size) -> Bool {
 // There's one verdict for each sheet.
 pub data Decision { verdicts: List<Verdict>, absent: List<Size> }
 
+// Each sheet has a verdict, no student has two sheets, and nobody who has one is absent.
+pub spec fn Decision.is_consistent(self, sheet_count: Int, student_count: Int) -> Bool {
+  @verdicts.size == sheet_count and every sheet, verdict in @verdicts {
+    if verdict is :matched(student) {
+      student < student_count
+        and not @absent.has(student)
+        and every other in 0..sheet { @verdicts[other] != verdict }
+    }
+  }
+}
+
 // No assignment beats this one by more than the margin.
 pub spec fn is_nearly_best(weights: Weights, rival: [Owner], margin: Margin) -> Bool {
   is_assignment(weights, rival) and every other: [Owner] {
@@ -72,15 +83,7 @@ pub spec fn Verdict.is_exact(self, weights: Weights, margin: Margin, sheet: Size
 }
 
 pub fn decide(weights: Weights, margin: Margin) -> Decision {
-  claim result.verdicts.size == weights.rows.size
-
-  // No student receives two sheets.
-  claim every sheet, verdict in result.verdicts {
-    if verdict is :matched(student) {
-      student < weights.student_count
-        and every other in 0..sheet { result.verdicts[other] != verdict }
-    }
-  }
+  claim result.is_consistent(weights.rows.size, weights.student_count)
 
   // Nothing is decided that a nearly as good assignment would have otherwise.
   claim every rival: [Owner] {
