@@ -1,0 +1,224 @@
+// A scanner may sort its file by score, so the order of the sheets mustn't break a tie. The solver
+// does break ties by order, but only what all nearly as good assignments agree on is decided.
+import ./assignment { Owner, Weights, is_assignment, total }
+import ./contenders { Margin, includes }
+import ./matching { Findings, match_sheets }
+import ./roster { Roster }
+import ./scan { Scan }
+import ./verdicts { Decision, is_nearly_best, may_go_to, must_go_to }
+
+// Any order can be reached by swapping two sheets at a time.
+pub proof fn order_is_ignored(
+  roster: Roster,
+  scan: Scan,
+  other: Scan,
+  margin: Margin,
+  a: Size,
+  b: Size,
+) {
+  require is_swap(other.sheets, scan.sheets, a, b)
+  claim if match_sheets(roster, scan, margin) returns first
+      and match_sheets(roster, other, margin) returns second {
+    agree(first.decision, second.decision, roster.students.size, a, b)
+  }
+
+  if match_sheets(roster, scan, margin) returns first
+      and match_sheets(roster, other, margin) returns second {
+    prove is_swap(second.evidence, first.evidence, a, b)
+    rows_follow_evidence(first, second, a, b)
+    decisions_agree(first.weights, second.weights, first.decision, second.decision, margin, a, b)
+  }
+}
+
+// A sheet that was scanned twice is held both times.
+pub proof fn twins_are_held(roster: Roster, scan: Scan, margin: Margin, a: Size, b: Size) {
+  require a < b < scan.sheets.size
+  require scan.sheets[a].name == scan.sheets[b].name, scan.sheets[a].room == scan.sheets[b].room
+  require scan.sheets[a].columns == scan.sheets[b].columns
+  claim if match_sheets(roster, scan, margin) returns found {
+    found.decision.verdicts[a] is :held(_) and found.decision.verdicts[b] is :held(_)
+  }
+
+  if match_sheets(roster, scan, margin) returns found {
+    prove found.evidence[a] == found.evidence[b]
+    rows_follow_evidence(found, found, a, b)
+    decisions_agree(found.weights, found.weights, found.decision, found.decision, margin, a, b)
+  }
+}
+
+// The same students are absent, and each sheet has the same match or the same contenders.
+spec fn agree(first: Decision, second: Decision, student_count: Size, a: Size, b: Size) -> Bool {
+  second.verdicts.size == first.verdicts.size
+    and max(a, b) < first.verdicts.size
+    and (every student in 0..student_count {
+      first.absent.has(student) == second.absent.has(student)
+    })
+    and every sheet, verdict in first.verdicts {
+      is_alike(verdict, second.verdicts[swapped(sheet, a, b)])
+    }
+}
+
+spec fn is_alike(first: verdicts.Verdict, second: verdicts.Verdict) -> Bool {
+  match first {
+    :matched(_) => second == first
+    :held(found) => second is :held(others)
+      and every owner: Owner { includes(found, owner) == includes(others, owner) }
+  }
+}
+
+spec fn swapped(at: Size, a: Size, b: Size) -> Size {
+  if at == a { b } else if at == b { a } else { at }
+}
+
+spec fn is_swap<T: Exact + Equal>(after: [T], before: [T], a: Size, b: Size) -> Bool {
+  after.size == before.size
+    and max(a, b) < before.size
+    and after[a] == before[b]
+    and after[b] == before[a]
+    and every at in 0..before.size { at == a or at == b or after[at] == before[at] }
+}
+
+proof fn rows_follow_evidence(first: Findings, second: Findings, a: Size, b: Size) {
+  require is_swap(second.evidence, first.evidence, a, b)
+  claim is_swap(second.weights.rows, first.weights.rows, a, b)
+}
+
+proof fn decisions_agree(
+  weights: Weights,
+  other: Weights,
+  first: Decision,
+  second: Decision,
+  margin: Margin,
+  a: Size,
+  b: Size,
+) {
+  require is_swap(other.rows, weights.rows, a, b), other.student_count == weights.student_count
+  require first.is_exact(weights, margin), second.is_exact(other, margin)
+  claim agree(first, second, weights.student_count, a, b)
+
+  prove every student in 0..weights.student_count {
+    first.absent.has(student) == second.absent.has(student)
+  } by {
+    absence_carries_over(weights, other, first, second, margin, a, b, student)
+    absence_carries_over(other, weights, second, first, margin, a, b, student)
+  }
+
+  prove every sheet, verdict in first.verdicts {
+    is_alike(verdict, second.verdicts[swapped(sheet, a, b)])
+  } by {
+    chances_carry_over(weights, other, margin, a, b, sheet)
+    chances_carry_over(other, weights, margin, a, b, swapped(sheet, a, b))
+    prove verdict.is_exact(weights, margin, sheet)
+    prove second.verdicts[swapped(sheet, a, b)].is_exact(other, margin, swapped(sheet, a, b))
+  }
+}
+
+proof fn absence_carries_over(
+  weights: Weights,
+  other: Weights,
+  first: Decision,
+  second: Decision,
+  margin: Margin,
+  a: Size,
+  b: Size,
+  student: Size,
+) {
+  require is_swap(other.rows, weights.rows, a, b), other.student_count == weights.student_count
+  require first.is_exact(weights, margin), second.is_exact(other, margin)
+  require student < weights.student_count
+  claim if second.absent.has(student) { first.absent.has(student) }
+
+  if second.absent.has(student) {
+    prove every sheet in 0..weights.rows.size {
+      not may_go_to(weights, margin, sheet, student)
+    } by {
+      prove not may_go_to(other, margin, swapped(sheet, a, b), student)
+      chances_carry_over(weights, other, margin, a, b, sheet)
+    }
+  }
+}
+
+proof fn chances_carry_over(
+  weights: Weights,
+  other: Weights,
+  margin: Margin,
+  a: Size,
+  b: Size,
+  sheet: Size,
+) {
+  require is_swap(other.rows, weights.rows, a, b), other.student_count == weights.student_count
+  require sheet < weights.rows.size
+  claim every owner: Owner {
+    if may_go_to(weights, margin, sheet, owner) {
+      may_go_to(other, margin, swapped(sheet, a, b), owner)
+    }
+  }
+
+  claim every student: Size {
+    if must_go_to(other, margin, swapped(sheet, a, b), student) {
+      must_go_to(weights, margin, sheet, student)
+    }
+  }
+
+  prove every rival: [Owner] {
+    if is_nearly_best(weights, rival, margin) {
+      may_go_to(other, margin, swapped(sheet, a, b), rival[sheet])
+    }
+  } by {
+    rival_carries_over(weights, other, margin, rival, a, b)
+  }
+}
+
+spec fn exchanged(owners: [Owner], a: Size, b: Size) -> [Owner] {
+  if max(a, b) >= owners.size { return owners }
+  owners.with_item_at(a, owners[b]).with_item_at(b, owners[a])
+}
+
+proof fn rival_carries_over(
+  weights: Weights,
+  other: Weights,
+  margin: Margin,
+  rival: [Owner],
+  a: Size,
+  b: Size,
+) {
+  require is_swap(other.rows, weights.rows, a, b), other.student_count == weights.student_count
+  require is_nearly_best(weights, rival, margin)
+  claim is_nearly_best(other, exchanged(rival, a, b), margin)
+
+  assignment_carries_over(weights, other, rival, a, b)
+  prove every owners: [Owner] {
+    if is_assignment(other, owners) {
+      total(other.rows, owners) - margin <= total(weights.rows, rival)
+    }
+  } by {
+    assignment_carries_over(other, weights, owners, a, b)
+  }
+}
+
+proof fn assignment_carries_over(
+  weights: Weights,
+  other: Weights,
+  owners: [Owner],
+  a: Size,
+  b: Size,
+) {
+  require is_swap(other.rows, weights.rows, a, b), other.student_count == weights.student_count
+  require is_assignment(weights, owners)
+  claim is_assignment(other, exchanged(owners, a, b))
+  claim total(other.rows, exchanged(owners, a, b)) == total(weights.rows, owners)
+
+  rest = owners.with_item_at(a, none).with_item_at(b, none)
+  same_points_add_up(weights.rows, other.rows, rest)
+  assignment.moving_changes_total(weights, owners, a, none)
+  assignment.moving_changes_total(weights, owners.with_item_at(a, none), b, none)
+  assignment.moving_changes_total(other, rest, a, owners[b])
+  assignment.moving_changes_total(other, rest.with_item_at(a, owners[b]), b, owners[a])
+  prove rest.with_item_at(a, owners[b]).with_item_at(b, owners[a]) == exchanged(owners, a, b)
+}
+
+proof fn same_points_add_up(rows: [List<i16>], others: [List<i16>], owners: [Owner]) {
+  require owners.size <= rows.size, others.size == rows.size
+  require every sheet, owner in owners { owner is none or rows[sheet] == others[sheet] }
+  claim total(rows, owners) == total(others, owners)
+}
