@@ -15,6 +15,14 @@ const clue_points = 10
 // called absent, so they're told apart from those whom a held sheet really points to.
 pub fn status(findings: Findings, student: Size) -> Status {
   claim (result == :absent) == findings.decision.absent.has(student)
+  claim (result == :matched) == findings.decision.verdicts.has(:matched(student))
+  claim if result == :undecided or result == :likely_absent {
+    (result == :undecided) == any sheet, verdict in findings.decision.verdicts {
+      verdict.leaves_room_for(student)
+        and (findings.evidence[sheet][student].number >= 10
+          or findings.evidence[sheet][student].name >= 10)
+    }
+  }
 
   if findings.decision.absent.has(student) { return :absent }
   if findings.decision.verdicts.has(:matched(student)) { return :matched }
@@ -36,6 +44,11 @@ pub fn possible_labels(findings: Findings, student: Size) -> List<Text> {
 }
 
 fn possible_sheets(findings: Findings, student: Size) -> List<Size> {
+  claim every sheet in result { sheet < findings.decision.verdicts.size }
+  claim every sheet, verdict in findings.decision.verdicts {
+    result.has(sheet) == verdict.leaves_room_for(student)
+  }
+
   var sheets = List<Size>()
   for sheet, verdict in findings.decision.verdicts {
     if verdict.leaves_room_for(student) { sheets.push(sheet) }

@@ -1,21 +1,91 @@
 // The findings as CSV, to join with the scores by sheet or with a gradebook by student number.
 import csv
 import ./attendance
+import ./listings { is_match, times_listed }
 import ./matching { Findings }
 import ./reasons
 
-// There's a row for each sheet, and then one for each student without a match. Only a match has
-// both a sheet and a number, so a join can't credit anyone with a held sheet.
+const header: List<Text> = ["status", "sheet", "number", "name", "reasons", "candidates"]
+
 pub fn render(findings: Findings) -> Text {
-  students = findings.roster.students
+  // A CSV reader gets just these rows back, whatever is in their cells.
+  claim csv.is_written_table(result, all_rows(findings), ',', true)
+
+  rows = all_rows(findings)
   var out = csv.Writer.for_people(',', line_ending: :lf)
-  out.write_row(["status", "sheet", "number", "name", "reasons", "candidates"])
+  for at, row in rows {
+    invariant out.escapes_formulas() and out.separator_byte() == ','
+    invariant csv.is_written_table(out.pending_text(), rows[..at], ',', true)
+
+    spec before = out.pending_text()
+    out.write_row(row)
+    proof csv.written_table_grows(out.pending_text(), before, rows, at, out)
+  }
+
+  out.take_text()
+}
+
+// There's a row for each sheet, and then one for each student without a match.
+fn all_rows(findings: Findings) -> List<List<Text>> {
+  claim result.size > 0 and result[0] == header
+  claim every row in result { row.size == header.size }
+  claim every row in result[1..] { is_true(findings, row) }
+
+  // Each sheet is listed once, and so is each student.
+  claim every sheet in findings.scan.sheets { times_listed(result[1..], 1, sheet.label) == 1 }
+  claim every student in findings.roster.students {
+    times_listed(result[1..], 2, student.number) == 1
+  }
+
+  var rows: List<List<Text>> = [header]
+  rows.append(sheet_rows(findings))
+  rows.append(student_rows(findings))
+  rows
+}
+
+// Only a match has both a sheet and a number, so a join can't credit anyone with a held sheet.
+spec fn is_true(findings: Findings, row: [Text]) -> Bool {
+  [status, label, number, name, _, _] = row else return false
+  if status == "matched" { return is_match(findings, label, number, name) }
+  if status == "inspect" {
+    return number == "" and any sheet, verdict in findings.decision.verdicts {
+      verdict is :held(_) and label == findings.scan.sheets[sheet].label
+    }
+  }
+
+  label == "" and any at, student in findings.roster.students {
+    number == student.number
+      and name == student.name
+      and not findings.decision.verdicts.has(:matched(at))
+      and (status == "absent") == findings.decision.absent.has(at)
+  }
+}
+
+fn sheet_rows(findings: Findings) -> List<List<Text>> {
+  claim every row in result { is_true(findings, row) }
+  claim every sheet in findings.scan.sheets { times_listed(result, 1, sheet.label) == 1 }
+  claim every at, student in findings.roster.students {
+    times_listed(result, 2, student.number) == Int(findings.decision.verdicts.has(:matched(at)))
+  }
+
+  students = findings.roster.students
+  var rows = List<List<Text>>()
   for sheet, verdict in findings.decision.verdicts {
+    invariant every row in rows { is_true(findings, row) }
+    invariant every at, each in findings.scan.sheets {
+      times_listed(rows, 1, each.label) == Int(at < sheet)
+    }
+
+    invariant every at, student in students {
+      times_listed(rows, 2, student.number)
+        == Int(findings.decision.verdicts[..sheet].has(:matched(at)))
+    }
+
     label = findings.scan.sheets[sheet].label
     match verdict {
       :matched(student) => {
         why = reasons.for_match(findings, sheet, student)
-        out.write_row(["matched", label, students[student].number, students[student].name, why, ""])
+        rows.push(["matched", label, students[student].number, students[student].name, why, ""])
       }
       :held(contenders) => {
         why = reasons.for_holding(findings, sheet, contenders)
@@ -23,17 +93,35 @@ pub fn render(findings: Findings) -> Text {
           if contender.owner is some(student) { Text(students[student].number) } else { "nobody" }
         })
 
-        out.write_row(["inspect", label, "", "", why, candidates.join("; ")])
+        rows.push(["inspect", label, "", "", why, candidates.join("; ")])
       }
     }
   }
 
-  for at, student in students {
+  rows
+}
+
+fn student_rows(findings: Findings) -> List<List<Text>> {
+  claim every row in result { is_true(findings, row) }
+  claim every sheet in findings.scan.sheets { times_listed(result, 1, sheet.label) == 0 }
+  claim every at, student in findings.roster.students {
+    times_listed(result, 2, student.number) == Int(not findings.decision.verdicts.has(:matched(at)))
+  }
+
+  var rows = List<List<Text>>()
+  for at, student in findings.roster.students {
+    invariant every row in rows { is_true(findings, row) }
+    invariant every sheet in findings.scan.sheets { times_listed(rows, 1, sheet.label) == 0 }
+    invariant every other, each in findings.roster.students {
+      times_listed(rows, 2, each.number)
+        == Int(other < at and not findings.decision.verdicts.has(:matched(other)))
+    }
+
     status = attendance.status(findings, at)
     if status == :matched { continue }
     candidates = attendance.possible_labels(findings, at).join("; ")
-    out.write_row([status.words, "", student.number, student.name, "", candidates])
+    rows.push([status.words, "", student.number, student.name, "", candidates])
   }
 
-  out.take_text()
+  rows
 }

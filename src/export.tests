@@ -1,4 +1,6 @@
+import ./roster
 import ./samples
+import ./scan
 
 fn exported(lines: [Text]) -> List<List<Text>> { csv.rows(render(samples.findings(lines)), ',') }
 
@@ -16,4 +18,20 @@ test "every sheet and every student has a row" {
 
 test "a spreadsheet can't run a label as a formula" {
   expect exported(["=A1,305179,,"])[1][1] == "'=A1"
+}
+
+test "labels that a spreadsheet would trip over stay apart" {
+  labels: List<Text> = ["=A1", "'=A1", "a\"b", "a,b", "a\nb"]
+  quoted = labels.map(label => "\"{label.replace("\"", "\"\"")}\",,4 4 4 4 4 4 4 4 4 4\n")
+  sheets = scan.parse("sheet,name,digit1\n" + quoted.join(""), 1)
+  rows = csv.rows(render(matching.match_sheets(roster.parse("number,name\n1,Al"), sheets, 20)), ',')
+  expect rows[1..6].map(row => csv.unescape_formula(row[1])) == labels
+}
+
+test "all the candidates are listed, however many" {
+  class_list = roster.parse("number,name\n" + List.filled_by(7, at => "10000{at},Al\n").join(""))
+  sheets = scan.parse(samples.scan_csv(List.filled_by(6, at => "p{at},______,,")), 6)
+  rows = csv.rows(render(matching.match_sheets(class_list, sheets, 20)), ',')
+  expect rows[1][5] == "100000; 100001; 100002; 100003; 100004; 100005; 100006; nobody"
+  expect rows[7].join("|") == "likely absent||100000|Al||p0; p1; p2; p3; p4; p5"
 }

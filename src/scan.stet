@@ -2,8 +2,10 @@
 import ./bubbles { Column, Darkness }
 import ./records { Record }
 
+pub type Label = Text where it.size > 0
+
 // All that's known of a sheet. It has no score, so a score can't influence a match.
-pub data Sheet { label: Text, name: Text, room: Text, columns: List<Column> }
+pub data Sheet { label: Label, name: Text, room: Text, columns: List<Column> }
 
 pub type Scan { pub readonly sheets: List<Sheet> }
   // No sheet is listed twice, or it could go to two students.
@@ -37,8 +39,8 @@ pub fn parse(text: Str, width: Size) -> Scan {
 fn digit_heading(column: Size) -> Text { "digit{column + 1}" }
 
 fn parse_sheet(row: Record) -> Sheet {
-  [label, name, room, ..] = row.cells else panic("these columns were selected")
-  if label.is_empty() { fail row.problem("the sheet has no label") }
+  [written, name, room, ..] = row.cells else panic("these columns were selected")
+  label = Label.of(written) else fail row.problem("the sheet has no label")
   var columns = List<Column>()
   for at, cell in row.cells[3..] {
     column = parse_column(cell) else fail row.problem(

@@ -1,0 +1,17 @@
+// Terms for the claims about what the report and the CSV list.
+import ./matching { Findings }
+
+// How many of these rows have this text in this column.
+pub spec fn times_listed(rows: [List<Text>], column: Size, cell: Str) -> Int {
+  rows.count(row => column < row.size and row[column] == cell)
+}
+
+// These cells are the label of a sheet, and the number and name of the student it was matched to.
+pub spec fn is_match(findings: Findings, label: Str, number: Str, name: Str) -> Bool {
+  any sheet, verdict in findings.decision.verdicts {
+    verdict is :matched(student)
+      and label == findings.scan.sheets[sheet].label
+      and number == findings.roster.students[student].number
+      and name == findings.roster.students[student].name
+  }
+}
