@@ -1,7 +1,7 @@
 // The findings as CSV, to join with the scores by sheet or with a gradebook by student number.
 import csv
 import ./attendance
-import ./listings { is_match, times_listed }
+import ./listings { is_held, is_match, times_listed }
 import ./matching { Findings }
 import ./reasons
 
@@ -47,12 +47,7 @@ fn all_rows(findings: Findings) -> List<List<Text>> {
 spec fn is_true(findings: Findings, row: [Text]) -> Bool {
   [status, label, number, name, _, _] = row else return false
   if status == "matched" { return is_match(findings, label, number, name) }
-  if status == "inspect" {
-    return number == "" and any sheet, verdict in findings.decision.verdicts {
-      verdict is :held(_) and label == findings.scan.sheets[sheet].label
-    }
-  }
-
+  if status == "inspect" { return number == "" and is_held(findings, label) }
   label == "" and any at, student in findings.roster.students {
     number == student.number
       and name == student.name

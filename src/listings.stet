@@ -15,3 +15,13 @@ pub spec fn is_match(findings: Findings, label: Str, number: Str, name: Str) -> 
       and name == findings.roster.students[student].name
   }
 }
+
+pub spec fn is_held(findings: Findings, label: Str) -> Bool {
+  any sheet, verdict in findings.decision.verdicts {
+    verdict is :held(_) and label == findings.scan.sheets[sheet].label
+  }
+}
+
+pub spec fn is_student(findings: Findings, number: Str, name: Str) -> Bool {
+  any student in findings.roster.students { number == student.number and name == student.name }
+}

@@ -1,7 +1,7 @@
 // These tests run the real main on a simulated machine.
 import csv
 import server/scenarios { CommandResult, run_command, start_command, write_file }
-import ./samples
+import ./samples { Written }
 
 const example_roster: Str = embed "../example/roster.csv"
 const example_sheets: Str = embed "../example/sheets.csv"
@@ -71,16 +71,6 @@ test "control characters in the files don't reach the terminal" with scenarios {
     result = run_command("roster sheets")
     expect result.stdout.starts_with("Sheets: 1 matched, 1 to") and not result.stdout.has('\u{1b}')
   })
-}
-
-// Sheets that compete for the same few students, so that ties are common.
-table Written | text: Str {
-  ann         | "305179,ANN LEE,101"
-  bo_or_ann   | "301579,,101"
-  bo          | "301579,BO OKAFOR,"
-  cy_or_di    | "84620_,,102"
-  cy          | "846201,,"
-  empty       | "______,,"
 }
 
 // A scanner may sort its file by score, so the order mustn't break a tie either.

@@ -3,29 +3,77 @@ import printf
 import unicode
 import ./attendance { Status }
 import ./contenders { Contender }
+import ./listings { is_held, is_match, is_student, times_listed }
 import ./matching { Findings }
 import ./reasons
 
 // An empty sheet could be that of any absent student, so long lists are cut short.
 const most_listed = 5
 
-pub fn render(findings: Findings) -> Text {
-  var held = List<Text>(), matched = List<List<Text>>()
-  for sheet, verdict in findings.decision.verdicts {
-    match verdict {
-      :matched(student) => matched.push(match_row(findings, sheet, student))
-      :held(contenders) => held.push(held_entry(findings, sheet, contenders))
-    }
+// What goes in each section of the report.
+data Contents {
+  held: List<Entry>,
+  undecided: List<List<Text>>,
+  likely_absent: List<List<Text>>,
+  absent: List<List<Text>>,
+  matched: List<List<Text>>,
+}
+
+// A held sheet, with a table of its contenders.
+data Entry { label: Text, cause: Text, contenders: Text }
+
+pub fn render(findings: Findings) -> Text { lay_out(contents(findings)) }
+
+fn contents(findings: Findings) -> Contents {
+  // Each sheet is listed once, and so is each student.
+  claim every sheet in findings.scan.sheets {
+    times_listed(result.matched, 0, sheet.label)
+        + result.held.count(entry => entry.label == sheet.label)
+      == 1
   }
 
-  absent = student_rows(findings, :absent)
-  likely_absent = student_rows(findings, :likely_absent)
-  undecided = student_rows(findings, :undecided)
+  claim every student in findings.roster.students {
+    times_listed(result.matched, 1, student.number)
+        + times_listed(result.undecided, 0, student.number)
+        + times_listed(result.likely_absent, 0, student.number)
+        + times_listed(result.absent, 0, student.number)
+      == 1
+  }
+
+  // The matches, the held sheets and the absences are those that were decided.
+  claim every row in result.matched { row.size >= 3 and is_match(findings, row[0], row[1], row[2]) }
+  claim every entry in result.held { is_held(findings, entry.label) }
+  claim every at, student in findings.roster.students {
+    times_listed(result.absent, 0, student.number) == Int(findings.decision.absent.has(at))
+  }
+
+  // There's nobody else, so the counts at the top add up.
+  claim result.matched.size + result.held.size == findings.scan.sheets.size
+  claim every row in result.undecided + result.likely_absent + result.absent {
+    row.size >= 2 and is_student(findings, row[0], row[1])
+  }
+
+  statuses = List.filled_by(findings.roster.students.size, at => attendance.status(findings, at))
+  Contents {
+    held: held_entries(findings),
+    undecided: student_rows(findings, statuses, :undecided),
+    likely_absent: student_rows(findings, statuses, :likely_absent),
+    absent: student_rows(findings, statuses, :absent),
+    matched: match_rows(findings),
+  }
+}
+
+fn lay_out(listed: Contents) -> Text {
+  Contents { held, undecided, likely_absent, absent, matched } = listed
+  entries = held.map(entry => {
+    "{printf.replace_control_chars("{entry.label}: {entry.cause}")}\n{entry.contenders}"
+  })
+
   [
     "Sheets: {matched.size} matched, {held.size} to inspect\n",
     "Students: {matched.size} matched, {undecided.size} undecided, ",
     "{likely_absent.size} likely absent, {absent.size} absent\n",
-    section("INSPECT BY HAND", held.join("\n")),
+    section("INSPECT BY HAND", entries.join("\n")),
     section("UNDECIDED: A HELD SHEET POINTS TO THEM", aligned(undecided)),
     section(
       "LIKELY ABSENT: A HELD SHEET COULD BE THEIRS, BUT NONE POINTS TO THEM",
@@ -42,10 +90,21 @@ fn section(title: Str, body: Str) -> Text {
 
 fn aligned(rows: [List<Text>]) -> Text { unicode.format_table(rows, []) }
 
-fn student_rows(findings: Findings, status: Status) -> List<List<Text>> {
+fn student_rows(findings: Findings, statuses: [Status], status: Status) -> List<List<Text>> {
+  proved require statuses.size == findings.roster.students.size
+  claim every row in result { row.size >= 2 and is_student(findings, row[0], row[1]) }
+  claim every at, student in findings.roster.students {
+    times_listed(result, 0, student.number) == Int(statuses[at] == status)
+  }
+
   var rows = List<List<Text>>()
   for at, student in findings.roster.students {
-    if attendance.status(findings, at) != status { continue }
+    invariant every row in rows { row.size >= 2 and is_student(findings, row[0], row[1]) }
+    invariant every other, each in findings.roster.students {
+      times_listed(rows, 0, each.number) == Int(other < at and statuses[other] == status)
+    }
+
+    if statuses[at] != status { continue }
     var row: List<Text> = [student.number, student.name]
     if status != :absent {
       row.push("see {abridge(attendance.possible_labels(findings, at))}")
@@ -57,19 +116,69 @@ fn student_rows(findings: Findings, status: Status) -> List<List<Text>> {
   rows
 }
 
-fn match_row(findings: Findings, sheet: Size, student: Size) -> List<Text> {
-  owner = findings.roster.students[student]
-  [
-    findings.scan.sheets[sheet].label,
-    owner.number,
-    owner.name,
-    reasons.for_match(findings, sheet, student),
-  ]
+fn match_rows(findings: Findings) -> List<List<Text>> {
+  claim result.size == findings.decision.verdicts.count(verdict => verdict is :matched(_))
+  claim every row in result { row.size >= 3 and is_match(findings, row[0], row[1], row[2]) }
+  claim every at, sheet in findings.scan.sheets {
+    times_listed(result, 0, sheet.label) == Int(findings.decision.verdicts[at] is :matched(_))
+  }
+
+  claim every at, student in findings.roster.students {
+    times_listed(result, 1, student.number) == Int(findings.decision.verdicts.has(:matched(at)))
+  }
+
+  verdicts = findings.decision.verdicts
+  var rows = List<List<Text>>()
+  for sheet, verdict in verdicts {
+    invariant rows.size == verdicts[..sheet].count(each => each is :matched(_))
+    invariant every row in rows { row.size >= 3 and is_match(findings, row[0], row[1], row[2]) }
+    invariant every at, each in findings.scan.sheets {
+      times_listed(rows, 0, each.label) == Int(at < sheet and verdicts[at] is :matched(_))
+    }
+
+    invariant every at, each in findings.roster.students {
+      times_listed(rows, 1, each.number) == Int(verdicts[..sheet].has(:matched(at)))
+    }
+
+    :matched(student) = verdict else continue
+    owner = findings.roster.students[student]
+    why = reasons.for_match(findings, sheet, student)
+    rows.push([findings.scan.sheets[sheet].label, owner.number, owner.name, why])
+  }
+
+  rows
 }
 
-fn held_entry(findings: Findings, sheet: Size, contenders: [Contender]) -> Text {
-  written = findings.scan.sheets[sheet]
-  heading = "{written.label}: {reasons.for_holding(findings, sheet, contenders)}"
+fn held_entries(findings: Findings) -> List<Entry> {
+  claim result.size == findings.decision.verdicts.count(verdict => verdict is :held(_))
+  claim every entry in result { is_held(findings, entry.label) }
+  claim every at, sheet in findings.scan.sheets {
+    result.count(entry => entry.label == sheet.label)
+      == Int(findings.decision.verdicts[at] is :held(_))
+  }
+
+  verdicts = findings.decision.verdicts
+  var entries = List<Entry>()
+  for sheet, verdict in verdicts {
+    invariant entries.size == verdicts[..sheet].count(each => each is :held(_))
+    invariant every entry in entries { is_held(findings, entry.label) }
+    invariant every at, each in findings.scan.sheets {
+      entries.count(entry => entry.label == each.label)
+        == Int(at < sheet and verdicts[at] is :held(_))
+    }
+
+    :held(contenders) = verdict else continue
+    entries.push(Entry {
+      label: findings.scan.sheets[sheet].label,
+      cause: reasons.for_holding(findings, sheet, contenders),
+      contenders: contender_table(findings, sheet, contenders),
+    })
+  }
+
+  entries
+}
+
+fn contender_table(findings: Findings, sheet: Size, contenders: [Contender]) -> Text {
   rows = reasons.ranked(findings, contenders)
     .first_items(most_listed)
     .map(contender => contender_row(findings, sheet, contender))
@@ -79,7 +188,7 @@ fn held_entry(findings: Findings, sheet: Size, contenders: [Contender]) -> Text 
     ""
   }
 
-  "{printf.replace_control_chars(heading)}\n{aligned(rows)}{more}"
+  "{aligned(rows)}{more}"
 }
 
 // The empty first cell indents the row.

@@ -1,6 +1,6 @@
 import ./matching
 import ./roster
-import ./samples
+import ./samples { Written }
 import ./scan
 
 test "a sheet that fits nobody is held, and says whose number it bears" {
@@ -16,4 +16,52 @@ test "long lists of contenders and of sheets are cut short" {
   text = render(matching.match_sheets(class_list, sheets, 20))
   expect text.contains("  best  100004 Al  no clear number; no name\n  and 4 more\n")
   expect text.contains("100007  Al  see p0, p1, p2, p3, p4 and 2 more\n")
+}
+
+// The first words of each line under the title that begins so, leaving out the indented lines.
+fn read_back(text: Str, title: Str, word_count: Size) -> List<Text> {
+  var found = List<Text>(), is_inside = false
+  for line in text.lines() {
+    if line.is_empty() or line.starts_with(" ") { continue }
+    if line[0] is 'A'..='Z' {
+      is_inside = line.starts_with(title)
+    } else if is_inside {
+      found.push(line.words().list().first_items(word_count).join(" "))
+    }
+  }
+
+  found
+}
+
+// The claims stop at the contents, so this covers laying them out.
+test "the printed report reads back as the decision" (sheets: List<Written>) {
+  findings = samples.findings(List.filled_by(sheets.size, at => "p{at},{sheets[at].text}"))
+  students = findings.roster.students.map(student => "{student.number} {student.name}")
+  var matched = List<Text>(), held = List<Text>()
+  for sheet, verdict in findings.decision.verdicts {
+    match verdict {
+      :matched(student) => matched.push("p{sheet} {students[student]}")
+      :held(_) => held.push("p{sheet}:")
+    }
+  }
+
+  var by_status = Status.all.map(_ => List<Text>())
+  for at, student in students {
+    by_status[Int(attendance.status(findings, at))].push(student)
+  }
+
+  undecided = by_status[Int(Status.undecided)]
+  likely_absent = by_status[Int(Status.likely_absent)]
+  absent = by_status[Int(Status.absent)]
+
+  text = render(findings)
+  expect read_back(text, "CONFIDENT MATCHES", 4) == matched
+  expect read_back(text, "INSPECT BY HAND", 1) == held
+  expect read_back(text, "UNDECIDED", 3) == undecided
+  expect read_back(text, "LIKELY ABSENT", 3) == likely_absent
+  expect read_back(text, "APPEAR TO BE ABSENT", 3) == absent
+  expect text.lines()[..2].map(line => Text(line)) == [
+    "Sheets: {matched.size} matched, {held.size} to inspect",
+    "Students: {matched.size} matched, {undecided.size} undecided, {likely_absent.size} likely absent, {absent.size} absent",
+  ]
 }

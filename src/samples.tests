@@ -44,6 +44,16 @@ pub const roster_csv = """
   729438,Eve Tanaka,102
   """
 
+// Sheets that compete for the same few students, so that ties are common.
+pub table Written | text: Str {
+  ann             | "305179,ANN LEE,101"
+  bo_or_ann       | "301579,,101"
+  bo              | "301579,BO OKAFOR,"
+  cy_or_di        | "84620_,,102"
+  cy              | "846201,,"
+  empty           | "______,,"
+}
+
 pub fn findings(lines: [Text]) -> Findings {
   matching.match_sheets(
     roster.parse(roster_csv),
