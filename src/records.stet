@@ -8,16 +8,30 @@ pub data Problem { line: Size, message: Text }
 // `cells` has one cell for each column that was asked for.
 pub data Record { line: Size, cells: List<Text> }
 
-pub type Table { pub readonly header: Record, rows: List<Record> }
+pub type Table { pub readonly header: Record, pub readonly rows: List<Record> }
+  claim every row in @rows { row.cells.size == @header.cells.size }
+
+// What this row has under this heading, or nothing if there's no such column.
+pub spec fn Table.cell(self, row: Int, heading: [u8]) -> [u8] {
+  column = @header.cells.find_where(each => each.bytes == heading) else return []
+  if 0 <= row < @rows.size and column < @rows[row].cells.size {
+    @rows[row].cells[column].bytes
+  } else {
+    []
+  }
+}
 
 // Rows of empty cells, which spreadsheets leave at the end of a file, are skipped.
 pub fn parse(text: Str) -> Table {
-  var reader = csv.reader(text, ','), rows = List<Record>()
-  while (reader.next() catch e { fail Problem { line: e.line, message: "{e.kind.message()}" } }) {
-    cells = reader.row.map(cell => Text(unicode.trim(cell)))
-    if cells.any(cell => not cell.is_empty()) { rows.push(Record { line: reader.line, cells }) }
+  // No other row is lost, and each cell stays in its column.
+  claim if succeeds and read_rows(text) returns written {
+    filled = filled_rows(written)
+    filled.size > 0
+      and result.rows == filled[1..]
+      and result.header.cells == filled[0].cells.map(cell => cell.lower_ascii())
   }
 
+  var rows = filled_rows(read_rows(text))
   if rows.is_empty() { fail Problem { line: 1, message: "the file is empty" } }
   first = rows.remove(0)
   for row in rows {
@@ -31,12 +45,55 @@ pub fn parse(text: Str) -> Table {
   Table { header: Record { ..first, cells: first.cells.map(cell => cell.lower_ascii()) }, rows }
 }
 
+fn filled_rows(written: [Record]) -> List<Record> {
+  written.map(row => trimmed(row)).filter(row => is_filled(row))
+}
+
+fn trimmed(row: Record) -> Record {
+  claim result.cells.size == row.cells.size
+  claim every column, cell in row.cells { result.cells[column] == unicode.trim(cell) }
+
+  Record { ..row, cells: row.cells.map(cell => Text(unicode.trim(cell))) }
+}
+
+fn is_filled(row: Record) -> Bool {
+  claim result == any cell in row.cells { cell != "" }
+
+  row.cells.any(cell => not cell.is_empty())
+}
+
+fn read_rows(text: Str) -> List<Record> {
+  claim if succeeds {
+    csv.has_same_cells(result.map(row => row.cells), csv.table_of(csv.without_bom(text, true), ','))
+  }
+
+  spec whole = csv.table_of(csv.without_bom(text, true), ',')
+  var reader = csv.reader(text, ','), rows = List<Record>()
+  while (reader.next() catch e { fail Problem { line: e.line, message: "{e.kind.message()}" } }) {
+    invariant reader.separator_byte() == ',' and not reader.is_exact()
+    invariant rows.size <= whole.size
+      and csv.has_same_cells(rows.map(row => row.cells), whole[..rows.size])
+    invariant whole[rows.size..] == csv.table_of(reader.remaining(), ',')
+
+    rows.push(Record { line: reader.line, cells: reader.row })
+  }
+
+  rows
+}
+
 pub fn Record.problem(self, message: Str) -> Problem { Problem { line: @line, message } }
 
 pub fn Table.has_column(self, name: Str) -> Bool { @header.cells.has(name) }
 
 // Returns the rows with just these columns. An optional one that's missing has empty cells.
 pub fn Table.select(self, names: [Text], optional: [Text]) -> List<Record> {
+  claim if succeeds {
+    result.size == @rows.size and every at, row in result {
+      row.cells.size == names.size
+        and every column, name in names { row.cells[column] == @cell(at, name) }
+    }
+  }
+
   for name in names {
     count = @header.cells.count(heading => heading == name)
     if count > 1 { fail @header.problem("there are two columns called {name}") }

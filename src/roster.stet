@@ -1,6 +1,6 @@
 // The class list.
 import ./bubbles { Digit }
-import ./records { Problem, Record }
+import ./records { Problem, Record, Table }
 
 pub type StudentNumber = Text where it.size > 0 and it.bytes.all(byte => byte.is_digit())
 
@@ -14,12 +14,35 @@ pub type Roster { pub readonly students: List<Student>, pub readonly width: Size
 
 pub fn Student.digits(self) -> List<Digit> { @number.bytes.map(byte => Digit(byte - '0')) }
 
+pub spec fn Student.is_from(self, file: Table, row: Int) -> Bool {
+  @number == file.cell(row, "number")
+    and @name == file.cell(row, "name")
+    and @room == file.cell(row, "room")
+}
+
 pub fn parse(text: Str) -> Roster {
-  rows = records.parse(text).select(["number", "name", "room"], optional: ["room"])
+  // Each row is one student, made from just these cells.
+  claim if succeeds and records.parse(text) returns file {
+    result.students.size == file.rows.size
+      and every at, student in result.students { student.is_from(file, at) }
+  }
+
+  claim if succeeds {
+    result.students.size > 0
+      and every student in result.students { student.number.size == result.width }
+  }
+
+  file = records.parse(text)
+  rows = file.select(["number", "name", "room"], optional: ["room"])
   first = rows.first() else fail Problem { line: 1, message: "the roster has no students" }
   width = first.cells[0].size
   var students = List<Student>()
-  for row in rows {
+  for at, row in rows {
+    invariant students.size == at
+    invariant every done, each in students {
+      each.is_from(file, done) and each.number.size == width
+    }
+
     student = parse_student(row)
     if student.number.size != width {
       fail row.problem(
