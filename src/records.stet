@@ -12,12 +12,12 @@ pub type Table { pub readonly header: Record, pub readonly rows: List<Record> }
   claim every row in @rows { row.cells.size == @header.cells.size }
 
 // What this row has under this heading, or nothing if there's no such column.
-pub spec fn Table.cell(self, row: Int, heading: [u8]) -> [u8] {
-  column = @header.cells.find_where(each => each.bytes == heading) else return []
+pub spec fn Table.cell(self, row: Int, heading: [u8]) -> Str {
+  column = @header.cells.find_where(each => each.bytes == heading) else return ""
   if 0 <= row < @rows.size and column < @rows[row].cells.size {
-    @rows[row].cells[column].bytes
+    @rows[row].cells[column]
   } else {
-    []
+    ""
   }
 }
 

@@ -66,3 +66,22 @@ fn parse_student(row: Record) -> Student {
     StudentNumber.of(written) else fail row.problem("expected a student number, in digits only")
   Student { number, name, room }
 }
+
+// A roster may come from a gradebook, with scores of its own.
+pub proof fn scores_are_ignored(text: Str, other_text: Str) {
+  claim if records.parse(text) returns file
+      and records.parse(other_text) returns other_file
+      and agree_but_for_scores(file, other_file)
+      and parse(text) returns roster
+      and parse(other_text) returns other_roster {
+    roster == other_roster
+  }
+}
+
+spec fn agree_but_for_scores(file: Table, other: Table) -> Bool {
+  file.rows.size == other.rows.size and every row in 0..file.rows.size {
+    file.cell(row, "number") == other.cell(row, "number")
+      and file.cell(row, "name") == other.cell(row, "name")
+      and file.cell(row, "room") == other.cell(row, "room")
+  }
+}

@@ -28,3 +28,8 @@ test "readings that are missing, extra or out of range are refused" {
   expect problem_in("sheet,name,digit1\np1,ANN,0 0 0 0 0 0 0 0 0 {last}")
     == "2: digit1 needs ten whole numbers from 0 to 100, with spaces between"
 }
+
+test "a row with nothing but a score is refused, and doesn't shift the others" {
+  expect problem_in("sheet,name,digit1,score\n,,,88\np1,ANN,{seven},70")
+    == "2: the sheet has no label"
+}
