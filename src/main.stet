@@ -28,6 +28,10 @@ Options is cli.Cli {
 type Failure { exit_code: u8, message: Text }
 
 fn read_text(file: cli.File) -> Text {
+  claim if succeeds {
+    any io.read_text(path, _) returned text { path == file.path() and text == result }
+  }
+
   io.read_text(file.path()) catch e { fail Failure { exit_code: 2, message: "{e.unquoted()}" } }
 }
 
@@ -35,13 +39,31 @@ fn mistake_in(file: cli.File, problem: Problem) -> Failure {
   Failure { exit_code: 1, message: "{file.setting()}: line {problem.line}: {problem.message}" }
 }
 
+fn output_for(class_list: roster.Roster, scanned: scan.Scan, options: Options) -> Text {
+  findings = matching.match_sheets(class_list, scanned, options.margin)
+  if options.csv { export.render(findings) } else { report.render(findings) }
+}
+
+// Nothing but the parsers looks at the files, so the scores that they drop can't come back.
 fn run(options: Options) {
+  claim never uses files except [files.read]
+  claim if succeeds {
+    any read_text(roster_file) returned roster_text {
+      any read_text(sheets_file) returned sheets_text {
+        roster_file == options.roster
+          and sheets_file == options.sheets
+          and roster.parse(roster_text) returns class_list
+          and scan.parse(sheets_text, class_list.width) returns scanned
+          and io.printed() == output_for(class_list, scanned, options)
+      }
+    }
+  }
+
   roster_text = read_text(options.roster)
   sheets_text = read_text(options.sheets)
   class_list = roster.parse(roster_text) catch e { fail mistake_in(options.roster, e) }
   scanned = scan.parse(sheets_text, class_list.width) catch e { fail mistake_in(options.sheets, e) }
-  findings = matching.match_sheets(class_list, scanned, options.margin)
-  output = if options.csv { export.render(findings) } else { report.render(findings) }
+  output = output_for(class_list, scanned, options)
   io.with_stdout(add => add(output)) catch e {
     fail Failure { exit_code: 3, message: "the output is incomplete: {e.text()}" }
   }

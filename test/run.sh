@@ -12,3 +12,11 @@ code=0
 "$PROGRAM" roster.csv missing.csv 2> err || code=$?
 test "$code" = 2
 grep -q 'no such file or folder' err
+
+# A report that's cut short must not pass for a whole one.
+if [ -w /dev/full ]; then
+  code=0
+  "$PROGRAM" roster.csv sheets.csv > /dev/full 2> err || code=$?
+  test "$code" = 3
+  grep -q 'the output is incomplete' err
+fi
