@@ -125,7 +125,12 @@ fn temper(fits: [Int]) -> List<Points> {
 // Returns none if the room is blank or only partly read. A bubbled room may be padded with zeros.
 fn room_key(room: Str) -> Text? {
   if room.is_empty() or room.has('?') { return none }
-  unicode.name_key(room[room.skip(0, "0")..].replace(" ", ""))
+  var joined = ""
+  for char in room.chars {
+    if not char.is_space() { joined.push_char(char) }
+  }
+
+  unicode.name_key(joined[joined.skip(0, "0")..])
 }
 
 fn room_fit(written: Text?, assigned: Text?) -> RoomFit {
