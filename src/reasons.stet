@@ -7,6 +7,9 @@ import ./numbers { Slip }
 import ./roster { Student }
 import ./scan { Sheet }
 
+// Faint marks that earn more than this could match a sheet with no name, so they're described.
+const smudge_points = 7
+
 // The number as it was bubbled, with _ for a blank column and * for a double mark.
 fn bubbled(sheet: Sheet) -> Text { sheet.columns.map(column => column.symbol()).join("") }
 
@@ -63,11 +66,12 @@ pub fn compare(findings: Findings, sheet: Size, student: Size) -> Text {
 
 fn number_words(findings: Findings, sheet: Size, student: Size) -> Text {
   written = findings.scan.sheets[sheet]
-  if written.columns.all(column => column.is_unmarked()) { return "no clear number" }
-  if contradicts(findings.evidence[sheet][student].number) {
-    return "number {bubbled(written)} conflicts"
+  points = findings.evidence[sheet][student].number
+  if points <= smudge_points and written.columns.all(column => column.is_unmarked()) {
+    return "no clear number"
   }
 
+  if contradicts(points) { return "number {bubbled(written)} conflicts" }
   slips = findings.class.numbers.slips(written.columns, student)
   if slips.is_empty() { return "exact number" }
   "number {bubbled(written)} ({slips.map(slip => slip_words(slip)).join(", ")})"

@@ -38,3 +38,18 @@ test "a match that rests on another sheet says so" {
   expect passed_over(findings, 0) == ["also fits 846201 Cy Novak, who has sheet p2"]
   expect passed_over(findings, 1) == []
 }
+
+test "a number in light pencil is given as the reason for its match" {
+  darkness = each(20..=50)
+  faint = samples.scan_csv(["p1,729438,,{each("", "102")}"]).replace("90", "{darkness}")
+  findings = matching.match_sheets(roster.parse(samples.roster_csv), scan.parse(faint, 6), 20)
+  if findings.decision.verdicts[0] == :matched(4) {
+    expect not for_match(findings, 0, 4).contains("no clear number")
+  } else {
+    expect darkness < 30
+  }
+
+  if darkness == 35 {
+    expect compare(findings, 0, 4).starts_with("number ______ (faint mark in column 1, faint mark")
+  }
+}
