@@ -52,7 +52,7 @@ pub fn compare(findings: Findings, sheet: Size, student: Size) -> Text {
   written = findings.scan.sheets[sheet]
   var parts: List<Text> = [
     number_words(findings, sheet, student),
-    name_words(written.name, found.name),
+    name_words(written.name, findings.roster.students[student], found.name),
   ]
   match found.room {
     :same => parts.push("right room")
@@ -91,8 +91,9 @@ fn shift_words(direction: Str, from: Size, places: Size) -> Text {
   "shifted {direction} by {places}{start}"
 }
 
-fn name_words(name: Str, points: evidence.Points) -> Text {
+fn name_words(name: Str, student: Student, points: evidence.Points) -> Text {
   if names.read(name) is none { return "no name" }
+  if student.name.is_empty() { return "name {name}, but the roster has none" }
   judgment = if contradicts(points) {
     "conflicts"
   } else if points > 0 {
@@ -114,7 +115,8 @@ fn passed_over(findings: Findings, sheet: Size) -> List<Text> {
   for at, student in students {
     if verdict.leaves_room_for(at) { continue }
     if student.number == number {
-      notes.push("bears the number of {student.name}{whereabouts(findings, at)}")
+      who = if student.name.is_empty() { "student {number}" } else { student.name }
+      notes.push("bears the number of {who}{whereabouts(findings, at)}")
     } else {
       others.push(at)
     }

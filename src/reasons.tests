@@ -53,3 +53,11 @@ test "a number in light pencil is given as the reason for its match" {
     expect compare(findings, 0, 4).starts_with("number ______ (faint mark in column 1, faint mark")
   }
 }
+
+test "a student with no name on the roster is described by their number" {
+  class_list = roster.parse("number,name\n305179,Ann Lee\n301579,\n")
+  sheets = scan.parse(samples.scan_csv(["p1,301579,ANN LEE,", "p2,301579,BO OKAFOR,"]), 6)
+  findings = matching.match_sheets(class_list, sheets, 20)
+  expect for_match(findings, 1, 1) == "exact number; name BO OKAFOR, but the roster has none"
+  expect passed_over(findings, 0)[0] == "bears the number of student 301579, who has sheet p2"
+}
