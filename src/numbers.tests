@@ -1,3 +1,4 @@
+import random
 import ./samples { columns, digits }
 
 fn class_of(numbers: [Text]) -> Numbers { Numbers(6, numbers.map(number => digits(number))) }
@@ -45,4 +46,81 @@ test "a clean number has no slips, and nobody fits it better" (own: [Digit; 6], 
   fits = class.fits(marks)
   expect class.slips(marks, 0) == []
   expect if own == other { fits[0] == fits[1] } else { fits[0] >= fits[1] + 25 }
+}
+
+// The model has the points from README.md and the shifts from NOTES.md. A way to write a number is
+// its penalty and what each column is then meant to hold, which is - for nothing.
+fn ways_to_write(number: Str) -> List<(Int, Text)> {
+  var ways: List<(Int, Text)> = [(0, number)]
+  size = number.size
+  for at in 0..size - 1 {
+    (before, here, next) = (number[..at], number[at..at + 1], number[at + 1..at + 2])
+    shift = if at == 0 { 25 } else { 28 }
+    ways.push((25, "{before}{next}{here}{number[at + 2..]}"))
+    ways.push((shift, "{before}-{number[at..size - 1]}"))
+    ways.push((shift, "{before}{number[at + 1..]}-"))
+  }
+
+  if size > 2 {
+    ways.append([(38, "--{number[..size - 2]}"), (38, "{number[2..]}--")])
+  }
+
+  ways
+}
+
+fn model_penalty(meant: u8, mark: u8) -> Int {
+  if meant == '-' {
+    return if mark == '_' { 0 } else { 15 }
+  }
+
+  match mark {
+    '_' => 18
+    '*' => if meant is '1' | '2' { 20 } else { 30 }
+    else => if mark == meant { 0 } else { 30 }
+  }
+}
+
+// A stranger's digit is like the class's at that position, with each digit counted once more.
+fn model_stranger_penalty(class: [Text], position: Size, mark: u8) -> Int {
+  pool = class.map(number => number[position]) + copy "0123456789".bytes
+  var chance = 0.0
+  for digit in pool {
+    chance += F64(10).pow(F64(model_penalty(digit, mark)) / -10.0)
+  }
+
+  (-10.0 * (chance / F64(pool.size)).log10()).round().to_int() else panic("it's finite")
+}
+
+fn least_penalty(number: Str, marks: Str, penalty_of: fn(u8, u8) -> Int) -> Int {
+  var least = Int.max_value()
+  for (start, meant) in ways_to_write(number) {
+    var penalty = start
+    for column, mark in marks.bytes { penalty += penalty_of(meant[column], mark) }
+    least = min(least, penalty)
+  }
+
+  least
+}
+
+// With few digits to choose from, the slips often spell each other's numbers.
+test "the fits agree with a plain model" (seed: u32) {
+  var rng = random.new(seed)
+  for width in 1..=7 {
+    class = List.filled_by(30, _ => List.filled_by(width, at => "{at % 2 + rng.below(3)}").join(""))
+    marks = List.filled_by(width, _ => Text(["0", "1", "2", "3", "_", "*"][rng.below(6)])).join("")
+
+    // Letters stand for a stranger's digits.
+    stranger = least_penalty("abcdefg"[..width], marks, (meant, mark) => {
+      if meant == '-' { return model_penalty(meant, mark) }
+      model_stranger_penalty(class, meant - 'a', mark)
+    })
+
+    expect Numbers(width, class.map(number => digits(number))).fits(columns(marks))
+      == class.map(number => stranger - least_penalty(number, marks, model_penalty))
+  }
+}
+
+test "a blank grid earns nothing, whatever the class" (numbers: List<[Digit; 6]>) {
+  class = Numbers(6, numbers.map(number => copy number[..]))
+  expect class.fits(columns("______")).all(fit => fit == 0)
 }
