@@ -35,6 +35,10 @@ test "a faint mark still favors its digit" {
   expect column.penalty(3) < column.penalty(4)
 }
 
+test "a bubble is called marked from half strength up" {
+  expect column_with([(3, 38)]).symbol() == "_" and column_with([(3, 39)]).symbol() == "3"
+}
+
 test "a darker bubble never fits worse than a lighter one" (
   readings: [Darkness; 10],
   a: Digit,

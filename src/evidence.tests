@@ -27,6 +27,6 @@ test "rooms are compared without case, spaces or leading zeros" {
   expect room_fit(room_key("0 0 1 2"), room_key("12")) == :same
   expect room_fit(room_key("b\u{a0}12"), room_key("B12")) == :same
   expect room_fit(room_key("120"), room_key("12")) == :different
-  expect room_fit(room_key(each("", "1?")), room_key("12")) == :unknown
+  expect room_fit(room_key(each("", "1?", "?2")), room_key("12")) == :unknown
   expect room_fit(room_key(""), room_key("")) == :unknown
 }

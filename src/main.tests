@@ -37,6 +37,12 @@ test "a wider margin holds more sheets, and a narrower one fewer" with scenarios
   })
 }
 
+test "the default margin is the one in README.md" with scenarios {
+  with_tool(() => {
+    expect run_command("--help").stdout.contains("(20 by default)")
+  })
+}
+
 test "with no sheets, everyone is absent" with scenarios {
   with_tool(() => {
     write_file("sheets", samples.scan_csv([]))

@@ -9,6 +9,9 @@ import ./verdicts { Decision, is_nearly_best }
 // This stands for odds of 100 to 1.
 pub const default_margin: Margin = 20
 
+// The claims below about conflicts and empty sheets need this much.
+claim default_margin >= 20
+
 // `evidence` and `weights` have a row for each sheet and a column for each student.
 pub type Findings {
   pub readonly roster: Roster,

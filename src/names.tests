@@ -28,6 +28,18 @@ test "initials, cut-off words and a missing middle name cost little" {
   expect fit("JOHN SMITH", "John Paul Smith") == 42
 }
 
+test "dots are skipped, and an unreadable speck costs little" {
+  expect fit("J. SMITH", "John Smith") == 27
+  expect fit("JOHN SMITH?", "John Smith") == 42
+}
+
+test "a name may begin at any of its first or last four words" {
+  words = "aa bb cc dd ee ff gg hh ii".words().list()
+  first = each(0..9)
+  is_whole_fit = fit((words[first..] + words[..first]).join(" "), words.join(" ")) == 90
+  expect is_whole_fit == (first != 4)
+}
+
 test "a nickname does less harm than a wholly different name" {
   expect fit("PEGGY SMITH", "Margaret Smith") == -16
   expect fit("PEGGY JONES", "Margaret Smith") == -132

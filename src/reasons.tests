@@ -61,3 +61,40 @@ test "a student with no name on the roster is described by their number" {
   expect for_match(findings, 1, 1) == "exact number; name BO OKAFOR, but the roster has none"
   expect passed_over(findings, 0)[0] == "bears the number of student 301579, who has sheet p2"
 }
+
+test "a name fits only if it earns points" {
+  eve = samples.findings([]).roster.students[4]
+  expect name_words("E", eve, 1) == "name E fits"
+    and name_words("E", eve, 0) == "name E fits poorly"
+}
+
+test "a student whom a held sheet may belong to isn't said to be absent" {
+  findings = samples.findings(["p1,846201,ANN LEE,101", "p2,84620_,,"])
+  expect whereabouts(findings, 3) == ", who may have another sheet"
+  expect whereabouts(findings, 4) == ", who appears absent"
+}
+
+test "of two students who fit equally, the lower number is named, in whatever order they're listed" {
+  students = each("100001,Al\n100002,Bo", "100002,Bo\n100001,Al")
+  class_list = roster.parse("number,name\n{students}\n100003,Cy")
+  sheets = scan.parse(samples.scan_csv(["p1,10000_,,", "p2,100001,AL,", "p3,100002,BO,"]), 6)
+  expect passed_over(matching.match_sheets(class_list, sheets, 20), 0)
+    == ["also fits 100001 Al, who has sheet p2"]
+}
+
+test "an empty sheet isn't said to fit anyone" {
+  expect passed_over(samples.findings(["p1,______,,", "p2,305179,ANN LEE,"]), 0) == []
+}
+
+// No other number has an 8, which a shift could bring to the last column.
+test "the faintest marks that can match a sheet are described" {
+  darkness = each(19..=60)
+  faint = samples.scan_csv(["p1,_____8,,102"]).replace("90", "{darkness}")
+  class_list = roster.parse(
+    "number,name,room\n729438,Eve,102\n"
+      + List.filled_by(90, at => "1{at.to_radix(8, 4)}0,Al,101\n").join("")
+  )
+  findings = matching.match_sheets(class_list, scan.parse(faint, 6), 20)
+  is_matched = findings.decision.verdicts[0] == :matched(0)
+  expect is_matched == not compare(findings, 0, 0).contains("no clear number")
+}

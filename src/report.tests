@@ -18,6 +18,15 @@ test "long lists of contenders and of sheets are cut short" {
   expect text.contains("100007  Al  see p0, p1, p2, p3, p4 and 2 more\n")
 }
 
+test "a list is cut short only when it has more than five" {
+  expect abridge(["a", "b", "c", "d", "e"]) == "a, b, c, d, e"
+  expect abridge(["a", "b", "c", "d", "e", "f"]) == "a, b, c, d, e and 1 more"
+
+  // An empty sheet could be nobody's, or that of any student who has none.
+  expect render(samples.findings(["p1,______,,"])).contains("\n  and 1 more\n")
+  expect not render(samples.findings(["p1,______,,", "p2,305179,ANN LEE,"])).contains(" more\n")
+}
+
 // The first words of each line under the title that begins so, leaving out the indented lines.
 fn read_back(text: Str, title: Str, word_count: Size) -> List<Text> {
   var found = List<Text>(), is_inside = false
