@@ -30,6 +30,7 @@ test "initials, cut-off words and a missing middle name cost little" {
 
 test "dots are skipped, and an unreadable speck costs little" {
   expect fit("J. SMITH", "John Smith") == 27
+  expect fit("JOHN SMITH JR.", "John Smith Jr") == 55
   expect fit("JOHN SMITH?", "John Smith") == 42
 }
 
