@@ -16,9 +16,13 @@ SPEC.md is a brief, so these were decided without the owner.
 5. Nobody is listed as absent if a nearly as good assignment gives them a sheet.
 6. A sheet isn't matched to a student whom its name or its number flatly contradicts, at the
    default margin or a wider one.
+7. Whatever all nearly as good assignments agree on is decided: no sheet is held needlessly.
+8. The report and `--csv` each list every sheet once and every student once, as they were decided.
 
 ## Other rules
 - A sheet with no number and no name is held at the default margin, even if just one student is left.
+- Faint marks count, and a whole number in light pencil can match a sheet. The reasons say "no clear
+  number" only if no bubble is half filled and the marks earn that student at most 7 points.
 - A student whom a held sheet could belong to is "undecided" if its number or its name earns them
   10 points, and otherwise "likely absent".
 - A sheet that was scanned twice under two labels is held both times.
@@ -30,6 +34,7 @@ SPEC.md is a brief, so these were decided without the owner.
 - Rooms are compared without case, spaces or leading zeros. One with a `?` counts as unknown.
 - The scan has to have as many digit columns as the roster's numbers have digits.
 - A roster with no students is refused. With a scan that has no sheets, everyone is absent.
-- Headings may be in any case, cells are trimmed, and rows of empty cells are skipped.
+- Headings may be in any case, cells are trimmed, and rows of empty cells are skipped. A row with
+  nothing but a score isn't empty, so it's refused.
 - The report lists at most five candidates for a sheet or a student, and `--csv` lists them all.
 - In `--csv`, a cell that a spreadsheet would run as a formula begins with an added `'`.

@@ -48,21 +48,45 @@ A sheet earns points for each student, and 0 for going to nobody.
 A number or a name at -35 *conflicts* with the student's.
 
 ## How sure it is
-**Proved,** for the points that the program worked out:
-- A sheet is matched only if every assignment within the margin of the best gives it to that student,
-  and a student is called absent only if none of them gives that student a sheet.
-- Every sheet gets just one verdict, and no sheet label or student number is accepted twice.
-- At a margin of 20 or more, no sheet is matched to a student with whom its number or name conflicts.
+The proofs are about runs that finish, and they trust the libraries' claims.
 
-**Checked on every run:** the solver gives no student two sheets, or the program stops. From that
-it's proved that no student number is on two matches.
+**Checked on every run.** The solver is a library's. The program stops unless its answer gives no
+student two sheets and no other assignment earns more. The proofs below start from those two checks.
+
+**Proved about the decision,** whatever points the numbers, names and rooms earn:
+- A sheet is matched exactly when every assignment within the margin of the best gives it to the same
+  student. So no doubtful sheet is matched, and no other is held, unless it goes to nobody.
+- A held sheet's candidates are just the owners that those assignments give it, and a student is
+  absent exactly when none of them gives that student a sheet.
+- Every sheet gets one verdict, and no student number is on two matches.
+- The points for a sheet and a student are 10 plus those for that sheet's number, name and room
+  against that student's, and the same evidence is kept for the reasons.
+- At a margin of 20 or more, a match has no number or name that conflicts, and has one that earns
+  points.
+- Swapping any two sheets in the scan changes no match, candidate or absence, so sorting it by score
+  doesn't. Two sheets with the same name, room and bubbles are both held.
+
+**Proved about the files,** if they're accepted:
+- Each row after the header that isn't empty becomes one sheet or one student, made from just the
+  columns in the table above. No sheet label or student number is accepted twice.
+- Two files that agree in those columns give the same sheets or students, whatever scores they have.
+  The output is worked out from those and the options alone, so scores can't influence it.
+
+**Proved about the output:**
+- `--csv` reads back as rows that list each sheet once and each student once. The rows that say
+  `matched`, `inspect` or `absent` are those that were decided, and only a match has both a sheet and a
+  number.
+- The report's sections list each sheet once and each student once, with the matches, held sheets and
+  absences that were decided. That proof stops before they're laid out as text.
 
 **Only tested:**
-- Scores never influence a match. It's proved that the step which picks a file's columns lets no
-  other cell through. The whole command is tested with changed scores and reordered rows.
-- No sheet is held needlessly, which is compared with trying every assignment of small classes.
-- Reading the files, the points for slips, names and rooms, the difference between "likely absent"
-  and "undecided", and printing the verdicts.
+- The points for bubbles, slips, names and rooms, including that a blank grid earns none. Those for
+  numbers are compared with a plain model.
+- That valid files are accepted, that the run finishes, and that the options have their effect.
+- That the roster's order changes no row.
+- The report's layout, which is read back and compared with the decision.
+- The wording of the reasons, the printed lists of candidates and how far each is behind, and whether
+  a student is printed as "likely absent" or "undecided".
 
 A confident match can still be wrong, as when a sheet has no name and its slip spells the number of
 an absent classmate in the same room. In 180 simulated courses of 900, each with 90 careless students
