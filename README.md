@@ -73,9 +73,9 @@ student two sheets and no other assignment earns more. The proofs below start fr
   The output is worked out from those and the options alone, so scores can't influence it.
 
 **Proved about the output:**
-- `--csv` reads back as rows that list each sheet once and each student once. The rows that say
-  `matched`, `inspect` or `absent` are those that were decided, and only a match has both a sheet and a
-  number.
+- `--csv` reads back, apart from any `'` that guards a cell, as rows that list each sheet once and
+  each student once. The rows that say `matched`, `inspect` or `absent` are those that were decided,
+  and only a match has both a sheet and a number.
 - The report's sections list each sheet once and each student once, with the matches, held sheets and
   absences that were decided. That proof stops before they're laid out as text.
 
