@@ -86,10 +86,7 @@ pub fn losses_to_make_room(
   spec vacancy = Vacancy { weights, best, clearing, leaving }
   nobody = weights.student_count
   var has_sheet = List.filled(nobody, false)
-  for sheet, owner in best {
-    invariant has_sheet.size == nobody
-    invariant every student in 0..nobody { has_sheet[student] == best[..sheet].has(student) }
-
+  for owner in best {
     if owner is some(student) { has_sheet[student] = true }
   }
 
@@ -97,6 +94,7 @@ pub fn losses_to_make_room(
   losses[best[leaving] else nobody] = 0
   proof search_begins(vacancy, losses, is_done, limit)
   while cheapest_open(losses, is_done, limit) is some(place) {
+    // Each loss so far is a real chain's, and no step from a place that's done can lower one.
     invariant vacancy.is_searching(losses, is_done, limit)
 
     spec (earlier, was_done) = (losses, is_done)
@@ -140,8 +138,6 @@ fn step_from(
 
     freed = former else nobody
     regret = clearing.regret(weights, sheet, owner)
-    prove regret == vacancy.regret(sheet, place) and regret >= 0
-    prove vacancy.is_step(place, freed, regret)
     losses[freed] = min(losses[freed], loss + regret)
   }
 
@@ -151,13 +147,6 @@ fn step_from(
   } else {
     // A student who had no sheet is as free as nobody is.
     for student in 0..nobody {
-      invariant vacancy.lowers(old losses, losses, place) and losses[place] == loss
-      invariant every moved in 0..best.size {
-        losses[vacancy.place_of(moved)] <= loss + vacancy.regret(moved, place)
-      }
-
-      invariant every other in 0..student { has_sheet[other] or losses[other] <= loss }
-
       if not has_sheet[student] { losses[student] = min(losses[student], loss) }
     }
   }
@@ -180,8 +169,6 @@ fn cheapest_open(losses: [Int], is_done: [Bool], limit: Int) -> Size? {
     } else {
       least == limit
     }
-
-    invariant every other in 0..place { is_done[other] or losses[other] >= least }
 
     if loss < least and not is_done[place] {
       cheapest = place

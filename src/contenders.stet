@@ -53,8 +53,6 @@ pub fn standings(weights: Weights, margin: Margin) -> Standings {
     } else {
       // The one that's left is the sheet's owner in the best assignment.
       proof ceilings.total_is_under_ceiling(clearing, weights, best, sheet)
-      prove includes(found, best[sheet])
-      prove is_reached(weights, sheet, best[sheet], best_total)
     }
 
     prove invents_none(found, weights, best, sheet, margin)

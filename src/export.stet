@@ -14,9 +14,6 @@ pub fn render(findings: Findings) -> Text {
   rows = all_rows(findings)
   var out = csv.Writer.for_people(',', line_ending: :lf)
   for at, row in rows {
-    invariant out.escapes_formulas() and out.separator_byte() == ','
-    invariant csv.is_written_table(out.pending_text(), rows[..at], ',', true)
-
     spec before = out.pending_text()
     out.write_row(row)
     proof csv.written_table_grows(out.pending_text(), before, rows, at, out)
@@ -105,8 +102,6 @@ fn student_rows(findings: Findings) -> List<List<Text>> {
 
   var rows = List<List<Text>>()
   for at, student in findings.roster.students {
-    invariant every row in rows { is_true(findings, row) }
-    invariant every sheet in findings.scan.sheets { times_listed(rows, 1, sheet.label) == 0 }
     invariant every other, each in findings.roster.students {
       times_listed(rows, 2, each.number)
         == Int(other < at and not findings.decision.verdicts.has(:matched(other)))

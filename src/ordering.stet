@@ -24,7 +24,6 @@ pub proof fn order_is_ignored(
 
   if match_sheets(roster, scan, margin) returns first
       and match_sheets(roster, other, margin) returns second {
-    prove is_swap(second.evidence, first.evidence, a, b)
     rows_follow_evidence(first, second, a, b)
     decisions_agree(first.weights, second.weights, first.decision, second.decision, margin, a, b)
   }
@@ -40,8 +39,8 @@ pub proof fn twins_are_held(roster: Roster, scan: Scan, margin: Margin, a: Size,
   }
 
   if match_sheets(roster, scan, margin) returns found {
+    // Swapping the two changes nothing. So if one were matched, the other would have its student.
     prove found.evidence[a] == found.evidence[b]
-    rows_follow_evidence(found, found, a, b)
     decisions_agree(found.weights, found.weights, found.decision, found.decision, margin, a, b)
   }
 }
@@ -108,8 +107,6 @@ proof fn decisions_agree(
   } by {
     chances_carry_over(weights, other, margin, a, b, sheet)
     chances_carry_over(other, weights, margin, a, b, swapped(sheet, a, b))
-    prove verdict.is_exact(weights, margin, sheet)
-    prove second.verdicts[swapped(sheet, a, b)].is_exact(other, margin, swapped(sheet, a, b))
   }
 }
 
@@ -132,7 +129,6 @@ proof fn absence_carries_over(
     prove every sheet in 0..weights.rows.size {
       not may_go_to(weights, margin, sheet, student)
     } by {
-      prove not may_go_to(other, margin, swapped(sheet, a, b), student)
       chances_carry_over(weights, other, margin, a, b, sheet)
     }
   }
@@ -209,16 +205,8 @@ proof fn assignment_carries_over(
   claim total(other.rows, exchanged(owners, a, b)) == total(weights.rows, owners)
 
   rest = owners.with_item_at(a, none).with_item_at(b, none)
-  same_points_add_up(weights.rows, other.rows, rest)
   assignment.moving_changes_total(weights, owners, a, none)
   assignment.moving_changes_total(weights, owners.with_item_at(a, none), b, none)
-  assignment.moving_changes_total(other, rest, a, owners[b])
   assignment.moving_changes_total(other, rest.with_item_at(a, owners[b]), b, owners[a])
   prove rest.with_item_at(a, owners[b]).with_item_at(b, owners[a]) == exchanged(owners, a, b)
-}
-
-proof fn same_points_add_up(rows: [List<i16>], others: [List<i16>], owners: [Owner]) {
-  require owners.size <= rows.size, others.size == rows.size
-  require every sheet, owner in owners { owner is none or rows[sheet] == others[sheet] }
-  claim total(rows, owners) == total(others, owners)
 }

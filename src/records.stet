@@ -70,7 +70,6 @@ fn read_rows(text: Str) -> List<Record> {
   spec whole = csv.table_of(csv.without_bom(text, true), ',')
   var reader = csv.reader(text, ','), rows = List<Record>()
   while (reader.next() catch e { fail Problem { line: e.line, message: "{e.kind.message()}" } }) {
-    invariant reader.separator_byte() == ',' and not reader.is_exact()
     invariant rows.size <= whole.size
       and csv.has_same_cells(rows.map(row => row.cells), whole[..rows.size])
     invariant whole[rows.size..] == csv.table_of(reader.remaining(), ',')

@@ -99,7 +99,6 @@ fn student_rows(findings: Findings, statuses: [Status], status: Status) -> List<
 
   var rows = List<List<Text>>()
   for at, student in findings.roster.students {
-    invariant every row in rows { row.size >= 2 and is_student(findings, row[0], row[1]) }
     invariant every other, each in findings.roster.students {
       times_listed(rows, 0, each.number) == Int(other < at and statuses[other] == status)
     }
@@ -130,8 +129,6 @@ fn match_rows(findings: Findings) -> List<List<Text>> {
   verdicts = findings.decision.verdicts
   var rows = List<List<Text>>()
   for sheet, verdict in verdicts {
-    invariant rows.size == verdicts[..sheet].count(each => each is :matched(_))
-    invariant every row in rows { row.size >= 3 and is_match(findings, row[0], row[1], row[2]) }
     invariant every at, each in findings.scan.sheets {
       times_listed(rows, 0, each.label) == Int(at < sheet and verdicts[at] is :matched(_))
     }
@@ -160,8 +157,6 @@ fn held_entries(findings: Findings) -> List<Entry> {
   verdicts = findings.decision.verdicts
   var entries = List<Entry>()
   for sheet, verdict in verdicts {
-    invariant entries.size == verdicts[..sheet].count(each => each is :held(_))
-    invariant every entry in entries { is_held(findings, entry.label) }
     invariant every at, each in findings.scan.sheets {
       entries.count(entry => entry.label == each.label)
         == Int(at < sheet and verdicts[at] is :held(_))

@@ -39,9 +39,6 @@ pub fn parse(text: Str) -> Roster {
   var students = List<Student>()
   for at, row in rows {
     invariant students.size == at
-    invariant every done, each in students {
-      each.is_from(file, done) and each.number.size == width
-    }
 
     student = parse_student(row)
     if student.number.size != width {

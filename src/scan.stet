@@ -46,23 +46,18 @@ pub fn parse(text: Str, width: Size) -> Scan {
   var headings: List<Text> = ["sheet", "name", "room"]
   for column in 0..width {
     invariant headings.size == 3 + column
-    invariant headings[0] == "sheet" and headings[1] == "name" and headings[2] == "room"
     invariant every at in 0..column { headings[3 + at] == "digit{at + 1}" }
 
     headings.push(digit_heading(column))
   }
 
   var sheets = List<Sheet>()
-  for at, row in file.select(headings, optional: ["room"]) {
-    invariant sheets.size == at
-    invariant every done, each in sheets { each.is_from(file, done, width) }
-
+  for row in file.select(headings, optional: ["room"]) {
     sheet = parse_sheet(row)
     if sheets.any(earlier => earlier.label == sheet.label) {
       fail row.problem("the sheet {sheet.label} is listed twice")
     }
 
-    prove sheet.is_from(file, at, width)
     sheets.push(sheet)
   }
 

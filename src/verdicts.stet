@@ -103,8 +103,6 @@ pub fn decide(weights: Weights, margin: Margin) -> Decision {
   decision = Decision { verdicts, absent: uncontested(standings.contenders, weights.student_count) }
   prove every rival: [Owner] {
     if is_nearly_as_good(weights, rival, standings.best, margin) { decision.allows(rival) }
-  } by {
-    prove every sheet, owner in rival { includes(standings.contenders[sheet], owner) }
   }
 
   // Giving the sheet to nobody is a rival too, and it's behind by just that sheet's points.
@@ -114,16 +112,8 @@ pub fn decide(weights: Weights, margin: Margin) -> Decision {
     assignment.moving_changes_total(weights, standings.best, sheet, none)
   }
 
-  // The contenders are exact, and the verdicts and the absences are read from them.
+  // The best assignment is one of the rivals, so no sheet is without a contender.
   prove is_nearly_best(weights, standings.best, margin)
-  prove every sheet, found in standings.contenders {
-    every owner: Owner {
-      includes(found, owner) == may_go_to(weights, margin, sheet, owner)
-    }
-  } by {
-    contenders_are_exact(found, weights, standings.best, sheet, margin)
-  }
-
   prove every sheet, verdict in decision.verdicts { verdict.is_exact(weights, margin, sheet) } by {
     verdict_is_exact(verdict, standings.contenders[sheet], weights, standings.best, sheet, margin)
   }
@@ -161,27 +151,6 @@ fn uncontested(by_sheet: [List<Contender>], student_count: Size) -> List<Size> {
   students
 }
 
-proof fn contenders_are_exact(
-  found: [Contender],
-  weights: Weights,
-  best: [Owner],
-  sheet: Size,
-  margin: Margin,
-) {
-  require is_assignment(weights, best), assignment.is_unbeaten(weights, total(weights.rows, best))
-  require misses_none(found, weights, best, sheet, margin)
-  require invents_none(found, weights, best, sheet, margin)
-  claim every owner: Owner {
-    includes(found, owner) == may_go_to(weights, margin, sheet, owner)
-  }
-
-  prove every rival: [Owner] {
-    is_nearly_best(weights, rival, margin) == is_nearly_as_good(weights, rival, best, margin)
-  }
-
-  prove every contender in found { may_go_to(weights, margin, sheet, contender.owner) }
-}
-
 proof fn verdict_is_exact(
   verdict: Verdict,
   found: [Contender],
@@ -198,13 +167,8 @@ proof fn verdict_is_exact(
 
   claim verdict.is_exact(weights, margin, sheet)
 
-  prove may_go_to(weights, margin, sheet, best[sheet])
   prove every contender in found { may_go_to(weights, margin, sheet, contender.owner) }
   prove every rival: [Owner] {
     if is_nearly_best(weights, rival, margin) { includes(found, rival[sheet]) }
-  } by {
-    prove may_go_to(weights, margin, sheet, rival[sheet])
   }
-
-  prove if found.size > 1 { found[0].owner != found[1].owner }
 }

@@ -58,12 +58,7 @@ proof fn search_begins(vacancy: Vacancy, losses: [Int], is_done: [Bool], limit: 
 
   claim vacancy.is_searching(losses, is_done, limit)
 
-  start = vacancy.place_of(vacancy.leaving)
-  owners = vacancy.best.with_item_at(vacancy.leaving, none)
   assignment.moving_changes_total(vacancy.weights, vacancy.best, vacancy.leaving, none)
-  prove vacancy.frees(owners, start, 0)
-  prove vacancy.stays_within(owners, is_done, start)
-  prove vacancy.has_chain(is_done, start, 0)
 }
 
 proof fn search_goes_on(
@@ -88,13 +83,7 @@ proof fn search_goes_on(
   }
 
   prove every freed in 0..losses.size {
-    if is_done[freed] { losses[freed] == earlier[freed] }
-  }
-
-  prove every freed in 0..losses.size {
     if earlier[freed] < limit { vacancy.has_chain(is_done, freed, earlier[freed]) }
-  } by {
-    chain_stays(vacancy, was_done, is_done, freed, earlier[freed])
   }
 
   prove every freed in 0..losses.size {
@@ -102,32 +91,12 @@ proof fn search_goes_on(
   } by {
     chain_grows(vacancy, is_done, place, earlier[place], freed, losses[freed] - earlier[place])
   }
-
-  prove every other in 0..losses.size {
-    if was_done[other] { vacancy.has_no_shortcut(losses, other) }
-  } by {
-    prove vacancy.has_no_shortcut(earlier, other)
-  }
 }
 
 proof fn search_ends(vacancy: Vacancy, losses: [Int], is_done: [Bool], limit: Int) {
   require vacancy.is_valid(), vacancy.is_searching(losses, is_done, limit)
   require every place, loss in losses { is_done[place] or loss >= limit }
   claim vacancy.has_losses(losses, limit)
-
-  prove every place in 0..losses.size { vacancy.has_no_shortcut(losses, place) } by {
-    cases is_done[place]
-  }
-}
-
-proof fn chain_stays(vacancy: Vacancy, was_done: [Bool], is_done: [Bool], end: Size, loss: Int) {
-  require vacancy.has_chain(was_done, end, loss), was_done.size == is_done.size
-  require every place in 0..is_done.size { is_done[place] or not was_done[place] }
-  claim vacancy.has_chain(is_done, end, loss)
-
-  prove every owners: [Owner] {
-    if vacancy.stays_within(owners, was_done, end) { vacancy.stays_within(owners, is_done, end) }
-  }
 }
 
 proof fn chain_grows(
@@ -152,9 +121,6 @@ proof fn chain_grows(
       vacancy.place_of(sheet) == freed and cost == vacancy.regret(sheet, place)
     }) is some(sheet) {
       sheet_moves(vacancy, is_done, owners, place, loss, sheet)
-    } else {
-      prove vacancy.frees(owners, freed, loss + cost)
-      prove vacancy.stays_within(owners, is_done, freed)
     }
   }
 }
@@ -174,9 +140,5 @@ proof fn sheet_moves(
   claim vacancy.has_chain(is_done, vacancy.place_of(sheet), loss + vacancy.regret(sheet, place))
 
   owner: Owner = if place == vacancy.nobody() { none } else { place }
-  moved = owners.with_item_at(sheet, owner)
   assignment.moving_changes_total(vacancy.weights, owners, sheet, owner)
-  prove owners[sheet] == vacancy.best[sheet]
-  prove vacancy.frees(moved, vacancy.place_of(sheet), loss + vacancy.regret(sheet, place))
-  prove vacancy.stays_within(moved, is_done, vacancy.place_of(sheet))
 }

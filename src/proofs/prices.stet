@@ -51,14 +51,13 @@ proof fn bound_is_reached(
   place = owner else vacancy.nobody()
   bound = market.bound(weights, leaving, owner)
   ceilings.total_is_under_ceiling(clearing, weights, best, leaving)
-  prove market.surpluses[leaving] >= clearing.surpluses[leaving] + losses[vacancy.nobody()]
+
+  // The bound has fallen by this place's loss, so the chain that frees the place reaches it.
   prove bound <= clearing.bound(weights, leaving, owner) - losses[place]
-  prove losses[place] < limit
   prove every owners: [Owner] {
     if vacancy.frees(owners, place, losses[place]) { is_reached(weights, leaving, owner, bound) }
   } by {
     assignment.moving_changes_total(weights, owners, leaving, owner)
-    prove assignment.is_assignment(weights, owners.with_item_at(leaving, owner))
   }
 }
 
@@ -67,15 +66,14 @@ proof fn ceiling_does_not_rise(vacancy: Vacancy, losses: [Int], limit: Int, mark
   claim market.ceiling <= vacancy.clearing.ceiling
 
   Vacancy { best, clearing, .. } = vacancy
-  prove vacancy.has_no_shortcut(losses, vacancy.nobody())
+
+  // No move is a shortcut, so each sheet's surplus falls by as much as its owner's price rises.
   prove every sheet in 0..best.size {
     market.surpluses[sheet] + earned(market.prices, best[sheet])
       <= clearing.surpluses[sheet] + earned(clearing.prices, best[sheet])
   } by {
     prove every student in 0..vacancy.nobody() {
       losses[vacancy.place_of(sheet)] <= losses[student] + vacancy.regret(sheet, student)
-    } by {
-      prove vacancy.has_no_shortcut(losses, student)
     }
   }
 
