@@ -1,4 +1,6 @@
+import ./roster
 import ./samples
+import ./scan
 
 // For each sheet, its student's given name, or else its contenders in the roster's order.
 fn outcome(lines: [Text]) -> List<Text> {
@@ -57,4 +59,18 @@ test "an empty sheet isn't given to the last student left" {
 test "a sheet that was scanned twice is held both times" {
   expect outcome(["p1,729438,EVE TANAKA,102", "p2,729438,EVE TANAKA,102"])
     == ["held: nobody Eve", "held: nobody Eve"]
+}
+
+test "an unrelated number isn't matched by its last digits, where the class shares the first" {
+  numbers = List.filled_by(400, at => "270{at.zero_pad(3)}")
+  class_list = roster.parse("number,name\n" + numbers.map(number => "{number},\n").join(""))
+  var lines = numbers.map(number => "p{number},{number},,")
+  lines[123] = "stranger,555123,,"
+  lines[256] = "careless,260256,,"
+  sheets = scan.parse(samples.scan_csv(lines), 6)
+  decided = match_sheets(class_list, sheets, default_margin).decision.verdicts
+  expect decided[123] is :held(_)
+
+  // One wrong digit among the shared ones is still mended.
+  expect decided[256] == :matched(256)
 }
