@@ -124,3 +124,37 @@ test "a blank grid earns nothing, whatever the class" (numbers: List<[Digit; 6]>
   class = Numbers(6, numbers.map(number => copy number[..]))
   expect class.fits(columns("______")).all(fit => fit == 0)
 }
+
+fn is_mostly_right(number: Str, marks: Str) -> Bool {
+  ways_to_write(number).any(((_, meant)) => {
+    var lead = 0
+    for column, mark in marks.bytes {
+      if mark != '_' and meant[column] != '-' {
+        lead += if mark == meant[column] { 1 } else { -1 }
+      }
+    }
+
+    lead > 0
+  })
+}
+
+// The model above shares any mistake in the rules, so this says what they must never allow. Each
+// column of the class has one, two or all ten digits, as a year, a campus or a serial number would.
+test "a number earns points only if most of its marked digits are the student's" (seed: u32) {
+  var rng = random.new(seed)
+  width = 1 + rng.below(8)
+  variety = List.filled_by(width, _ => [1, 2, 10][rng.below(3)])
+  class =
+    List.filled_by(1 + rng.below(900), _ => { variety.map(count => "{rng.below(count)}").join("") })
+
+  // The marks are a student's number, with any of its columns changed.
+  marks = class[0].bytes
+    .map(digit => {
+      "{Char(if rng.below(2) == 0 { digit } else { "0123456789_"[rng.below(11)] })}"
+    })
+    .join("")
+  fits = Numbers(width, class.map(number => digits(number))).fits(columns(marks))
+  for student, number in class {
+    if fits[student] > 0 { expect is_mostly_right(number, marks) }
+  }
+}
