@@ -26,6 +26,8 @@ SPEC.md is a brief, so these were decided without the owner.
 - A student whom a held sheet could belong to is "undecided" if its number or its name earns them
   10 points, and otherwise "likely absent".
 - A sheet that was scanned twice under two labels is held both times.
+- A cleanly marked number earns points only if most of its digits are the student's, allowing for a
+  swap or a shift. Digits that the whole class shares are counted too.
 - One swap or one shift is allowed for in a number, along with any slips in its columns. A shift is by
   one place from any column, or by two for the whole number.
 - A column's lightest bubble stands for the paper, so a column with all ten filled counts as blank.

@@ -18,6 +18,10 @@ const midway_shift_penalty = 28
 // This is more than two blank columns cost, or a blank grid would be explained as a shift.
 const double_shift_penalty = 38
 
+// About one stranger in ten has a number that's nothing like the class's.
+const outsider_penalty = 10
+const even_shares = [0.1; 10]
+
 // A class's numbers, which all have `width` digits.
 pub type Numbers {
   width: Size,
@@ -76,21 +80,29 @@ fn shifts(width: Size, from: Size, places: Size, penalty: Int) -> List<Layout> {
 }
 
 // For each student, the points by which their number explains these bubbles better than a
-// stranger's would. A stranger's digits are as common as the class's, so a prefix that everyone
-// shares earns nothing.
+// stranger's would.
 pub fn Numbers.fits(self, columns: [Column]) -> List<Int> {
   require columns.size == @width
 
   grid = Grid(columns)
-  (_, stranger_penalty) = @likeliest_layout(grid, (column, position) => {
-    average_penalty(grid.penalties[column], @digit_shares[position])
-  })
-
+  stranger_penalty = @stranger_penalty(grid)
   @numbers.map(number => {
     (_, penalty) =
       @likeliest_layout(grid, (column, position) => grid.penalties[column][number[position]])
     stranger_penalty - penalty
   })
+}
+
+// Most strangers' digits are as common as the class's, so a prefix that everyone shares earns
+// nothing. An outsider's are any at all, so a different prefix counts against the whole class.
+fn Numbers.stranger_penalty(self, grid: Grid) -> Int {
+  (_, like_class) = @likeliest_layout(grid, (column, position) => {
+    average_penalty(grid.penalties[column], @digit_shares[position])
+  })
+
+  (_, unlike_class) =
+    @likeliest_layout(grid, (column, _) => average_penalty(grid.penalties[column], even_shares))
+  min(like_class, outsider_penalty + unlike_class)
 }
 
 // The likeliest slips that turn this student's number into these bubbles.

@@ -102,6 +102,14 @@ fn least_penalty(number: Str, marks: Str, penalty_of: fn(u8, u8) -> Int) -> Int 
   least
 }
 
+// Letters stand for a stranger's digits. With no class to go by, all ten are equally likely.
+fn least_stranger_penalty(class: [Text], marks: Str) -> Int {
+  least_penalty("abcdefg"[..marks.size], marks, (meant, mark) => {
+    if meant == '-' { return model_penalty(meant, mark) }
+    model_stranger_penalty(class, meant - 'a', mark)
+  })
+}
+
 // With few digits to choose from, the slips often spell each other's numbers.
 test "the fits agree with a plain model" (seed: u32) {
   var rng = random.new(seed)
@@ -109,12 +117,7 @@ test "the fits agree with a plain model" (seed: u32) {
     class = List.filled_by(30, _ => List.filled_by(width, at => "{at % 2 + rng.below(3)}").join(""))
     marks = List.filled_by(width, _ => Text(["0", "1", "2", "3", "_", "*"][rng.below(6)])).join("")
 
-    // Letters stand for a stranger's digits.
-    stranger = least_penalty("abcdefg"[..width], marks, (meant, mark) => {
-      if meant == '-' { return model_penalty(meant, mark) }
-      model_stranger_penalty(class, meant - 'a', mark)
-    })
-
+    stranger = min(least_stranger_penalty(class, marks), 10 + least_stranger_penalty([], marks))
     expect Numbers(width, class.map(number => digits(number))).fits(columns(marks))
       == class.map(number => stranger - least_penalty(number, marks, model_penalty))
   }
