@@ -98,3 +98,11 @@ test "the faintest marks that can match a sheet are described" {
   is_matched = findings.decision.verdicts[0] == :matched(0)
   expect is_matched == not compare(findings, 0, 0).contains("no clear number")
 }
+
+test "a column with all ten filled doesn't choose between two students" {
+  blank = "4 4 4 4 4 4 4 4 4 4"
+  struck_out = samples.scan_csv(["p1,84620_,,102"]).replace(blank, "62 100 66 55 68 70 64 61 69 67")
+  findings = matching.match_sheets(roster.parse(samples.roster_csv), scan.parse(struck_out, 6), 20)
+  expect findings.decision.verdicts[0] is :held(_)
+  expect compare(findings, 0, 2) == "number 84620_ (blank in column 6); no name; right room"
+}
