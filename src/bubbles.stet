@@ -36,6 +36,11 @@ pub table Slip | words: Str {
 // The lightest bubble stands for the paper, so gray paper doesn't count as marks, and a column
 // that's struck out from top to bottom is blank.
 pub fn Column.new(readings: [Darkness; 10]) -> Column {
+  // If all ten are at least half black, no digit is marked or favored, however uneven they are.
+  claim if every reading in readings { reading >= 50 } {
+    result.is_unmarked() and every digit in 0..10 { result.penalty(digit) == 18 }
+  }
+
   var lightest = 100, darkest = 0
   for reading in readings {
     lightest = min(lightest, reading)
