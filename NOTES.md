@@ -30,7 +30,8 @@ SPEC.md is a brief, so these were decided without the owner.
   swap or a shift. Digits that the whole class shares are counted too.
 - One swap or one shift is allowed for in a number, along with any slips in its columns. A shift is by
   one place from any column, or by two for the whole number.
-- A column's lightest bubble stands for the paper, so a column with all ten filled counts as blank.
+- A column's lightest bubble stands for the paper. If all ten have a darkness of 50 or more, the
+  column counts as struck out, and so as blank.
 - Names are compared without case, accents or spacing, and may begin at any of their first or last
   four words. A word that the roster lacks, such as a nickname, costs 30. A name's loss counts double.
 - Rooms are compared without case, spaces or leading zeros. One with a `?` counts as unknown.

@@ -10,6 +10,9 @@ pub type Darkness = Int where 0 <= it <= 100
 // How surely a bubble was filled on purpose, in percent.
 type Strength = Int where 0 <= it <= 100
 
+// Paper is lighter than this, so a bubble that's this dark has been filled.
+const half_black = 50
+
 // Smudges are up to this much darker than the paper.
 const smudge = 15
 
@@ -33,8 +36,8 @@ pub table Slip | words: Str {
   wrong_digit  | "wrong digit"
 }
 
-// The lightest bubble stands for the paper, so gray paper doesn't count as marks, and a column
-// that's struck out from top to bottom is blank.
+// The lightest bubble stands for the paper, so gray paper doesn't count as marks. A column in which
+// no paper shows was struck out, and is blank.
 pub fn Column.new(readings: [Darkness; 10]) -> Column {
   // If all ten are at least half black, no digit is marked or favored, however uneven they are.
   claim if every reading in readings { reading >= 50 } {
@@ -46,6 +49,8 @@ pub fn Column.new(readings: [Darkness; 10]) -> Column {
     lightest = min(lightest, reading)
     darkest = max(darkest, reading)
   }
+
+  if lightest >= half_black { return Column { strengths: [0; 10] } }
 
   threshold = lightest + smudge
   full = max(darkest - threshold, full_mark)

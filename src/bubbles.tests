@@ -17,6 +17,10 @@ test "a blank column fits all digits alike, on white, gray or struck-out paper" 
   expect (column.symbol(), column.penalty(digit), column.slip(digit)) == ("_", 18, :blank)
 }
 
+test "a mark is read on any paper that's less than half black" {
+  expect column_with([(3, 90)], paper: Darkness(each(0..50))).symbol() == "3"
+}
+
 test "a double mark fits both of its digits better than the rest" {
   column = column_with([(3, 90), (8, 90)])
   expect (column.symbol(), column.slip(3), column.slip(8)) == ("*", :double_mark, :double_mark)
