@@ -33,3 +33,8 @@ test "a row with nothing but a score is refused, and doesn't shift the others" {
   expect problem_in("sheet,name,digit1,score\n,,,88\np1,ANN,{seven},70")
     == "2: the sheet has no label"
 }
+
+test "a column of bubbles that's numbered from 0 isn't dropped" {
+  expect problem_in("sheet,name,digit0,digit1\np1,ANN,{seven},{seven}")
+    .starts_with("1: there's a column called digit0")
+}
