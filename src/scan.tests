@@ -38,3 +38,13 @@ test "a column of bubbles that's numbered from 0 isn't dropped" {
   expect problem_in("sheet,name,digit0,digit1\np1,ANN,{seven},{seven}")
     .starts_with("1: there's a column called digit0")
 }
+
+test "a scan is accepted just when it has a digit column for each digit, and no others" {
+  width = each(1..=3)
+  present = each(0..64)
+  columns = [0, 1, 2, 3, 4, 5].filter(column => (present >> column) % 2 == 1)
+  header = columns.map(column => ",Digit{column}").join("")
+  var is_accepted = true
+  _ = parse("sheet,name,digits,digit1 score{header}", width) catch _ { is_accepted = false }
+  expect is_accepted == (columns == List.filled_by(width, at => at + 1))
+}
