@@ -82,8 +82,6 @@ fn read_rows(text: Str) -> List<Record> {
 
 pub fn Record.problem(self, message: Str) -> Problem { Problem { line: @line, message } }
 
-pub fn Table.has_column(self, name: Str) -> Bool { @header.cells.has(name) }
-
 // Returns the rows with just these columns. An optional one that's missing has empty cells.
 pub fn Table.select(self, names: [Text], optional: [Text]) -> List<Record> {
   claim if succeeds {

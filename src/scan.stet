@@ -37,18 +37,20 @@ pub fn parse(text: Str, width: Size) -> Scan {
   }
 
   file = records.parse(text)
-  if file.has_column(digit_heading(width)) {
-    fail file.header.problem(
-      "there's a column called {digit_heading(width)}, but the roster's numbers end at digit {width}"
-    )
-  }
-
   var headings: List<Text> = ["sheet", "name", "room"]
   for column in 0..width {
     invariant headings.size == 3 + column
     invariant every at in 0..column { headings[3 + at] == "digit{at + 1}" }
 
     headings.push(digit_heading(column))
+  }
+
+  for heading in file.header.cells {
+    if is_digit_heading(heading) and not headings.has(heading) {
+      fail file.header.problem(
+        "there's a column called {heading}, but the roster's numbers begin at digit 1 and end at digit {width}"
+      )
+    }
   }
 
   var sheets = List<Sheet>()
@@ -65,6 +67,10 @@ pub fn parse(text: Str, width: Size) -> Scan {
 }
 
 fn digit_heading(column: Size) -> Text { "digit{column + 1}" }
+
+fn is_digit_heading(heading: Str) -> Bool {
+  heading.strip_prefix("digit") is some(number) and number.parse_digits(10) is not none
+}
 
 fn parse_sheet(row: Record) -> Sheet {
   claim if succeeds {

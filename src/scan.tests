@@ -17,7 +17,7 @@ test "a scan may have no sheets" { expect parse("sheet,name,digit1\n", 1).sheets
 test "a mistake is reported with its line" {
   expect problem_in("sheet,name\n") == "1: there's no column called digit1"
   expect problem_in("sheet,name,digit1,digit2\n")
-    == "1: there's a column called digit2, but the roster's numbers end at digit 1"
+    == "1: there's a column called digit2, but the roster's numbers begin at digit 1 and end at digit 1"
   expect problem_in("sheet,name,digit1\n,ANN,{seven}") == "2: the sheet has no label"
   expect problem_in("sheet,name,digit1\np1,ANN,{seven}\np1,BO,{seven}")
     == "3: the sheet p1 is listed twice"
