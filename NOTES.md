@@ -6,7 +6,21 @@ SPEC.md is a brief, so these were decided without the owner.
   which stands for odds of 100 to 1. `--margin` changes it.
 - **How common is each slip?** The points are estimates. No real scans were at hand to fit them to.
 - **What does the scanner write?** A CSV file is assumed, with a darkness from 0 to 100 for each
-  bubble, and `?` for each letter of a name that it couldn't read.
+  bubble, and `?` for each letter of a name that it couldn't read. Paper is assumed to read below
+  50, and a filled bubble above it. Faint marks count, so six at 25 on paper of 4 can match a sheet.
+- **Should the default margin be 25?** At 20, each of these is a confident match if the student has
+  no other sheet. A margin of 25 holds the first two, and costs about two more held sheets in 900.
+  - A sheet with no name, whose swapped digits spell an absent classmate's number.
+  - A sheet that says ANNA KOWALSKI and bears Piotr Kowalski's number. It goes to Piotr, since ANNA
+    may be a nickname, and Anna is listed as absent.
+  - A sheet with no number that says CHRISTOPHER LEE, who isn't on the roster. It goes to
+    Christopher Wu. Holding every sheet with a word that the roster lacks would hold nicknames too.
+- **Can a paper be scanned twice, and be read differently?** Each row is taken to be a different
+  paper. If the second scan loses the name, it can be matched to an absent classmate whose number is
+  one slip away. Holding every nameless sheet that bears another student's number would stop that,
+  but would also hold real slips.
+- **Is anyone absent while a sheet fits nobody?** They're listed so, though that held sheet may be
+  theirs, with an unrelated number and no name. They could all be called "likely absent" instead.
 
 ## Rules that must always hold
 1. No student receives two sheets.
@@ -25,7 +39,7 @@ SPEC.md is a brief, so these were decided without the owner.
   number" only if no bubble is half filled and the marks earn that student at most 7 points.
 - A student whom a held sheet could belong to is "undecided" if its number or its name earns them
   10 points, and otherwise "likely absent".
-- A sheet that was scanned twice under two labels is held both times.
+- A sheet that was scanned twice under two labels is held both times, if it was read alike.
 - A cleanly marked number earns points only if most of its digits are the student's, allowing for a
   swap or a shift. Digits that the whole class shares are counted too.
 - One swap or one shift is allowed for in a number, along with any slips in its columns. A shift is by

@@ -41,7 +41,7 @@ A sheet earns points for each student, and 0 for going to nobody.
 | Evidence | Points |
 |-|-|
 | Being on the roster | 10 |
-| The number | From -35 to 40. Digits that are rare in the class earn most. A blank column costs 18, a double mark 20, a swap 25, a shift 25 to 38 and a wrong digit 30. Faint marks and erasures count in part. |
+| The number | From -35 to 40. Digits that are rare in the class earn most, and those that everyone shares count only if they're wrong. A blank column costs 18, a double mark 20, a swap 25, a shift 25 to 38 and a wrong digit 30. Faint marks and erasures count in part. |
 | The name | From -35 to 40. A right letter earns 5, a wrong one costs 12, and a word that's cut short costs 3. |
 | The room | 3 if it's right, and -10 if it's wrong |
 
@@ -64,7 +64,11 @@ student two sheets and no other assignment earns more. The proofs below start fr
 - At a margin of 20 or more, a match has no number or name that conflicts, and has one that earns
   points.
 - Swapping any two sheets in the scan changes no match, candidate or absence, so sorting it by score
-  doesn't. Two sheets with the same name, room and bubbles are both held.
+  doesn't. Two sheets with the same name, room and bubbles are both held. A second scan that was
+  read differently counts as another paper.
+
+**Proved about the bubbles:** a column whose ten bubbles all have a darkness of 50 or more favors no
+digit.
 
 **Proved about the files,** if they're accepted:
 - Each row after the header that isn't empty becomes one sheet or one student, made from just the
@@ -80,8 +84,9 @@ student two sheets and no other assignment earns more. The proofs below start fr
   absences that were decided. That proof stops before they're laid out as text.
 
 **Only tested:**
-- The points for bubbles, slips, names and rooms, including that a blank grid earns none. Those for
-  numbers are compared with a plain model.
+- The other points for bubbles, slips, names and rooms, and so which numbers and names conflict. A
+  blank grid earns none, and nor does a number with half its digits wrong. The points for numbers
+  are compared with a plain model.
 - That valid files are accepted, that the run finishes, and that the options have their effect.
 - That the roster's order changes no row.
 - The report's layout, which is read back and compared with the decision.
@@ -89,6 +94,7 @@ student two sheets and no other assignment earns more. The proofs below start fr
   a student is printed as "likely absent" or "undecided".
 
 A confident match can still be wrong, as when a sheet has no name and its slip spells the number of
-an absent classmate in the same room. In 180 simulated courses of 900, each with 90 careless students
-and 3 who weren't on the roster, 6 of some 154,000 matches were wrong, and a course had 8 held sheets
-on average. The points haven't been fitted to real scans.
+an absent classmate, or when someone who isn't on the roster shares a surname with an absent student.
+In 180 simulated courses of 900, each with 90 careless students and 3 who weren't on the roster, 3 of
+some 154,000 matches were wrong, and a course had 8 held sheets on average. With `--margin 25`, none
+was wrong and a course had 10. The points haven't been fitted to real scans.
