@@ -16,6 +16,15 @@ fn with_tool(scene: fn()) {
   )
 }
 
+// Each student is "number,name,room", and each sheet is "label,marks,name,room".
+fn expect_output(options: Str, students: [Text], sheets: [Text], output: Str) {
+  with_tool(() => {
+    write_file("roster", "number,name,room\n{students.join("\n")}\n")
+    write_file("sheets", samples.scan_csv(sheets))
+    expect run_command("roster sheets {options}") == CommandResult { stdout: "{output}\n" }
+  })
+}
+
 test "the example gives its report" with scenarios {
   with_tool(() => {
     expect run_command("roster sheets") == CommandResult { stdout: example_report }
@@ -41,6 +50,60 @@ test "the default margin is the one in README.md" with scenarios {
   with_tool(() => {
     expect run_command("--help").stdout.contains("(20 by default)")
   })
+}
+
+test "a sheet with one student's name and a relative's number is held for both" with scenarios {
+  students: List<Text> = [
+    "583967,Piotr Kowalski,101",
+    "417730,Anna Kowalski,101",
+    "962054,Tom Becker,102",
+  ]
+  expect_output("", students, ["p1,583967,ANNA KOWALSKI,101"], """
+    Sheets: 0 matched, 1 to inspect
+    Students: 0 matched, 2 undecided, 0 likely absent, 1 absent
+
+    INSPECT BY HAND
+    p1: another assignment is nearly as good (read: number 583967, name ANNA KOWALSKI, room 101)
+      best       583967 Piotr Kowalski  exact number; name ANNA KOWALSKI fits poorly; right room
+      22 behind  417730 Anna Kowalski   number 583967 conflicts; name ANNA KOWALSKI fits; right room
+
+    UNDECIDED: A HELD SHEET POINTS TO THEM
+    583967  Piotr Kowalski  see p1
+    417730  Anna Kowalski   see p1
+
+    APPEAR TO BE ABSENT
+    962054  Tom Becker
+    """)
+}
+
+const one_swap_apart: List<Text> = [
+  "305179,Ann Lee,101",
+  "301579,Bo Okafor,101",
+  "962054,Tom Becker,102",
+]
+
+test "a nameless sheet is held if a swap would make it a missing classmate's" with scenarios {
+  expect_output("--csv", one_swap_apart, ["p1,301579,,101"], """
+    status,sheet,number,name,reasons,candidates
+    "inspect","p1","","","another assignment is nearly as good (read: number 301579, room 101)","301579; 305179"
+    undecided,,305179,Ann Lee,,p1
+    undecided,,301579,Bo Okafor,,p1
+    absent,,962054,Tom Becker,,
+    """)
+}
+
+test "a margin of 20 doesn't allow for that swap" with scenarios {
+  expect_output("--margin 20", one_swap_apart, ["p1,301579,,101"], """
+    Sheets: 1 matched, 0 to inspect
+    Students: 1 matched, 0 undecided, 0 likely absent, 2 absent
+
+    APPEAR TO BE ABSENT
+    305179  Ann Lee
+    962054  Tom Becker
+
+    CONFIDENT MATCHES
+    p1  301579  Bo Okafor  exact number; no name; right room
+    """)
 }
 
 test "with no sheets, everyone is absent" with scenarios {
