@@ -1,3 +1,4 @@
+import random
 import ./roster
 import ./samples
 import ./scan
@@ -73,4 +74,47 @@ test "an unrelated number isn't matched by its last digits, where the class shar
 
   // One wrong digit among the shared ones is still mended.
   expect decided[256] == :matched(256)
+}
+
+// Only the first student sat the exam, and their sheet bears the second one's number.
+fn expect_held_for_both(students: [Text], line: Str) {
+  class_list = roster.parse("number,name,room\n{students.join("\n")}")
+  sheets = scan.parse(samples.scan_csv([line]), 6)
+  decision = match_sheets(class_list, sheets, default_margin).decision
+  expect decision.verdicts[0] is :held(_) and decision.absent == []
+}
+
+test "swapping two digits never makes a student absent, whoever in their room it spells" (
+  seed: u32,
+) {
+  var rng = random.new(seed)
+  var digits = List.filled_by(6, _ => rng.below(10))
+  column = rng.below(5)
+  digits[column + 1] = (digits[column] + 1 + rng.below(9)) % 10
+  meant = digits.map(digit => "{digit}").join("")
+  digits.swap(column, column + 1)
+  marked = digits.map(digit => "{digit}").join("")
+  expect_held_for_both(
+    ["{meant},Ann Lee,101", "{marked},Bo Okafor,101"],
+    "p1,{marked},,{each("", "101")}",
+  )
+}
+
+fn random_word(edit rng: random.Rng, letters: Str, size: Size) -> Text {
+  List.filled_by(size, _ => "{Char(letters[rng.below(letters.size)])}").join("")
+}
+
+// A given name that's shorter, or is like the relative's, can pass for a misreading of theirs.
+// README.md gives that as a limit.
+test "a relative's number never makes a student absent, if their own name is plain to see" (
+  seed: u32,
+) {
+  var rng = random.new(seed)
+  given = random_word(edit rng, "ABCDEFGH", 4 + rng.below(8))
+  other_given = random_word(edit rng, "IJKLMNOP", 2 + rng.below(10))
+  family = random_word(edit rng, "QRSTUVWXYZ", 2 + rng.below(12))
+  expect_held_for_both(
+    ["417730,{given} {family},101", "583967,{other_given} {family},101"],
+    "p1,583967,{each("{given} {family}", "{family} {given}")},{each("", "101")}",
+  )
 }
