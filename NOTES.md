@@ -2,19 +2,10 @@
 
 ## Open questions
 SPEC.md is a brief, so these were decided without the owner.
-- **How close is "nearly as good"?** Within 20 points of the best assignment of the whole class,
-  which stands for odds of 100 to 1. `--margin` changes it.
 - **How common is each slip?** The points are estimates. No real scans were at hand to fit them to.
 - **What does the scanner write?** A CSV file is assumed, with a darkness from 0 to 100 for each
   bubble, and `?` for each letter of a name that it couldn't read. Paper is assumed to read below
   50, and a filled bubble above it. Faint marks count, so six at 25 on paper of 4 can match a sheet.
-- **Should the default margin be 25?** At 20, each of these is a confident match if the student has
-  no other sheet. A margin of 25 holds the first two, and costs about two more held sheets in 900.
-  - A sheet with no name, whose swapped digits spell an absent classmate's number.
-  - A sheet that says ANNA KOWALSKI and bears Piotr Kowalski's number. It goes to Piotr, since ANNA
-    may be a nickname, and Anna is listed as absent.
-  - A sheet with no number that says CHRISTOPHER LEE, who isn't on the roster. It goes to
-    Christopher Wu. Holding every sheet with a word that the roster lacks would hold nicknames too.
 - **Can a paper be scanned twice, and be read differently?** Each row is taken to be a different
   paper. If the second scan loses the name, it can be matched to an absent classmate whose number is
   one slip away. Holding every nameless sheet that bears another student's number would stop that,
@@ -28,13 +19,14 @@ SPEC.md is a brief, so these were decided without the owner.
 3. Test scores never influence a match, not even through the order of the sheets.
 4. A sheet is held whenever another assignment is nearly as good, even if it bears a valid number.
 5. Nobody is listed as absent if a nearly as good assignment gives them a sheet.
-6. A sheet isn't matched to a student whom its name or its number flatly contradicts, at the
-   default margin or a wider one.
+6. A sheet isn't matched to a student whom its name or its number flatly contradicts, at a margin
+   of 20 or more.
 7. Whatever all nearly as good assignments agree on is decided: no sheet is held needlessly.
 8. The report and `--csv` each list every sheet once and every student once, as they were decided.
 
 ## Other rules
-- A sheet with no number and no name is held at the default margin, even if just one student is left.
+- A sheet with no number and no name is held at a margin of 20 or more, even if just one student is
+  left.
 - Faint marks count, and a whole number in light pencil can match a sheet. The reasons say "no clear
   number" only if no bubble is half filled and the marks earn that student at most 7 points.
 - A student whom a held sheet could belong to is "undecided" if its number or its name earns them

@@ -16,7 +16,7 @@ The first run prints [example/report.txt](example/report.txt), in which `_` is a
 
 - `--margin POINTS` holds a sheet if an assignment of the whole class that gives it another owner,
   or nobody on the roster, is at most that far behind the best one. Each 10 points stand for a factor
-  of ten in the odds. The default is 20.
+  of ten in the odds. The default is 25.
 - `--csv` prints a row for each sheet and each unmatched student. Only a match has both a sheet and a
   number, so you can join it with the scores and then with a gradebook.
 
@@ -88,13 +88,21 @@ digit.
   blank grid earns none, and nor does a number with half its digits wrong. The points for numbers
   are compared with a plain model.
 - That valid files are accepted, that the run finishes, and that the options have their effect.
+- That the default margin holds a nameless sheet whose swapped digits spell the number of a missing
+  student in the same room, and a sheet like ANNA KOWALSKI's with Piotr Kowalski's number.
 - That the roster's order changes no row.
 - The report's layout, which is read back and compared with the decision.
 - The wording of the reasons, the printed lists of candidates and how far each is behind, and whether
   a student is printed as "likely absent" or "undecided".
 
-A confident match can still be wrong, as when a sheet has no name and its slip spells the number of
-an absent classmate, or when someone who isn't on the roster shares a surname with an absent student.
-In 180 simulated courses of 900, each with 90 careless students and 3 who weren't on the roster, 3 of
-some 154,000 matches were wrong, and a course had 8 held sheets on average. With `--margin 25`, none
-was wrong and a course had 10. The points haven't been fitted to real scans.
+## Limits
+A confident match can still be wrong:
+- A sheet with no name goes to an absent classmate if a wrong digit spells their number. Its owner
+  is then listed as absent.
+- So does a sheet that bears an absent relative's number, if its given name is short or much like
+  theirs. EVA KOWALSKI with Piotr Kowalski's number goes to Piotr.
+- Someone who isn't on the roster can be matched to an absent student who shares part of their name.
+
+In 180 simulated courses of 900, each with 90 careless students and 3 who weren't on the roster, none
+of some 154,000 matches was wrong, and a course had 10 held sheets on average. With `--margin 20`, 3
+were wrong and a course had 8. The points haven't been fitted to real scans.

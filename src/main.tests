@@ -48,7 +48,7 @@ test "a wider margin holds more sheets, and a narrower one fewer" with scenarios
 
 test "the default margin is the one in README.md" with scenarios {
   with_tool(() => {
-    expect run_command("--help").stdout.contains("(20 by default)")
+    expect run_command("--help").stdout.contains("(25 by default)")
   })
 }
 

@@ -6,8 +6,8 @@ import ./roster { Roster }
 import ./scan { Scan }
 import ./verdicts { Decision, is_nearly_best }
 
-// This stands for odds of 100 to 1.
-pub const default_margin: Margin = 20
+// This stands for odds of about 300 to 1, and is just enough to allow for two swapped digits.
+pub const default_margin: Margin = 25
 
 // The claims below about conflicts and empty sheets need this much.
 claim default_margin >= 20

@@ -3,9 +3,10 @@ import ./roster
 import ./samples
 import ./scan
 
-// For each sheet, its student's given name, or else its contenders in the roster's order.
+// For each sheet, its student's given name, or else its contenders in the roster's order. These
+// outcomes are promised from a margin of 20, so that's tried as well as the default.
 fn outcome(lines: [Text]) -> List<Text> {
-  findings = samples.findings(lines)
+  findings = samples.findings(lines, each(20, default_margin))
   given_names = findings.roster.students.map(student => Text(student.name.cut(' ').0))
   findings.decision.verdicts.map(verdict => match verdict {
     :matched(student) => given_names[student]
@@ -69,7 +70,7 @@ test "an unrelated number isn't matched by its last digits, where the class shar
   lines[123] = "stranger,555123,,"
   lines[256] = "careless,260256,,"
   sheets = scan.parse(samples.scan_csv(lines), 6)
-  decided = match_sheets(class_list, sheets, default_margin).decision.verdicts
+  decided = match_sheets(class_list, sheets, each(20, default_margin)).decision.verdicts
   expect decided[123] is :held(_)
 
   // One wrong digit among the shared ones is still mended.

@@ -1,5 +1,6 @@
 // Builds test data from short descriptions.
 import ./bubbles { Column, Darkness, Digit }
+import ./contenders { Margin }
 import ./matching { Findings }
 import ./roster
 import ./scan
@@ -54,10 +55,6 @@ pub table Written | text: Str {
   empty           | "______,,"
 }
 
-pub fn findings(lines: [Text]) -> Findings {
-  matching.match_sheets(
-    roster.parse(roster_csv),
-    scan.parse(scan_csv(lines), 6),
-    matching.default_margin,
-  )
+pub fn findings(lines: [Text], margin: Margin = matching.default_margin) -> Findings {
+  matching.match_sheets(roster.parse(roster_csv), scan.parse(scan_csv(lines), 6), margin)
 }
