@@ -1,7 +1,7 @@
 // The findings as CSV, to join with the scores by sheet or with a gradebook by student number.
 import csv
 import ./attendance
-import ./listings { is_held, is_match, times_listed }
+import ./listings { are_unexplained, is_held, is_match, times_listed }
 import ./matching { Findings }
 import ./reasons
 
@@ -42,14 +42,26 @@ fn all_rows(findings: Findings) -> List<List<Text>> {
 
 // Only a match has both a sheet and a number, so a join can't credit anyone with a held sheet.
 spec fn is_true(findings: Findings, row: [Text]) -> Bool {
-  [status, label, number, name, _, _] = row else return false
+  [status, label, number, name, why, _] = row else return false
   if status == "matched" { return is_match(findings, label, number, name) }
   if status == "inspect" { return number == "" and is_held(findings, label) }
+  if status == "absent" and not is_warning(findings, why) { return false }
   label == "" and any at, student in findings.roster.students {
     number == student.number
       and name == student.name
       and not findings.decision.verdicts.has(:matched(at))
       and (status == "absent") == findings.decision.absent.has(at)
+  }
+}
+
+// The cell names every unexplained sheet, and is empty only if there's none.
+spec fn is_warning(findings: Findings, cell: Str) -> Bool {
+  any labels: [Text] {
+    are_unexplained(findings, labels) and if labels.is_empty() {
+      cell == ""
+    } else {
+      cell == "unless one of these sheets is theirs: {labels.join(", ")}"
+    }
   }
 }
 

@@ -1,4 +1,5 @@
 // Terms for the claims about what the report and the CSV list.
+import ./contenders { includes }
 import ./matching { Findings }
 
 // How many of these rows have this text in this column.
@@ -20,6 +21,17 @@ pub spec fn is_held(findings: Findings, label: Str) -> Bool {
   any sheet, verdict in findings.decision.verdicts {
     verdict is :held(_) and label == findings.scan.sheets[sheet].label
   }
+}
+
+// These are the labels of just the held sheets that have nobody on the roster as a candidate. Each
+// is there once, and they're sorted as text.
+pub spec fn are_unexplained(findings: Findings, labels: [Text]) -> Bool {
+  labels.is_sorted()
+    and (every label in labels { is_held(findings, label) })
+    and every sheet, verdict in findings.decision.verdicts {
+      labels.count(label => label == findings.scan.sheets[sheet].label)
+        == Int(verdict is :held(found) and includes(found, none))
+    }
 }
 
 pub spec fn is_student(findings: Findings, number: Str, name: Str) -> Bool {

@@ -27,11 +27,12 @@ test "a list is cut short only when it has more than five" {
   expect not render(samples.findings(["p1,______,,", "p2,305179,ANN LEE,"])).contains(" more\n")
 }
 
-// The first words of each line under the title that begins so, leaving out the indented lines.
+// The first words of each line under the title that begins so, leaving out the indented lines and
+// the warning.
 fn read_back(text: Str, title: Str, word_count: Size) -> List<Text> {
   var found = List<Text>(), is_inside = false
   for line in text.lines() {
-    if line.is_empty() or line.starts_with(" ") { continue }
+    if line.is_empty() or line.starts_with(" ") or line.starts_with("Unless ") { continue }
     if line[0] is 'A'..='Z' {
       is_inside = line.starts_with(title)
     } else if is_inside {
@@ -73,4 +74,31 @@ test "the printed report reads back as the decision" (sheets: List<Written>) {
     "Sheets: {matched.size} matched, {held.size} to inspect",
     "Students: {matched.size} matched, {undecided.size} undecided, {likely_absent.size} likely absent, {absent.size} absent",
   ]
+}
+
+// The labels begin with a drawn number, so that their order isn't that of the scan.
+test "nobody is printed as absent without a warning that covers every unexplained sheet" (
+  sheets: List<(u8, Written)>,
+  margin: u8,
+) {
+  lines = List.filled_by(sheets.size, at => "p{sheets[at].0}.{at},{sheets[at].1.text}")
+  findings = samples.findings(lines, each(matching.default_margin, margin))
+  var labels = List<Text>()
+  for sheet, verdict in findings.decision.verdicts {
+    if verdict is :held(found) and found.any(contender => contender.owner is none) {
+      labels.push(findings.scan.sheets[sheet].label)
+    }
+  }
+
+  text = render(findings)
+  if findings.decision.absent.is_empty() or labels.is_empty() {
+    expect not text.contains("Unless")
+  } else {
+    shown = labels.sorted().first_items(5).join(", ")
+    more = if labels.size > 5 { " and {labels.size - 5} more" } else { "" }
+    expect text.contains(
+      "\nAPPEAR TO BE ABSENT\nUnless one of these sheets is theirs: {shown}{more}\n"
+    )
+    expect text.count("Unless") == 1
+  }
 }
