@@ -10,8 +10,6 @@ SPEC.md is a brief, so these were decided without the owner.
   paper. If the second scan loses the name, it can be matched to an absent classmate whose number is
   one slip away. Holding every nameless sheet that bears another student's number would stop that,
   but would also hold real slips.
-- **Is anyone absent while a sheet fits nobody?** They're listed so, though that held sheet may be
-  theirs, with an unrelated number and no name. They could all be called "likely absent" instead.
 
 ## Rules that must always hold
 1. No student receives two sheets.
@@ -23,6 +21,9 @@ SPEC.md is a brief, so these were decided without the owner.
    of 20 or more.
 7. Whatever all nearly as good assignments agree on is decided: no sheet is held needlessly.
 8. The report and `--csv` each list every sheet once and every student once, as they were decided.
+9. Nobody is listed as absent without a warning that covers every unexplained sheet, which is a held
+   sheet that has "nobody on the roster" as a candidate. The warning changes no match, candidate or
+   status.
 
 ## Other rules
 - A sheet with no number and no name is held at a margin of 20 or more, even if just one student is
@@ -46,4 +47,6 @@ SPEC.md is a brief, so these were decided without the owner.
 - Headings may be in any case, cells are trimmed, and rows of empty cells are skipped. A row with
   nothing but a score isn't empty, so it's refused.
 - The report lists at most five candidates for a sheet or a student, and `--csv` lists them all.
+- The warning's labels are sorted as text, so p10 comes before p2, and the report counts those after
+  the fifth. With no unexplained sheet, or nobody absent, there's no warning.
 - In `--csv`, a cell that a spreadsheet would run as a formula begins with an added `'`.

@@ -20,6 +20,11 @@ The first run prints [example/report.txt](example/report.txt), in which `_` is a
 - `--csv` prints a row for each sheet and each unmatched student. Only a match has both a sheet and a
   number, so you can join it with the scores and then with a gradebook.
 
+A held sheet is *unexplained* if "nobody on the roster" is one of its candidates, however far behind.
+It may be the sheet of a student who's listed as absent, so look at it before you give a zero. The
+report warns of these under APPEAR TO BE ABSENT, with five labels at most, and `--csv` gives all
+their labels in the `reasons` cell of each `absent` row.
+
 It exits with 0 after a report, even if sheets are held, with 1 for a mistake in a file, with 2 for a
 wrong option or a file that can't be read as UTF-8, and with 3 if output was lost.
 
@@ -80,8 +85,11 @@ digit.
 - `--csv` reads back, apart from any `'` that guards a cell, as rows that list each sheet once and
   each student once. The rows that say `matched`, `inspect` or `absent` are those that were decided,
   and only a match has both a sheet and a number.
+- Each `absent` row's warning names just the unexplained sheets, each once and sorted as text. It's
+  empty only if there's none.
 - The report's sections list each sheet once and each student once, with the matches, held sheets and
-  absences that were decided. That proof stops before they're laid out as text.
+  absences that were decided, and its warning is made from just the unexplained sheets. That proof
+  stops before they're laid out as text.
 
 **Only tested:**
 - The other points for bubbles, slips, names and rooms, and so which numbers and names conflict. A
@@ -91,7 +99,8 @@ digit.
 - That the default margin holds a nameless sheet whose swapped digits spell the number of a missing
   student in the same room, and a sheet like ANNA KOWALSKI's with Piotr Kowalski's number.
 - That the roster's order changes no row.
-- The report's layout, which is read back and compared with the decision.
+- The report's layout, which is read back and compared with the decision. That includes printing the
+  warning, and cutting it short.
 - The wording of the reasons, the printed lists of candidates and how far each is behind, and whether
   a student is printed as "likely absent" or "undecided".
 

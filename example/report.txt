@@ -16,6 +16,7 @@ UNDECIDED: A HELD SHEET POINTS TO THEM
 962054  Ravi Iyer  see p7
 
 APPEAR TO BE ABSENT
+Unless one of these sheets is theirs: p7
 583967  Tom Becker
 
 CONFIDENT MATCHES

@@ -1,4 +1,6 @@
 // Where each student stands, once the sheets are decided.
+import ./contenders { includes }
+import ./listings { are_unexplained }
 import ./matching { Findings }
 
 pub table Status | words: Str {
@@ -41,6 +43,27 @@ pub fn possible_labels(findings: Findings, student: Size) -> List<Text> {
   })
 
   ranked.sorted().map(((_, label)) => label)
+}
+
+// A sheet that may be nobody's may also be that of an absent student, whom the points failed to
+// recognize. So these labels go with every absence.
+pub fn unexplained_labels(findings: Findings) -> List<Text> {
+  claim are_unexplained(findings, result)
+
+  verdicts = findings.decision.verdicts
+  var labels = List<Text>()
+  for sheet, verdict in verdicts {
+    invariant every at, each in findings.scan.sheets {
+      labels.count(label => label == each.label)
+        == Int(at < sheet and verdicts[at] is :held(found) and includes(found, none))
+    }
+
+    if verdict is :held(found) and found.any(contender => contender.owner is none) {
+      labels.push(findings.scan.sheets[sheet].label)
+    }
+  }
+
+  labels.sorted()
 }
 
 fn possible_sheets(findings: Findings, student: Size) -> List<Size> {

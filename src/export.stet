@@ -57,11 +57,12 @@ spec fn is_true(findings: Findings, row: [Text]) -> Bool {
 // The cell names every unexplained sheet, and is empty only if there's none.
 spec fn is_warning(findings: Findings, cell: Str) -> Bool {
   any labels: [Text] {
-    are_unexplained(findings, labels) and if labels.is_empty() {
-      cell == ""
-    } else {
-      cell == "unless one of these sheets is theirs: {labels.join(", ")}"
-    }
+    are_unexplained(findings, labels)
+      and if labels.is_empty() {
+        cell == ""
+      } else {
+        cell == "unless one of these sheets is theirs: {labels.join(", ")}"
+      }
   }
 }
 
@@ -112,6 +113,7 @@ fn student_rows(findings: Findings) -> List<List<Text>> {
     times_listed(result, 2, student.number) == Int(not findings.decision.verdicts.has(:matched(at)))
   }
 
+  warning = absence_warning(findings)
   var rows = List<List<Text>>()
   for at, student in findings.roster.students {
     invariant every other, each in findings.roster.students {
@@ -121,9 +123,17 @@ fn student_rows(findings: Findings) -> List<List<Text>> {
 
     status = attendance.status(findings, at)
     if status == :matched { continue }
+    why = if status == :absent { warning[..] } else { "" }
     candidates = attendance.possible_labels(findings, at).join("; ")
-    rows.push([status.words, "", student.number, student.name, "", candidates])
+    rows.push([status.words, "", student.number, student.name, why, candidates])
   }
 
   rows
+}
+
+fn absence_warning(findings: Findings) -> Text {
+  claim is_warning(findings, result)
+
+  labels = attendance.unexplained_labels(findings)
+  if labels.is_empty() { "" } else { "unless one of these sheets is theirs: {labels.join(", ")}" }
 }

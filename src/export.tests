@@ -35,3 +35,10 @@ test "all the candidates are listed, however many" {
   expect rows[1][5] == "100000; 100001; 100002; 100003; 100004; 100005; 100006; nobody"
   expect rows[7].join("|") == "likely absent||100000|Al||p0; p1; p2; p3; p4; p5"
 }
+
+test "the warning passes labels through as they are" {
+  rows = exported(["b\u{1b},______,MAX POWER,102", "=A1,______,MAX POWER,102"])
+  expect rows[1][1] == "b\u{1b}"
+  expect rows[3][0] == "absent"
+    and csv.unescape_formula(rows[3][4]) == "unless one of these sheets is theirs: =A1, b\u{1b}"
+}

@@ -3,7 +3,7 @@ import printf
 import unicode
 import ./attendance { Status }
 import ./contenders { Contender }
-import ./listings { is_held, is_match, is_student, times_listed }
+import ./listings { are_unexplained, is_held, is_match, is_student, times_listed }
 import ./matching { Findings }
 import ./reasons
 
@@ -16,6 +16,7 @@ data Contents {
   undecided: List<List<Text>>,
   likely_absent: List<List<Text>>,
   absent: List<List<Text>>,
+  unexplained: List<Text>,  // the labels for the warning above the absences
   matched: List<List<Text>>,
 }
 
@@ -47,6 +48,9 @@ fn contents(findings: Findings) -> Contents {
     times_listed(result.absent, 0, student.number) == Int(findings.decision.absent.has(at))
   }
 
+  // The warning has the labels of just the unexplained sheets.
+  claim are_unexplained(findings, result.unexplained)
+
   // There's nobody else, so the counts at the top add up.
   claim result.matched.size + result.held.size == findings.scan.sheets.size
   claim every row in result.undecided + result.likely_absent + result.absent {
@@ -59,12 +63,13 @@ fn contents(findings: Findings) -> Contents {
     undecided: student_rows(findings, statuses, :undecided),
     likely_absent: student_rows(findings, statuses, :likely_absent),
     absent: student_rows(findings, statuses, :absent),
+    unexplained: attendance.unexplained_labels(findings),
     matched: match_rows(findings),
   }
 }
 
 fn lay_out(listed: Contents) -> Text {
-  Contents { held, undecided, likely_absent, absent, matched } = listed
+  Contents { held, undecided, likely_absent, absent, unexplained, matched } = listed
   entries = held.map(entry => {
     "{printf.replace_control_chars("{entry.label}: {entry.cause}")}\n{entry.contenders}"
   })
@@ -79,13 +84,19 @@ fn lay_out(listed: Contents) -> Text {
       "LIKELY ABSENT: A HELD SHEET COULD BE THEIRS, BUT NONE POINTS TO THEM",
       aligned(likely_absent),
     ),
-    section("APPEAR TO BE ABSENT", aligned(absent)),
+    section("APPEAR TO BE ABSENT", absences(absent, unexplained)),
     section("CONFIDENT MATCHES", aligned(matched)),
   ].join("")
 }
 
 fn section(title: Str, body: Str) -> Text {
   if body.is_empty() { "" } else { "\n{title}\n{body}" }
+}
+
+fn absences(rows: [List<Text>], unexplained: [Text]) -> Text {
+  if rows.is_empty() or unexplained.is_empty() { return aligned(rows) }
+  labels = printf.replace_control_chars(abridge(unexplained))
+  "Unless one of these sheets is theirs: {labels}\n{aligned(rows)}"
 }
 
 fn aligned(rows: [List<Text>]) -> Text { unicode.format_table(rows, []) }

@@ -102,3 +102,17 @@ test "nobody is printed as absent without a warning that covers every unexplaine
     expect text.count("Unless") == 1
   }
 }
+
+test "the warning's labels are sorted as they were written, and then made harmless" {
+  findings = samples.findings(["a,______,MAX POWER,102", "\"\u{1b}b\nc\",______,MAX POWER,102"])
+  expect render(findings).contains("theirs: \u{fffd}b\u{fffd}c, a\n305179  Ann Lee\n")
+}
+
+test "a sheet is in the warning even if nobody is among the candidates that aren't printed" {
+  students = List.filled_by(6, at => "10000{at},Al,101\n").join("")
+  class_list = roster.parse("number,name,room\n{students}729438,Eve Tanaka,102")
+  sheets = scan.parse(samples.scan_csv(["p1,______,AL,101"]), 6)
+  text = render(matching.match_sheets(class_list, sheets, matching.default_margin))
+  expect not text.contains("nobody on the roster")
+  expect text.ends_with("\nUnless one of these sheets is theirs: p1\n729438  Eve Tanaka\n")
+}
