@@ -87,6 +87,8 @@ digit.
   and only a match has both a sheet and a number.
 - Each `absent` row's warning names just the unexplained sheets, each once and sorted as text. It's
   empty only if there's none.
+- Any sheet that the warning leaves out goes to a student who isn't absent, in every assignment within
+  the margin.
 - The report's sections list each sheet once and each student once, with the matches, held sheets and
   absences that were decided, and its warning is made from just the unexplained sheets. That proof
   stops before they're laid out as text.

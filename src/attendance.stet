@@ -1,7 +1,11 @@
 // Where each student stands, once the sheets are decided.
-import ./contenders { includes }
+import ./assignment { Owner }
+import ./contenders { Margin, includes }
 import ./listings { are_unexplained }
-import ./matching { Findings }
+import ./matching { Findings, match_sheets }
+import ./roster { Roster }
+import ./scan { Scan }
+import ./verdicts { is_nearly_best }
 
 pub table Status | words: Str {
   matched        | "matched"
@@ -64,6 +68,19 @@ pub fn unexplained_labels(findings: Findings) -> List<Text> {
   }
 
   labels.sorted()
+}
+
+// An absent student gets a zero. So each sheet that the warning leaves out has to be accounted for:
+// every nearly as good assignment gives it to a student who isn't absent.
+pub proof fn no_sheet_is_overlooked(roster: Roster, scan: Scan, margin: Margin, rival: [Owner]) {
+  claim if match_sheets(roster, scan, margin) returns findings
+      and unexplained_labels(findings) returns labels
+      and is_nearly_best(findings.weights, rival, margin) {
+    every at, sheet in scan.sheets {
+      labels.has(sheet.label)
+        or (rival[at] is some(student) and not findings.decision.absent.has(student))
+    }
+  }
 }
 
 fn possible_sheets(findings: Findings, student: Size) -> List<Size> {
