@@ -72,6 +72,11 @@ def enroll(rng, numbers):
             for number in rng.sample(numbers, STUDENTS + STRANGERS)]
 
 
+def warning_for(held):
+    labels = sorted(row["sheet"] for row in held if "nobody" in row["candidates"].split("; "))
+    return "unless one of these sheets is theirs: " + ", ".join(labels) if labels else ""
+
+
 def check_course(seed, numbers, most_held):
     rng = random.Random(seed)
     people = enroll(rng, numbers)
@@ -94,6 +99,7 @@ def check_course(seed, numbers, most_held):
     assert sorted(row["number"] for row in rows if row["number"]) == sorted(s[0] for s in roster)
     assert [row for row in matched if row["number"] != owners[row["sheet"]]] == []
     assert [row for row in absent if row["number"] in owners.values()] == []
+    assert {row["reasons"] for row in absent} <= {warning_for(held)}
     assert len(held) <= most_held
     missing = {student[0] for student in roster[:ABSENT]}
     noticed = {row["number"] for row in rows if row["status"] in ["absent", "likely absent"]}
@@ -108,7 +114,19 @@ def check_empty_sheets():
     assert {row["status"] for row in run(roster, sheets)} == {"inspect", "likely absent"}
 
 
+def check_unexplained_sheets():
+    """This has the longest warnings, since everyone is absent and no sheet is explained."""
+    rng = random.Random(0)
+    roster = enroll(rng, range(10**7, 10**8))[:STUDENTS]
+    labels = [f"s{at}" for at in range(STUDENTS)]
+    sheets = [[label, "XQXQ QXQX", "999"] + ["4 4 4 4 4 4 4 4 4 4"] * WIDTH for label in labels]
+    rows = run(roster, sheets)
+    warning = "unless one of these sheets is theirs: " + ", ".join(sorted(labels))
+    assert [row["reasons"] for row in rows if row["status"] == "absent"] == [warning] * STUDENTS
+
+
 check_course(1, range(10**7, 10**8), most_held=20)
 # With consecutive numbers, many slips spell a classmate's number.
 check_course(2, range(20270000, 20270000 + STUDENTS + STRANGERS), most_held=30)
 check_empty_sheets()
+check_unexplained_sheets()
