@@ -1,16 +1,5 @@
 # Notes
 
-## Open questions
-SPEC.md is a brief, so these were decided without the owner.
-- **How common is each slip?** The points are estimates. No real scans were at hand to fit them to.
-- **What does the scanner write?** A CSV file is assumed, with a darkness from 0 to 100 for each
-  bubble, and `?` for each letter of a name that it couldn't read. Paper is assumed to read below
-  50, and a filled bubble above it. Faint marks count, so six at 25 on paper of 4 can match a sheet.
-- **Can a paper be scanned twice, and be read differently?** Each row is taken to be a different
-  paper. If the second scan loses the name, it can be matched to an absent classmate whose number is
-  one slip away. Holding every nameless sheet that bears another student's number would stop that,
-  but would also hold real slips.
-
 ## Rules that must always hold
 1. No student receives two sheets.
 2. No sheet goes to two students, and no sheet is lost: each is either matched or held.
@@ -32,7 +21,8 @@ SPEC.md is a brief, so these were decided without the owner.
   number" only if no bubble is half filled and the marks earn that student at most 7 points.
 - A student whom a held sheet could belong to is "undecided" if its number or its name earns them
   10 points, and otherwise "likely absent".
-- A sheet that was scanned twice under two labels is held both times, if it was read alike.
+- Each row of the scan is a different paper. One that was scanned twice under two labels is held both
+  times, if it was read alike.
 - A cleanly marked number earns points only if most of its digits are the student's, allowing for a
   swap or a shift. Digits that the whole class shares are counted too.
 - One swap or one shift is allowed for in a number, along with any slips in its columns. A shift is by
@@ -49,4 +39,6 @@ SPEC.md is a brief, so these were decided without the owner.
 - The report lists at most five candidates for a sheet or a student, and `--csv` lists them all.
 - The warning's labels are sorted as text, so p10 comes before p2, and the report counts those after
   the fifth. With no unexplained sheet, or nobody absent, there's no warning.
-- In `--csv`, a cell that a spreadsheet would run as a formula begins with an added `'`.
+- `--csv` passes labels and names through, control characters included, so that they still join with
+  other files. But a cell that a spreadsheet would run as a formula begins with an added `'`.
+- The report makes control characters harmless.

@@ -87,8 +87,7 @@ digit.
   and only a match has both a sheet and a number.
 - Each `absent` row's warning names just the unexplained sheets, each once and sorted as text. It's
   empty only if there's none.
-- Any sheet that the warning leaves out goes to a student who isn't absent, in every assignment within
-  the margin.
+- Each of the other sheets goes to a student who isn't absent, in every assignment within the margin.
 - The report's sections list each sheet once and each student once, with the matches, held sheets and
   absences that were decided, and its warning is made from just the unexplained sheets. That proof
   stops before they're laid out as text.
@@ -113,7 +112,12 @@ A confident match can still be wrong:
 - So does a sheet that bears an absent relative's number, if its given name is short or much like
   theirs. EVA KOWALSKI with Piotr Kowalski's number goes to Piotr.
 - Someone who isn't on the roster can be matched to an absent student who shares part of their name.
+- Each row of the scan is a different paper, so a second scan that reads differently can be matched
+  to a classmate.
+
+Paper has to read below 50, and darker paper reads as blank. Faint marks count, so six at 25 on paper
+of 4 can match a sheet.
 
 In 180 simulated courses of 900, each with 90 careless students and 3 who weren't on the roster, none
 of some 154,000 matches was wrong, and a course had 10 held sheets on average. With `--margin 20`, 3
-were wrong and a course had 8. The points haven't been fitted to real scans.
+were wrong and a course had 8. The points are estimates, and haven't been fitted to real scans.
