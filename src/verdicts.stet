@@ -101,6 +101,8 @@ pub fn decide(weights: Weights, margin: Margin) -> Decision {
   standings = contenders.standings(weights, margin)
   verdicts = List.filled_by(weights.rows.size, sheet => verdict_for(standings.contenders[sheet]))
   decision = Decision { verdicts, absent: uncontested(standings.contenders, weights.student_count) }
+
+  // The contenders miss no owner, so no rival can disagree with a match or an absence.
   prove every rival: [Owner] {
     if is_nearly_as_good(weights, rival, standings.best, margin) { decision.allows(rival) }
   }
@@ -168,6 +170,8 @@ proof fn verdict_is_exact(
   claim verdict.is_exact(weights, margin, sheet)
 
   prove every contender in found { may_go_to(weights, margin, sheet, contender.owner) }
+
+  // Every rival picks one of the contenders, so if there's just one, they all agree.
   prove every rival: [Owner] {
     if is_nearly_best(weights, rival, margin) { includes(found, rival[sheet]) }
   }
