@@ -1,18 +1,24 @@
 # Notes
 
 ## Rules that must always hold
+These hold whatever the instructor decides by hand. "Assignments" are just those that obey the
+decisions, and so are the best one and the nearly as good ones.
+
 1. No student receives two sheets.
-2. No sheet goes to two students, and no sheet is lost: each is either matched or held.
+2. No sheet goes to two students, and no sheet is lost: each is matched, held or set aside.
 3. Test scores never influence a match, not even through the order of the sheets.
 4. A sheet is held whenever another assignment is nearly as good, even if it bears a valid number.
 5. Nobody is listed as absent if a nearly as good assignment gives them a sheet.
-6. A sheet isn't matched to a student whom its name or its number flatly contradicts, at a margin
-   of 20 or more.
+6. The program doesn't match a sheet to a student whom its name or its number flatly contradicts, at
+   a margin of 20 or more. The instructor may.
 7. Whatever all nearly as good assignments agree on is decided: no sheet is held needlessly.
 8. The report and `--csv` each list every sheet once and every student once, as they were decided.
-9. Nobody is listed as absent without a warning that covers every unexplained sheet, which is a held
-   sheet that has "nobody on the roster" as a candidate. The warning changes no match, candidate or
-   status.
+9. Nobody is listed as absent, except by hand, without a warning that covers every unexplained sheet,
+   which is a held sheet that has "nobody on the roster" as a candidate. The warning changes no
+   match, candidate or status.
+10. An accepted decision by hand is always obeyed, and is never shown as the program's own confident
+    match. One that overrules a confident match says so.
+11. Decisions by hand change no sheet's points for any student, and their order changes nothing.
 
 ## Other rules
 - A sheet with no number and no name is held at a margin of 20 or more, even if just one student is
@@ -22,7 +28,7 @@
 - A student whom a held sheet could belong to is "undecided" if its number or its name earns them
   10 points, and otherwise "likely absent".
 - Each row of the scan is a different paper. One that was scanned twice under two labels is held both
-  times, if it was read alike.
+  times, if it was read alike and neither is decided by hand.
 - A cleanly marked number earns points only if most of its digits are the student's, allowing for a
   swap or a shift. Digits that the whole class shares are counted too.
 - One swap or one shift is allowed for in a number, along with any slips in its columns. A shift is by
@@ -36,6 +42,10 @@
 - A roster with no students is refused. With a scan that has no sheets, everyone is absent.
 - Headings may be in any case, cells are trimmed, and rows of empty cells are skipped. A row with
   nothing but a score isn't empty, so it's refused.
+- In the decisions, a row with the wrong number of cells or a broken quote is a mistake like any
+  other, so it's named only if no line above it is at fault. A file with no header is refused.
+- A student who's absent by hand still "appears absent" in another sheet's reasons. If every absence
+  is by hand, the report has no APPEAR TO BE ABSENT, and so no warning.
 - The report lists at most five candidates for a sheet or a student, and `--csv` lists them all.
 - The warning's labels are sorted as text, so p10 comes before p2, and the report counts those after
   the fifth. With no unexplained sheet, or nobody absent, there's no warning.
