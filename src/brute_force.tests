@@ -1,6 +1,7 @@
 // A slow model for small classes, which tries every assignment.
 import random
 import ./assignment { Owner, Weights }
+import ./rulings { Rulings }
 
 pub type SmallCount = Int where 0 <= it <= 5
 
@@ -45,4 +46,42 @@ pub fn total_of(weights: Weights, owners: [Owner]) -> Int {
 pub fn greatest_total(weights: Weights) -> Int {
   all_assignments(weights).map(owners => total_of(weights, owners)).max()
     else panic("every sheet can go to nobody")
+}
+
+// A row of the instructor's decisions: a match if it has both, and else a sheet that's set aside or
+// a student who's absent.
+pub data Row { sheet: Size?, student: Size? }
+
+// No two rows name the same sheet or student.
+pub fn random_rows(sheets: Size, students: Size, seed: u32) -> List<Row> {
+  var rng = random.new(seed)
+  var sheets_left = List.filled_by(sheets, at => Size(at))
+  var students_left = List.filled_by(students, at => Size(at))
+  rng.shuffle(edit sheets_left)
+  rng.shuffle(edit students_left)
+  var rows = List<Row>()
+  for _ in 0..rng.below(5) {
+    kind = rng.below(3)
+    sheet = if kind == 0 { none } else { sheets_left.pop() }
+    student = if kind == 1 { none } else { students_left.pop() }
+    if sheet is not none or student is not none { rows.push(Row { sheet, student }) }
+  }
+
+  rows
+}
+
+pub fn rulings_for(weights: Weights, rows: [Row]) -> Rulings {
+  var rulings = Rulings(weights.rows.size, weights.student_count)
+  for row in rows { rulings.add(row.sheet, row.student) }
+  rulings
+}
+
+pub fn obeying(weights: Weights, rows: [Row]) -> List<List<Owner>> {
+  all_assignments(weights).filter(owners => rows.all(row => {
+    if row.sheet is some(sheet) {
+      owners[sheet] == row.student
+    } else {
+      not owners.has(row.student)
+    }
+  }))
 }

@@ -1,0 +1,55 @@
+import ./brute_force { Row, SmallCount }
+
+fn owners_left(weights: Weights, rows: [Row], margin: Margin) -> List<List<Owner>> {
+  contenders_by_sheet(weights, brute_force.rulings_for(weights, rows), margin)
+    .map(found => found.map(contender => contender.owner))
+}
+
+test "settling one sheet settles its rival" {
+  weights = Weights([[60, 60], [60, 60]], 2)
+  expect owners_left(weights, [], 25) == [[0, 1], [0, 1]]
+  expect owners_left(weights, [Row { sheet: 0, student: 1 }], 25) == [[1], [0]]
+}
+
+test "no margin is wide enough to undo a ruling" {
+  weights = Weights([[90, -70, 90], [90, 90, 90], [90, 90, 90]], 3)
+  rows = [
+    Row { sheet: 0, student: 1 },
+    Row { sheet: 1, student: none },
+    Row { sheet: none, student: 2 },
+  ]
+  expect owners_left(weights, rows, 65535) == [[1], [none], [none, 0]]
+}
+
+test "the contenders are just those that trying every obedient assignment finds" (
+  sheets: SmallCount,
+  students: SmallCount,
+  seed: u32,
+  ruling_seed: u32,
+) {
+  weights = brute_force.random_weights(sheets, students, seed)
+  rows = brute_force.random_rows(sheets, students, ruling_seed)
+  rivals = brute_force.obeying(weights, rows)
+  greatest = rivals.map(owners => brute_force.total_of(weights, owners)).max()
+    else panic("the open sheets can go to nobody")
+  var least_behind = Map<(Int, Owner), Int>()
+  for owners in rivals {
+    behind = greatest - brute_force.total_of(weights, owners)
+    for sheet, owner in owners {
+      edit least = least_behind.get_or_insert((sheet, owner), behind)
+      least = min(least, behind)
+    }
+  }
+
+  rulings = brute_force.rulings_for(weights, rows)
+  for margin in [Margin(0), 1, 3, 8, 100, 65535] {
+    var found = Map<(Int, Owner), Int>()
+    for sheet, listed in contenders_by_sheet(weights, rulings, margin) {
+      for contender in listed { found[(sheet, contender.owner)] = contender.behind }
+    }
+
+    var expected = copy least_behind
+    expected.retain((_, behind) => behind <= margin)
+    expect found == expected
+  }
+}
