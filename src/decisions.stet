@@ -13,7 +13,7 @@ table Kind  | word: Str   | has_sheet: Bool | has_number: Bool {
 pub fn parse(text: Str, roster: Roster, scan: Scan) -> Rulings {
   claim if succeeds { result.fits(scan.sheets.size, roster.students.size) }
 
-  file = records.parse(text)
+  (file, malformed) = records.parse_until_malformed(text)
   var rulings = Rulings(scan.sheets.size, roster.students.size)
   for row in file.select(["decision", "sheet", "number"], optional: []) {
     [word, label, number] = row.cells else panic("three columns were selected")
@@ -21,6 +21,7 @@ pub fn parse(text: Str, roster: Roster, scan: Scan) -> Rulings {
     rulings.add(open_sheet(row, label, scan, rulings), free_student(row, number, roster, rulings))
   }
 
+  if malformed is some(problem) { fail problem }
   rulings
 }
 

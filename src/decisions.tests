@@ -68,3 +68,20 @@ test "no student is named twice, even with the same decision" {
   second = each("match,p2,305179", "absent,,305179")
   expect problem_in("{header}{first}\n{second}") == "3: the number 305179 is listed twice"
 }
+
+test "the first line at fault is named, whatever is wrong with it and with those below" {
+  faults: List<Text> = ["guess,p1,", "absent,,1", "absent,305179", "match,p1,305179,", "a,\"b\"c,"]
+  first = faults[each(0..5)]
+  later = (faults + ["absent,,\"305179"])[each(0..6)]
+  alone = problem_in("{header}set aside,p2,\n{first}\n")
+  expect alone.starts_with("3: ")
+  expect problem_in("{header}set aside,p2,\n{first}\n{later}\n") == alone
+  expect problem_in("decision,sheet\n{later}\n") == "1: there's no column called number"
+}
+
+test "a malformed row is refused, though the rows above it are sound" {
+  expect problem_in("{header}set aside,p2,\nset aside,p1")
+    == "3: expected 3 cells, as in the header, but found 2"
+  expect problem_in("{header}set aside,p2,\nabsent,,\"305179") == "3: a quote isn't closed"
+  expect problem_in("decision,\"sheet,number\n") == "1: a quote isn't closed"
+}

@@ -24,14 +24,38 @@ pub spec fn Table.cell(self, row: Int, heading: [u8]) -> Str {
 // Rows of empty cells, which spreadsheets leave at the end of a file, are skipped.
 pub fn parse(text: Str) -> Table {
   // No other row is lost, and each cell stays in its column.
-  claim if succeeds and read_rows(text) returns written {
+  claim if succeeds and read_rows(text) returns (written, broken) {
     filled = filled_rows(written)
-    filled.size > 0
+    broken is none
+      and filled.size > 0
       and result.rows == filled[1..]
       and result.header.cells == filled[0].cells.map(cell => cell.lower_ascii())
   }
 
-  var rows = filled_rows(read_rows(text))
+  (written, broken) = read_rows(text)
+  if broken is some(problem) { fail problem }
+  tabulate(written)
+}
+
+// Returns the table above the first malformed row, and what's wrong with that row if there is one.
+// So the caller can look for a mistake on an earlier line.
+pub fn parse_until_malformed(text: Str) -> (Table, Problem?) {
+  claim if succeeds and result.1 is none { parse(text) returns file and file == result.0 }
+
+  (written, broken) = read_rows(text)
+  file = tabulate(written) catch problem {
+    above = tabulate(written.filter(row => row.line < problem.line)) catch _ {
+      fail broken else problem  // There's no header.
+    }
+
+    return (above, problem)
+  }
+
+  (file, broken)
+}
+
+fn tabulate(written: [Record]) -> Table {
+  var rows = filled_rows(written)
   if rows.is_empty() { fail Problem { line: 1, message: "the file is empty" } }
   first = rows.remove(0)
   for row in rows {
@@ -62,14 +86,20 @@ fn is_filled(row: Record) -> Bool {
   row.cells.any(cell => not cell.is_empty())
 }
 
-fn read_rows(text: Str) -> List<Record> {
-  claim if succeeds {
-    csv.has_same_cells(result.map(row => row.cells), csv.table_of(csv.without_bom(text, true), ','))
+// Reads as far as the text is valid CSV, and says what stopped it.
+fn read_rows(text: Str) -> (List<Record>, Problem?) {
+  claim if result.1 is none {
+    csv.has_same_cells(
+      result.0.map(row => row.cells),
+      csv.table_of(csv.without_bom(text, true), ','),
+    )
   }
 
   spec whole = csv.table_of(csv.without_bom(text, true), ',')
   var reader = csv.reader(text, ','), rows = List<Record>()
-  while (reader.next() catch e { fail Problem { line: e.line, message: "{e.kind.message()}" } }) {
+  while (reader.next() catch e {
+    return (rows, Problem { line: e.line, message: "{e.kind.message()}" })
+  }) {
     invariant rows.size <= whole.size
       and csv.has_same_cells(rows.map(row => row.cells), whole[..rows.size])
     invariant whole[rows.size..] == csv.table_of(reader.remaining(), ',')
@@ -77,7 +107,7 @@ fn read_rows(text: Str) -> List<Record> {
     rows.push(Record { line: reader.line, cells: reader.row })
   }
 
-  rows
+  (rows, none)
 }
 
 pub fn Record.problem(self, message: Str) -> Problem { Problem { line: @line, message } }
