@@ -3,13 +3,15 @@ import ./assignment { Owner }
 import ./contenders { Margin, includes }
 import ./listings { are_unexplained }
 import ./matching { Findings, match_sheets }
+import ./remainder { is_nearly_best }
 import ./roster { Roster }
+import ./rulings { Rulings }
 import ./scan { Scan }
-import ./verdicts { is_nearly_best }
 
 pub table Status | words: Str {
   matched        | "matched"
   absent         | "absent"
+  absent_by_hand | "absent"
   likely_absent  | "likely absent"
   undecided      | "undecided"
 }
@@ -20,8 +22,10 @@ const clue_points = 10
 // One empty sheet could belong to any of forty missing students. That keeps them all from being
 // called absent, so they're told apart from those whom a held sheet really points to.
 pub fn status(findings: Findings, student: Size) -> Status {
-  claim (result == :absent) == findings.decision.absent.has(student)
-  claim (result == :matched) == findings.decision.verdicts.has(:matched(student))
+  require student < findings.roster.students.size
+  claim (result is :absent | :absent_by_hand) == findings.decision.absent.has(student)
+  claim (result == :absent_by_hand) == findings.rulings.is_absent(student)
+  claim (result == :matched) == findings.decision.has_sheet(student)
   claim if result == :undecided or result == :likely_absent {
     (result == :undecided) == any sheet, verdict in findings.decision.verdicts {
       verdict.leaves_room_for(student)
@@ -30,8 +34,11 @@ pub fn status(findings: Findings, student: Size) -> Status {
     }
   }
 
-  if findings.decision.absent.has(student) { return :absent }
-  if findings.decision.verdicts.has(:matched(student)) { return :matched }
+  if findings.decision.absent.has(student) {
+    return if findings.rulings.is_decided[student] { :absent_by_hand } else { :absent }
+  }
+
+  if findings.decision.has_sheet(student) { return :matched }
   is_pointed_to = possible_sheets(findings, student).any(sheet => {
     found = findings.evidence[sheet][student]
     max(found.number, found.name) >= clue_points
@@ -50,7 +57,7 @@ pub fn possible_labels(findings: Findings, student: Size) -> List<Text> {
 }
 
 // A sheet that may be nobody's may also be that of an absent student, whom the points failed to
-// recognize. So these labels go with every absence.
+// recognize. So these labels go with every absence but those by hand.
 pub fn unexplained_labels(findings: Findings) -> List<Text> {
   claim are_unexplained(findings, result)
 
@@ -71,13 +78,21 @@ pub fn unexplained_labels(findings: Findings) -> List<Text> {
 }
 
 // An absent student gets a zero. So each sheet that the warning leaves out has to be accounted for:
-// every nearly as good assignment gives it to a student who isn't absent.
-pub proof fn no_sheet_is_overlooked(roster: Roster, scan: Scan, margin: Margin, rival: [Owner]) {
-  claim if match_sheets(roster, scan, margin) returns findings
+// it was set aside, or every nearly as good assignment gives it to a student who isn't absent.
+pub proof fn no_sheet_is_overlooked(
+  roster: Roster,
+  scan: Scan,
+  rulings: Rulings,
+  margin: Margin,
+  rival: [Owner],
+) {
+  require rulings.fits(scan.sheets.size, roster.students.size)
+  claim if match_sheets(roster, scan, rulings, margin) returns findings
       and unexplained_labels(findings) returns labels
-      and is_nearly_best(findings.weights, rival, margin) {
+      and is_nearly_best(findings.weights, rulings, rival, margin) {
     every at, sheet in scan.sheets {
       labels.has(sheet.label)
+        or rulings.sheets[at] == :given(none)
         or (rival[at] is some(student) and not findings.decision.absent.has(student))
     }
   }

@@ -43,9 +43,11 @@ pub fn total_of(weights: Weights, owners: [Owner]) -> Int {
   sum
 }
 
-pub fn greatest_total(weights: Weights) -> Int {
-  all_assignments(weights).map(owners => total_of(weights, owners)).max()
-    else panic("every sheet can go to nobody")
+pub fn greatest_total(weights: Weights) -> Int { greatest_among(weights, all_assignments(weights)) }
+
+pub fn greatest_among(weights: Weights, assignments: [List<Owner>]) -> Int {
+  assignments.map(owners => total_of(weights, owners)).max()
+    else panic("every open sheet can go to nobody")
 }
 
 // A row of the instructor's decisions: a match if it has both, and else a sheet that's set aside or

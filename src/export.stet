@@ -1,7 +1,7 @@
 // The findings as CSV, to join with the scores by sheet or with a gradebook by student number.
 import csv
 import ./attendance
-import ./listings { are_unexplained, is_held, is_match, times_listed }
+import ./listings { are_unexplained, is_given, is_held, is_match, times_listed }
 import ./matching { Findings }
 import ./reasons
 
@@ -42,15 +42,24 @@ fn all_rows(findings: Findings) -> List<List<Text>> {
 
 // Only a match has both a sheet and a number, so a join can't credit anyone with a held sheet.
 spec fn is_true(findings: Findings, row: [Text]) -> Bool {
-  [status, label, number, name, why, _] = row else return false
-  if status == "matched" { return is_match(findings, label, number, name) }
+  [status, label, number, name, why, candidates] = row else return false
+  is_by_hand = why == "decided by hand" and candidates == ""
   if status == "inspect" { return number == "" and is_held(findings, label) }
-  if status == "absent" and not is_warning(findings, why) { return false }
+  if status == "matched" and is_match(findings, label, number, name) { return true }
+  if status == "matched" or status == "set aside" {
+    return is_by_hand
+      and is_given(findings, label, number, name)
+      and (status == "set aside") == (number == "")
+  }
+
   label == "" and any at, student in findings.roster.students {
     number == student.number
       and name == student.name
-      and not findings.decision.verdicts.has(:matched(at))
+      and not findings.decision.has_sheet(at)
       and (status == "absent") == findings.decision.absent.has(at)
+      and if status == "absent" {
+        if findings.rulings.is_absent(at) { is_by_hand } else { is_warning(findings, why) }
+      }
   }
 }
 
@@ -70,7 +79,7 @@ fn sheet_rows(findings: Findings) -> List<List<Text>> {
   claim every row in result { is_true(findings, row) }
   claim every sheet in findings.scan.sheets { times_listed(result, 1, sheet.label) == 1 }
   claim every at, student in findings.roster.students {
-    times_listed(result, 2, student.number) == Int(findings.decision.verdicts.has(:matched(at)))
+    times_listed(result, 2, student.number) == Int(findings.decision.has_sheet(at))
   }
 
   students = findings.roster.students
@@ -83,7 +92,7 @@ fn sheet_rows(findings: Findings) -> List<List<Text>> {
 
     invariant every at, student in students {
       times_listed(rows, 2, student.number)
-        == Int(findings.decision.verdicts[..sheet].has(:matched(at)))
+        == Int(findings.decision.verdicts[..sheet].any(each => each.owner() == at))
     }
 
     label = findings.scan.sheets[sheet].label
@@ -100,6 +109,11 @@ fn sheet_rows(findings: Findings) -> List<List<Text>> {
 
         rows.push(["inspect", label, "", "", why, candidates.join("; ")])
       }
+      :by_hand(some(student)) => {
+        why = "decided by hand"
+        rows.push(["matched", label, students[student].number, students[student].name, why, ""])
+      }
+      :by_hand(none) => rows.push(["set aside", label, "", "", "decided by hand", ""])
     }
   }
 
@@ -110,7 +124,7 @@ fn student_rows(findings: Findings) -> List<List<Text>> {
   claim every row in result { is_true(findings, row) }
   claim every sheet in findings.scan.sheets { times_listed(result, 1, sheet.label) == 0 }
   claim every at, student in findings.roster.students {
-    times_listed(result, 2, student.number) == Int(not findings.decision.verdicts.has(:matched(at)))
+    times_listed(result, 2, student.number) == Int(not findings.decision.has_sheet(at))
   }
 
   warning = absence_warning(findings)
@@ -118,12 +132,17 @@ fn student_rows(findings: Findings) -> List<List<Text>> {
   for at, student in findings.roster.students {
     invariant every other, each in findings.roster.students {
       times_listed(rows, 2, each.number)
-        == Int(other < at and not findings.decision.verdicts.has(:matched(other)))
+        == Int(other < at and not findings.decision.has_sheet(other))
     }
 
     status = attendance.status(findings, at)
     if status == :matched { continue }
-    why = if status == :absent { warning[..] } else { "" }
+    why = match status {
+      :absent => warning[..]
+      :absent_by_hand => "decided by hand"
+      else => ""
+    }
+
     candidates = attendance.possible_labels(findings, at).join("; ")
     rows.push([status.words, "", student.number, student.name, why, candidates])
   }

@@ -16,6 +16,22 @@ test "every sheet and every student has a row" {
   ]
 }
 
+test "decided rows keep their places, and only the program's own absences have a warning" {
+  findings = samples.decided(
+    ["p1,84620_,,", "p2,84620_,,", "key,______,,", "p3,______,MAX POWER,9"],
+    ["absent,,301579", "set aside,key,", "match,p2,846201"],
+  )
+  expect csv.rows(render(findings), ',')[1..].map(cells => cells.join("|")) == [
+    "matched|p1|846202|Di Haddad|number 84620_ (blank in column 6); no name; also fits 846201 Cy Novak, who has sheet p2|",
+    "matched|p2|846201|Cy Novak|decided by hand|",
+    "set aside|key|||decided by hand|",
+    "inspect|p3|||fits no student who is free (read: number ______, name MAX POWER, room 9)|nobody",
+    "absent||305179|Ann Lee|unless one of these sheets is theirs: p3|",
+    "absent||301579|Bo Okafor|decided by hand|",
+    "absent||729438|Eve Tanaka|unless one of these sheets is theirs: p3|",
+  ]
+}
+
 test "a spreadsheet can't run a label as a formula" {
   expect exported(["=A1,305179,,"])[1][1] == "'=A1"
 }
@@ -24,14 +40,14 @@ test "labels that a spreadsheet would trip over stay apart" {
   labels: List<Text> = ["=A1", "'=A1", "a\"b", "a,b", "a\nb"]
   quoted = labels.map(label => "\"{label.replace("\"", "\"\"")}\",,4 4 4 4 4 4 4 4 4 4\n")
   sheets = scan.parse("sheet,name,digit1\n" + quoted.join(""), 1)
-  rows = csv.rows(render(matching.match_sheets(roster.parse("number,name\n1,Al"), sheets, 20)), ',')
+  rows = csv.rows(render(samples.unaided(roster.parse("number,name\n1,Al"), sheets, 20)), ',')
   expect rows[1..6].map(row => csv.unescape_formula(row[1])) == labels
 }
 
 test "all the candidates are listed, however many" {
   class_list = roster.parse("number,name\n" + List.filled_by(7, at => "10000{at},Al\n").join(""))
   sheets = scan.parse(samples.scan_csv(List.filled_by(6, at => "p{at},______,,")), 6)
-  rows = csv.rows(render(matching.match_sheets(class_list, sheets, 20)), ',')
+  rows = csv.rows(render(samples.unaided(class_list, sheets, 20)), ',')
   expect rows[1][5] == "100000; 100001; 100002; 100003; 100004; 100005; 100006; nobody"
   expect rows[7].join("|") == "likely absent||100000|Al||p0; p1; p2; p3; p4; p5"
 }

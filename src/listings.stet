@@ -7,13 +7,26 @@ pub spec fn times_listed(rows: [List<Text>], column: Size, cell: Str) -> Int {
   rows.count(row => column < row.size and row[column] == cell)
 }
 
-// These cells are the label of a sheet, and the number and name of the student it was matched to.
+// These cells are the label of a sheet, and the number and name of the student whom the
+// program matched it to.
 pub spec fn is_match(findings: Findings, label: Str, number: Str, name: Str) -> Bool {
   any sheet, verdict in findings.decision.verdicts {
     verdict is :matched(student)
       and label == findings.scan.sheets[sheet].label
       and number == findings.roster.students[student].number
       and name == findings.roster.students[student].name
+  }
+}
+
+// These cells are the label of a sheet that was decided by hand, and the number and name of the
+// student it was given to. Those are empty if it was set aside.
+pub spec fn is_given(findings: Findings, label: Str, number: Str, name: Str) -> Bool {
+  any sheet, ruling in findings.rulings.sheets {
+    ruling is :given(owner) and label == findings.scan.sheets[sheet].label and match owner {
+      some(student) => number == findings.roster.students[student].number
+        and name == findings.roster.students[student].name
+      none => number == "" and name == ""
+    }
   }
 }
 

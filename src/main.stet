@@ -11,6 +11,7 @@ import ./matching
 import ./records { Problem }
 import ./report
 import ./roster
+import ./rulings { Rulings }
 import ./scan
 
 // Assigns scanned answer sheets to a class roster, despite badly filled student numbers.
@@ -40,7 +41,8 @@ fn mistake_in(file: cli.File, problem: Problem) -> Failure {
 }
 
 fn output_for(class_list: roster.Roster, scanned: scan.Scan, options: Options) -> Text {
-  findings = matching.match_sheets(class_list, scanned, options.margin)
+  rulings = Rulings(scanned.sheets.size, class_list.students.size)
+  findings = matching.match_sheets(class_list, scanned, rulings, options.margin)
   if options.csv { export.render(findings) } else { report.render(findings) }
 }
 

@@ -1,10 +1,12 @@
-// Takes a roster and a scan to a decision.
+// Takes a roster, a scan and the instructor's rulings to a decision.
 import ./assignment { Owner, Weights }
 import ./contenders { Margin }
 import ./evidence { Class, Evidence, contradicts }
+import ./remainder { is_nearly_best }
 import ./roster { Roster }
+import ./rulings { Rulings }
 import ./scan { Scan }
-import ./verdicts { Decision, is_nearly_best }
+import ./verdicts { Decision }
 
 // This stands for odds of about 300 to 1, and is just enough to allow for two swapped digits.
 pub const default_margin: Margin = 25
@@ -16,6 +18,7 @@ claim default_margin >= 20
 pub type Findings {
   pub readonly roster: Roster,
   pub readonly scan: Scan,
+  pub readonly rulings: Rulings,
   pub readonly margin: Margin,
   pub readonly class: Class,
   pub readonly evidence: List<List<Evidence>>,
@@ -24,6 +27,7 @@ pub type Findings {
 }
   claim @weights.rows.size == @scan.sheets.size and @weights.student_count == @roster.students.size
   claim @decision.is_consistent(@scan.sheets.size, @roster.students.size)
+  claim @rulings.fits(@scan.sheets.size, @roster.students.size) and @decision.follows(@rulings)
 
   // The decision is made on the same evidence that the reasons describe.
   claim are_sums(@weights, @evidence)
@@ -35,10 +39,12 @@ pub spec fn are_sums(weights: Weights, evidence: [List<Evidence>]) -> Bool {
   }
 }
 
-pub fn match_sheets(roster: Roster, scan: Scan, margin: Margin) -> Findings {
-  claim result.roster == roster and result.scan == scan and result.margin == margin
+pub fn match_sheets(roster: Roster, scan: Scan, rulings: Rulings, margin: Margin) -> Findings {
+  proved require rulings.fits(scan.sheets.size, roster.students.size)
+  claim result.roster == roster and result.scan == scan
+  claim result.rulings == rulings and result.margin == margin
 
-  // Each sheet is weighed by itself, against this roster.
+  // Each sheet is weighed by itself, against this whole roster, whatever the rulings are.
   claim identical(result.class, Class(roster))
   claim every at, sheet in scan.sheets { result.evidence[at] == result.class.weigh(sheet) }
 
@@ -48,7 +54,8 @@ pub fn match_sheets(roster: Roster, scan: Scan, margin: Margin) -> Findings {
   // No student number is on two matches.
   claim every sheet, verdict in result.decision.verdicts {
     every other in 0..sheet {
-      if verdict is :matched(student) and result.decision.verdicts[other] is :matched(rival) {
+      if verdict.owner() is some(student)
+          and result.decision.verdicts[other].owner() is some(rival) {
         roster.students[student].number != roster.students[rival].number
       }
     }
@@ -56,20 +63,20 @@ pub fn match_sheets(roster: Roster, scan: Scan, margin: Margin) -> Findings {
 
   // Every nearly as good assignment agrees with the matches and the absences.
   claim every rival: [Owner] {
-    if is_nearly_best(result.weights, rival, margin) { result.decision.allows(rival) }
+    if is_nearly_best(result.weights, rulings, rival, margin) { result.decision.allows(rival) }
   }
 
   // And all that they agree on is decided.
-  claim result.decision.is_exact(result.weights, margin)
+  claim result.decision.is_exact(result.weights, rulings, margin)
 
-  // No sheet is matched on its room alone, unless the margin was narrowed.
+  // The program matches no sheet on its room alone, unless the margin was narrowed.
   claim every sheet, verdict in result.decision.verdicts {
     if margin >= 20 and verdict is :matched(student) {
       result.evidence[sheet][student].name > 0 or result.evidence[sheet][student].number > 0
     }
   }
 
-  // Nobody gets a sheet whose name or number contradicts theirs, unless the margin was narrowed.
+  // Nor does it give anyone a sheet whose name or number contradicts theirs.
   claim every sheet, verdict in result.decision.verdicts {
     if margin >= 20 and verdict is :matched(student) {
       not contradicts(result.evidence[sheet][student].name)
@@ -80,6 +87,6 @@ pub fn match_sheets(roster: Roster, scan: Scan, margin: Margin) -> Findings {
   class = Class(roster)
   found = scan.sheets.map(sheet => class.weigh(sheet))
   weights = Weights(found.map(row => row.map(each => each.weight())), roster.students.size)
-  decision = verdicts.decide(weights, margin)
-  Findings { roster, scan, margin, class, evidence: found, weights, decision }
+  decision = verdicts.decide(weights, rulings, margin)
+  Findings { roster, scan, rulings, margin, class, evidence: found, weights, decision }
 }

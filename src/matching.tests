@@ -5,8 +5,8 @@ import ./scan
 
 // For each sheet, its student's given name, or else its contenders in the roster's order. These
 // outcomes are promised from a margin of 20, so that's tried as well as the default.
-fn outcome(lines: [Text]) -> List<Text> {
-  findings = samples.findings(lines, each(20, default_margin))
+fn outcome(lines: [Text], decisions: [Text] = []) -> List<Text> {
+  findings = samples.decided(lines, decisions, each(20, default_margin))
   given_names = findings.roster.students.map(student => Text(student.name.cut(' ').0))
   findings.decision.verdicts.map(verdict => match verdict {
     :matched(student) => given_names[student]
@@ -15,6 +15,8 @@ fn outcome(lines: [Text]) -> List<Text> {
         found.map(each => if each.owner is some(student) { given_names[student] } else { "nobody" })
       "held: {owners.join(" ")}"
     }
+    :by_hand(some(student)) => "by hand: {given_names[student]}"
+    :by_hand(none) => "set aside"
   })
 }
 
@@ -63,6 +65,21 @@ test "a sheet that was scanned twice is held both times" {
     == ["held: nobody Eve", "held: nobody Eve"]
 }
 
+test "setting a second scan aside settles the first" {
+  expect outcome(["p1,729438,EVE TANAKA,102", "p2,729438,EVE TANAKA,102"], ["set aside,p1,"])
+    == ["set aside", "Eve"]
+}
+
+test "a decision stands though the name and the number conflict, and takes its student" {
+  expect outcome(["p1,305179,ANN LEE,101", "p2,729438,EVE TANAKA,102"], ["match,p1,729438"])
+    == ["by hand: Eve", "held: nobody"]
+}
+
+test "an empty sheet isn't given to the last student whom the decisions leave" {
+  absences = ["305179", "301579", "846201", "846202"].map(number => "absent,,{number}")
+  expect outcome(["p1,______,,102"], absences) == ["held: nobody Eve"]
+}
+
 test "an unrelated number isn't matched by its last digits, where the class shares the first" {
   numbers = List.filled_by(400, at => "270{at.zero_pad(3)}")
   class_list = roster.parse("number,name\n" + numbers.map(number => "{number},\n").join(""))
@@ -70,7 +87,7 @@ test "an unrelated number isn't matched by its last digits, where the class shar
   lines[123] = "stranger,555123,,"
   lines[256] = "careless,260256,,"
   sheets = scan.parse(samples.scan_csv(lines), 6)
-  decided = match_sheets(class_list, sheets, each(20, default_margin)).decision.verdicts
+  decided = samples.unaided(class_list, sheets, each(20, default_margin)).decision.verdicts
   expect decided[123] is :held(_)
 
   // One wrong digit among the shared ones is still mended.
@@ -81,7 +98,7 @@ test "an unrelated number isn't matched by its last digits, where the class shar
 fn expect_held_for_both(students: [Text], line: Str) {
   class_list = roster.parse("number,name,room\n{students.join("\n")}")
   sheets = scan.parse(samples.scan_csv([line]), 6)
-  decision = match_sheets(class_list, sheets, default_margin).decision
+  decision = samples.unaided(class_list, sheets, default_margin).decision
   expect decision.verdicts[0] is :held(_) and decision.absent == []
 }
 

@@ -1,47 +1,64 @@
 // A scanner may sort its file by score, so the order of the sheets mustn't break a tie. The solver
 // does break ties by order, but only what all nearly as good assignments agree on is decided.
-import ./assignment { Owner, Weights, is_assignment, total }
+import ./assignment { Owner, Weights, total }
 import ./contenders { Margin, includes }
 import ./matching { Findings, match_sheets }
+import ./remainder { is_nearly_best, may_go_to }
 import ./roster { Roster }
+import ./rulings { Rulings, obeys }
 import ./scan { Scan }
-import ./verdicts { Decision, is_nearly_best, may_go_to, must_go_to }
+import ./verdicts { Decision, must_go_to }
 
-// Any order can be reached by swapping two sheets at a time.
+// Any order can be reached by swapping two sheets at a time. Their rulings go with them.
 pub proof fn order_is_ignored(
   roster: Roster,
   scan: Scan,
   other: Scan,
+  rulings: Rulings,
+  moved: Rulings,
   margin: Margin,
   a: Size,
   b: Size,
 ) {
-  require is_swap(other.sheets, scan.sheets, a, b)
-  claim if match_sheets(roster, scan, margin) returns first
-      and match_sheets(roster, other, margin) returns second {
+  require is_swap(other.sheets, scan.sheets, a, b), are_swapped(moved, rulings, a, b)
+  require rulings.fits(scan.sheets.size, roster.students.size)
+  claim if match_sheets(roster, scan, rulings, margin) returns first
+      and match_sheets(roster, other, moved, margin) returns second {
     agree(first.decision, second.decision, roster.students.size, a, b)
   }
 
-  if match_sheets(roster, scan, margin) returns first
-      and match_sheets(roster, other, margin) returns second {
+  if match_sheets(roster, scan, rulings, margin) returns first
+      and match_sheets(roster, other, moved, margin) returns second {
     rows_follow_evidence(first, second, a, b)
-    decisions_agree(first.weights, second.weights, first.decision, second.decision, margin, a, b)
+    decisions_agree(
+      first.weights, second.weights, rulings, moved, first.decision, second.decision, margin, a, b,
+    )
   }
 }
 
-// A sheet that was scanned twice is held both times.
-pub proof fn twins_are_held(roster: Roster, scan: Scan, margin: Margin, a: Size, b: Size) {
-  require a < b < scan.sheets.size
+// A sheet that was scanned twice is held both times, unless one of them is decided by hand.
+pub proof fn twins_are_held(
+  roster: Roster,
+  scan: Scan,
+  rulings: Rulings,
+  margin: Margin,
+  a: Size,
+  b: Size,
+) {
+  require a < b < scan.sheets.size, rulings.fits(scan.sheets.size, roster.students.size)
+  require rulings.sheets[a] is :open, rulings.sheets[b] is :open
   require scan.sheets[a].name == scan.sheets[b].name, scan.sheets[a].room == scan.sheets[b].room
   require scan.sheets[a].columns == scan.sheets[b].columns
-  claim if match_sheets(roster, scan, margin) returns found {
+  claim if match_sheets(roster, scan, rulings, margin) returns found {
     found.decision.verdicts[a] is :held(_) and found.decision.verdicts[b] is :held(_)
   }
 
-  if match_sheets(roster, scan, margin) returns found {
+  if match_sheets(roster, scan, rulings, margin) returns found {
     // Swapping the two changes nothing. So if one were matched, the other would have its student.
     prove found.evidence[a] == found.evidence[b]
-    decisions_agree(found.weights, found.weights, found.decision, found.decision, margin, a, b)
+    decisions_agree(
+      found.weights, found.weights, rulings, rulings, found.decision, found.decision, margin, a, b,
+    )
   }
 }
 
@@ -59,7 +76,7 @@ spec fn agree(first: Decision, second: Decision, student_count: Size, a: Size, b
 
 spec fn is_alike(first: verdicts.Verdict, second: verdicts.Verdict) -> Bool {
   match first {
-    :matched(_) => second == first
+    :matched(_) | :by_hand(_) => second == first
     :held(found) => second is :held(others)
       and every owner: Owner { includes(found, owner) == includes(others, owner) }
   }
@@ -77,6 +94,10 @@ spec fn is_swap<T: Exact + Equal>(after: [T], before: [T], a: Size, b: Size) -> 
     and every at in 0..before.size { at == a or at == b or after[at] == before[at] }
 }
 
+spec fn are_swapped(after: Rulings, before: Rulings, a: Size, b: Size) -> Bool {
+  is_swap(after.sheets, before.sheets, a, b) and after.is_decided == before.is_decided
+}
+
 proof fn rows_follow_evidence(first: Findings, second: Findings, a: Size, b: Size) {
   require is_swap(second.evidence, first.evidence, a, b)
   claim is_swap(second.weights.rows, first.weights.rows, a, b)
@@ -85,6 +106,8 @@ proof fn rows_follow_evidence(first: Findings, second: Findings, a: Size, b: Siz
 proof fn decisions_agree(
   weights: Weights,
   other: Weights,
+  rulings: Rulings,
+  moved: Rulings,
   first: Decision,
   second: Decision,
   margin: Margin,
@@ -92,27 +115,30 @@ proof fn decisions_agree(
   b: Size,
 ) {
   require is_swap(other.rows, weights.rows, a, b), other.student_count == weights.student_count
-  require first.is_exact(weights, margin), second.is_exact(other, margin)
+  require are_swapped(moved, rulings, a, b)
+  require first.is_exact(weights, rulings, margin), second.is_exact(other, moved, margin)
   claim agree(first, second, weights.student_count, a, b)
 
   prove every student in 0..weights.student_count {
     first.absent.has(student) == second.absent.has(student)
   } by {
-    absence_carries_over(weights, other, first, second, margin, a, b, student)
-    absence_carries_over(other, weights, second, first, margin, a, b, student)
+    absence_carries_over(weights, other, rulings, moved, first, second, margin, a, b, student)
+    absence_carries_over(other, weights, moved, rulings, second, first, margin, a, b, student)
   }
 
   prove every sheet, verdict in first.verdicts {
     is_alike(verdict, second.verdicts[swapped(sheet, a, b)])
   } by {
-    chances_carry_over(weights, other, margin, a, b, sheet)
-    chances_carry_over(other, weights, margin, a, b, swapped(sheet, a, b))
+    chances_carry_over(weights, other, rulings, moved, margin, a, b, sheet)
+    chances_carry_over(other, weights, moved, rulings, margin, a, b, swapped(sheet, a, b))
   }
 }
 
 proof fn absence_carries_over(
   weights: Weights,
   other: Weights,
+  rulings: Rulings,
+  moved: Rulings,
   first: Decision,
   second: Decision,
   margin: Margin,
@@ -121,15 +147,16 @@ proof fn absence_carries_over(
   student: Size,
 ) {
   require is_swap(other.rows, weights.rows, a, b), other.student_count == weights.student_count
-  require first.is_exact(weights, margin), second.is_exact(other, margin)
+  require are_swapped(moved, rulings, a, b)
+  require first.is_exact(weights, rulings, margin), second.is_exact(other, moved, margin)
   require student < weights.student_count
   claim if second.absent.has(student) { first.absent.has(student) }
 
   if second.absent.has(student) {
     prove every sheet in 0..weights.rows.size {
-      not may_go_to(weights, margin, sheet, student)
+      not may_go_to(weights, rulings, margin, sheet, student)
     } by {
-      chances_carry_over(weights, other, margin, a, b, sheet)
+      chances_carry_over(weights, other, rulings, moved, margin, a, b, sheet)
     }
   }
 }
@@ -137,31 +164,34 @@ proof fn absence_carries_over(
 proof fn chances_carry_over(
   weights: Weights,
   other: Weights,
+  rulings: Rulings,
+  moved: Rulings,
   margin: Margin,
   a: Size,
   b: Size,
   sheet: Size,
 ) {
   require is_swap(other.rows, weights.rows, a, b), other.student_count == weights.student_count
+  require are_swapped(moved, rulings, a, b)
   require sheet < weights.rows.size
   claim every owner: Owner {
-    if may_go_to(weights, margin, sheet, owner) {
-      may_go_to(other, margin, swapped(sheet, a, b), owner)
+    if may_go_to(weights, rulings, margin, sheet, owner) {
+      may_go_to(other, moved, margin, swapped(sheet, a, b), owner)
     }
   }
 
   claim every student: Size {
-    if must_go_to(other, margin, swapped(sheet, a, b), student) {
-      must_go_to(weights, margin, sheet, student)
+    if must_go_to(other, moved, margin, swapped(sheet, a, b), student) {
+      must_go_to(weights, rulings, margin, sheet, student)
     }
   }
 
   prove every rival: [Owner] {
-    if is_nearly_best(weights, rival, margin) {
-      may_go_to(other, margin, swapped(sheet, a, b), rival[sheet])
+    if is_nearly_best(weights, rulings, rival, margin) {
+      may_go_to(other, moved, margin, swapped(sheet, a, b), rival[sheet])
     }
   } by {
-    rival_carries_over(weights, other, margin, rival, a, b)
+    rival_carries_over(weights, other, rulings, moved, margin, rival, a, b)
   }
 }
 
@@ -173,35 +203,41 @@ spec fn exchanged(owners: [Owner], a: Size, b: Size) -> [Owner] {
 proof fn rival_carries_over(
   weights: Weights,
   other: Weights,
+  rulings: Rulings,
+  moved: Rulings,
   margin: Margin,
   rival: [Owner],
   a: Size,
   b: Size,
 ) {
   require is_swap(other.rows, weights.rows, a, b), other.student_count == weights.student_count
-  require is_nearly_best(weights, rival, margin)
-  claim is_nearly_best(other, exchanged(rival, a, b), margin)
+  require are_swapped(moved, rulings, a, b)
+  require is_nearly_best(weights, rulings, rival, margin)
+  claim is_nearly_best(other, moved, exchanged(rival, a, b), margin)
 
-  assignment_carries_over(weights, other, rival, a, b)
+  assignment_carries_over(weights, other, rulings, moved, rival, a, b)
   prove every owners: [Owner] {
-    if is_assignment(other, owners) {
+    if obeys(other, moved, owners) {
       total(other.rows, owners) - margin <= total(weights.rows, rival)
     }
   } by {
-    assignment_carries_over(other, weights, owners, a, b)
+    assignment_carries_over(other, weights, moved, rulings, owners, a, b)
   }
 }
 
 proof fn assignment_carries_over(
   weights: Weights,
   other: Weights,
+  rulings: Rulings,
+  moved: Rulings,
   owners: [Owner],
   a: Size,
   b: Size,
 ) {
   require is_swap(other.rows, weights.rows, a, b), other.student_count == weights.student_count
-  require is_assignment(weights, owners)
-  claim is_assignment(other, exchanged(owners, a, b))
+  require are_swapped(moved, rulings, a, b)
+  require obeys(weights, rulings, owners)
+  claim obeys(other, moved, exchanged(owners, a, b))
   claim total(other.rows, exchanged(owners, a, b)) == total(weights.rows, owners)
 
   rest = owners.with_item_at(a, none).with_item_at(b, none)

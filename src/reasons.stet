@@ -134,7 +134,7 @@ fn passed_over(findings: Findings, sheet: Size) -> List<Text> {
 }
 
 fn whereabouts(findings: Findings, student: Size) -> Text {
-  if findings.decision.verdicts.find(:matched(student)) is some(sheet) {
+  if findings.decision.verdicts.find_where(verdict => verdict.owner() == student) is some(sheet) {
     return ", who has sheet {findings.scan.sheets[sheet].label}"
   }
 

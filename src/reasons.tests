@@ -15,7 +15,7 @@ test "the number, the name and the room each get a reason" {
 
 test "an empty grid with a smudge isn't described column by column" {
   smudged = samples.scan_csv(["p1,_____8,,"]).replace("90", "30")
-  findings = matching.match_sheets(roster.parse(samples.roster_csv), scan.parse(smudged, 6), 20)
+  findings = samples.unaided(roster.parse(samples.roster_csv), scan.parse(smudged, 6), 20)
   expect compare(findings, 0, 4) == "no clear number; no name"
 }
 
@@ -42,7 +42,7 @@ test "a match that rests on another sheet says so" {
 test "a number in light pencil is given as the reason for its match" {
   darkness = each(20..=50)
   faint = samples.scan_csv(["p1,729438,,{each("", "102")}"]).replace("90", "{darkness}")
-  findings = matching.match_sheets(roster.parse(samples.roster_csv), scan.parse(faint, 6), 20)
+  findings = samples.unaided(roster.parse(samples.roster_csv), scan.parse(faint, 6), 20)
   if findings.decision.verdicts[0] == :matched(4) {
     expect not for_match(findings, 0, 4).contains("no clear number")
   } else {
@@ -57,7 +57,7 @@ test "a number in light pencil is given as the reason for its match" {
 test "a student with no name on the roster is described by their number" {
   class_list = roster.parse("number,name\n305179,Ann Lee\n301579,\n")
   sheets = scan.parse(samples.scan_csv(["p1,301579,ANN LEE,", "p2,301579,BO OKAFOR,"]), 6)
-  findings = matching.match_sheets(class_list, sheets, 20)
+  findings = samples.unaided(class_list, sheets, 20)
   expect for_match(findings, 1, 1) == "exact number; name BO OKAFOR, but the roster has none"
   expect passed_over(findings, 0)[0] == "bears the number of student 301579, who has sheet p2"
 }
@@ -78,7 +78,7 @@ test "of two students who fit equally, the lower number is named, in whatever or
   students = each("100001,Al\n100002,Bo", "100002,Bo\n100001,Al")
   class_list = roster.parse("number,name\n{students}\n100003,Cy")
   sheets = scan.parse(samples.scan_csv(["p1,10000_,,", "p2,100001,AL,", "p3,100002,BO,"]), 6)
-  expect passed_over(matching.match_sheets(class_list, sheets, 20), 0)
+  expect passed_over(samples.unaided(class_list, sheets, 20), 0)
     == ["also fits 100001 Al, who has sheet p2"]
 }
 
@@ -94,7 +94,7 @@ test "the faintest marks that can match a sheet are described" {
     "number,name,room\n729438,Eve,102\n"
       + List.filled_by(90, at => "1{at.to_radix(8, 4)}0,Al,101\n").join("")
   )
-  findings = matching.match_sheets(class_list, scan.parse(faint, 6), 20)
+  findings = samples.unaided(class_list, scan.parse(faint, 6), 20)
   is_matched = findings.decision.verdicts[0] == :matched(0)
   expect is_matched == not compare(findings, 0, 0).contains("no clear number")
 }
@@ -102,7 +102,7 @@ test "the faintest marks that can match a sheet are described" {
 test "a column with all ten filled doesn't choose between two students" {
   blank = "4 4 4 4 4 4 4 4 4 4"
   struck_out = samples.scan_csv(["p1,84620_,,102"]).replace(blank, "62 100 66 55 68 70 64 61 69 67")
-  findings = matching.match_sheets(roster.parse(samples.roster_csv), scan.parse(struck_out, 6), 20)
+  findings = samples.unaided(roster.parse(samples.roster_csv), scan.parse(struck_out, 6), 20)
   expect findings.decision.verdicts[0] is :held(_)
   expect compare(findings, 0, 2) == "number 84620_ (blank in column 6); no name; right room"
 }

@@ -30,8 +30,7 @@ test "the contenders are just those that trying every obedient assignment finds"
   weights = brute_force.random_weights(sheets, students, seed)
   rows = brute_force.random_rows(sheets, students, ruling_seed)
   rivals = brute_force.obeying(weights, rows)
-  greatest = rivals.map(owners => brute_force.total_of(weights, owners)).max()
-    else panic("the open sheets can go to nobody")
+  greatest = brute_force.greatest_among(weights, rivals)
   var least_behind = Map<(Int, Owner), Int>()
   for owners in rivals {
     behind = greatest - brute_force.total_of(weights, owners)

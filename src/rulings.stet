@@ -25,6 +25,10 @@ pub spec fn Rulings.is_blank(self) -> Bool {
   (every ruling in @sheets { ruling is :open }) and not @is_decided.has(true)
 }
 
+pub spec fn Rulings.is_absent(self, student: Size) -> Bool {
+  student < @is_decided.size and @is_decided[student] and not @sheets.has(:given(student))
+}
+
 pub fn Rulings.new(sheet_count: Size, student_count: Size) -> Rulings {
   claim result.fits(sheet_count, student_count) and result.is_blank()
 

@@ -1,9 +1,11 @@
 // Builds test data from short descriptions.
 import ./bubbles { Column, Darkness, Digit }
 import ./contenders { Margin }
+import ./decisions
 import ./matching { Findings }
-import ./roster
-import ./scan
+import ./roster { Roster }
+import ./rulings { Rulings }
+import ./scan { Scan }
 
 pub fn digits(number: Str) -> List<Digit> { number.bytes.map(byte => Digit(byte - '0')) }
 
@@ -56,5 +58,19 @@ pub table Written | text: Str {
 }
 
 pub fn findings(lines: [Text], margin: Margin = matching.default_margin) -> Findings {
-  matching.match_sheets(roster.parse(roster_csv), scan.parse(scan_csv(lines), 6), margin)
+  unaided(roster.parse(roster_csv), scan.parse(scan_csv(lines), 6), margin)
+}
+
+// With nothing decided by hand.
+pub fn unaided(class_list: Roster, sheets: Scan, margin: Margin) -> Findings {
+  rulings = Rulings(sheets.sheets.size, class_list.students.size)
+  matching.match_sheets(class_list, sheets, rulings, margin)
+}
+
+// Each row is "decision,sheet,number".
+pub fn decided(lines: [Text], rows: [Text], margin: Margin = matching.default_margin) -> Findings {
+  class_list = roster.parse(roster_csv)
+  sheets = scan.parse(scan_csv(lines), 6)
+  rulings = decisions.parse("decision,sheet,number\n{rows.join("\n")}", class_list, sheets)
+  matching.match_sheets(class_list, sheets, rulings, margin)
 }

@@ -1,126 +1,152 @@
 // Decides which sheets are matched, which are held, and who was absent.
-import ./assignment { Owner, Weights, is_assignment, total }
-import ./contenders {
-  Contender, Margin, Standings, includes, invents_none, is_nearly_as_good, misses_none,
-}
+import ./assignment { Owner, Weights }
+import ./contenders { Contender, Margin, includes }
+import ./remainder { is_nearly_best, may_go_to }
+import ./rulings { Rulings }
 
-pub type Verdict = matched(student: Size) | held(List<Contender>)
+// `matched` is the program's own match. A sheet that's set aside goes to nobody, by hand.
+pub type Verdict = matched(student: Size) | held(List<Contender>) | by_hand(Owner)
+
+// The student who has the sheet, whoever decided it.
+pub fn Verdict.owner(self) -> Owner {
+  match self {
+    :matched(student) => student
+    :held(_) => none
+    :by_hand(owner) => owner
+  }
+}
 
 // Whether the sheet is this student's, or may be.
 pub fn Verdict.leaves_room_for(self, student: Size) -> Bool {
   match self {
     :matched(owner) => owner == student
     :held(found) => found.any(contender => contender.owner == student)
+    :by_hand(owner) => owner == student
   }
 }
 
-// There's one verdict for each sheet.
+// There's one verdict for each sheet. `absent` includes those who are absent by hand.
 pub data Decision { verdicts: List<Verdict>, absent: List<Size> }
+
+pub fn Decision.has_sheet(self, student: Size) -> Bool {
+  @verdicts.has(:matched(student)) or @verdicts.has(:by_hand(student))
+}
 
 // Each sheet has a verdict, no student has two sheets, and nobody who has one is absent.
 pub spec fn Decision.is_consistent(self, sheet_count: Int, student_count: Int) -> Bool {
   @verdicts.size == sheet_count and every sheet, verdict in @verdicts {
-    if verdict is :matched(student) {
+    if verdict.owner() is some(student) {
       student < student_count
         and not @absent.has(student)
-        and every other in 0..sheet { @verdicts[other] != verdict }
+        and every other in 0..sheet { @verdicts[other].owner() != student }
     }
   }
 }
 
-// No assignment beats this one by more than the margin.
-pub spec fn is_nearly_best(weights: Weights, rival: [Owner], margin: Margin) -> Bool {
-  is_assignment(weights, rival) and every other: [Owner] {
-    if is_assignment(weights, other) {
-      total(weights.rows, other) - margin <= total(weights.rows, rival)
+// Every ruling stands, and is told apart from what the program decided. No other sheet is, or may
+// be, a decided student's.
+pub spec fn Decision.follows(self, rulings: Rulings) -> Bool {
+  @verdicts.size == rulings.sheets.size
+    and (every sheet, verdict in @verdicts {
+      match verdict {
+        :by_hand(owner) => rulings.sheets[sheet] == :given(owner)
+        else => rulings.sheets[sheet] is :open and every student, is_decided in rulings.is_decided {
+          not (is_decided and verdict.leaves_room_for(student))
+        }
+      }
+    })
+    and every student, is_decided in rulings.is_decided {
+      if is_decided { @absent.has(student) != @verdicts.has(:by_hand(student)) }
     }
-  }
 }
 
 // This assignment agrees with every match, and gives no sheet to anyone who's listed as absent.
 pub spec fn Decision.allows(self, owners: [Owner]) -> Bool {
   owners.size == @verdicts.size
     and (every sheet, verdict in @verdicts {
-      if verdict is :matched(student) { owners[sheet] == student }
+      verdict is :held(_) or owners[sheet] == verdict.owner()
     })
     and every student in @absent { not owners.has(student) }
 }
 
-// Some nearly as good assignment gives this sheet to this owner.
-pub spec fn may_go_to(weights: Weights, margin: Margin, sheet: Size, owner: Owner) -> Bool {
-  any rival: [Owner] {
-    is_nearly_best(weights, rival, margin) and sheet < rival.size and rival[sheet] == owner
-  }
-}
-
-// They all give it to this student.
-pub spec fn must_go_to(weights: Weights, margin: Margin, sheet: Size, student: Size) -> Bool {
+// All the nearly as good assignments give this sheet to this student.
+pub spec fn must_go_to(
+  weights: Weights,
+  rulings: Rulings,
+  margin: Margin,
+  sheet: Size,
+  student: Size,
+) -> Bool {
   every rival: [Owner] {
-    if is_nearly_best(weights, rival, margin) { sheet < rival.size and rival[sheet] == student }
+    if is_nearly_best(weights, rulings, rival, margin) {
+      sheet < rival.size and rival[sheet] == student
+    }
   }
 }
 
 // All that the nearly as good assignments agree on is decided, and nothing else is. A held sheet's
 // contenders are just the owners that they give it.
-pub spec fn Decision.is_exact(self, weights: Weights, margin: Margin) -> Bool {
+pub spec fn Decision.is_exact(self, weights: Weights, rulings: Rulings, margin: Margin) -> Bool {
   @verdicts.size == weights.rows.size
-    and (every sheet, verdict in @verdicts { verdict.is_exact(weights, margin, sheet) })
+    and (every sheet, verdict in @verdicts { verdict.is_exact(weights, rulings, margin, sheet) })
     and every student in 0..weights.student_count {
-      @absent.has(student)
-        == every sheet in 0..@verdicts.size { not may_go_to(weights, margin, sheet, student) }
-    }
-}
-
-pub spec fn Verdict.is_exact(self, weights: Weights, margin: Margin, sheet: Size) -> Bool {
-  (every student: Size {
-    (self == :matched(student)) == must_go_to(weights, margin, sheet, student)
-  })
-    and if self is :held(found) {
-      every owner: Owner {
-        includes(found, owner) == may_go_to(weights, margin, sheet, owner)
+      @absent.has(student) == every sheet in 0..@verdicts.size {
+        not may_go_to(weights, rulings, margin, sheet, student)
       }
     }
 }
 
-pub fn decide(weights: Weights, margin: Margin) -> Decision {
+pub spec fn Verdict.is_exact(
+  self,
+  weights: Weights,
+  rulings: Rulings,
+  margin: Margin,
+  sheet: Size,
+) -> Bool {
+  if sheet >= rulings.sheets.size { return false }
+  if rulings.sheets[sheet] is :given(owner) { return self == :by_hand(owner) }
+  self is not :by_hand(_)
+    and (every student: Size {
+      (self == :matched(student)) == must_go_to(weights, rulings, margin, sheet, student)
+    })
+    and if self is :held(found) {
+      every owner: Owner {
+        includes(found, owner) == may_go_to(weights, rulings, margin, sheet, owner)
+      }
+    }
+}
+
+pub fn decide(weights: Weights, rulings: Rulings, margin: Margin) -> Decision {
+  proved require rulings.fits(weights.rows.size, weights.student_count)
   claim result.is_consistent(weights.rows.size, weights.student_count)
+  claim result.follows(rulings)
 
   // Nothing is decided that a nearly as good assignment would have otherwise.
   claim every rival: [Owner] {
-    if is_nearly_best(weights, rival, margin) { result.allows(rival) }
+    if is_nearly_best(weights, rulings, rival, margin) { result.allows(rival) }
   }
 
   // No sheet is held needlessly, and no absence is overlooked.
-  claim result.is_exact(weights, margin)
+  claim result.is_exact(weights, rulings, margin)
 
   // A sheet is never matched only because the student is the last one left.
   claim every sheet, verdict in result.verdicts {
     if verdict is :matched(student) { weights.rows[sheet][student] > margin }
   }
 
-  standings = contenders.standings(weights, margin)
-  verdicts = List.filled_by(weights.rows.size, sheet => verdict_for(standings.contenders[sheet]))
-  decision = Decision { verdicts, absent: uncontested(standings.contenders, weights.student_count) }
+  by_sheet = remainder.contenders_by_sheet(weights, rulings, margin)
+  verdicts = List.filled_by(weights.rows.size, sheet => match rulings.sheets[sheet] {
+    :given(owner) => Verdict.by_hand(owner)
+    :open => verdict_for(by_sheet[sheet])
+  })
 
-  // The contenders miss no owner, so no rival can disagree with a match or an absence.
-  prove every rival: [Owner] {
-    if is_nearly_as_good(weights, rival, standings.best, margin) { decision.allows(rival) }
-  }
-
-  // Giving the sheet to nobody is a rival too, and it's behind by just that sheet's points.
-  prove every sheet, verdict in decision.verdicts {
-    if verdict is :matched(student) { weights.rows[sheet][student] > margin }
+  prove every sheet, verdict in verdicts {
+    if rulings.sheets[sheet] is :open { verdict.is_exact(weights, rulings, margin, sheet) }
   } by {
-    assignment.moving_changes_total(weights, standings.best, sheet, none)
+    verdict_is_exact(verdict, by_sheet[sheet], weights, rulings, sheet, margin)
   }
 
-  // The best assignment is one of the rivals, so no sheet is without a contender.
-  prove is_nearly_best(weights, standings.best, margin)
-  prove every sheet, verdict in decision.verdicts { verdict.is_exact(weights, margin, sheet) } by {
-    verdict_is_exact(verdict, standings.contenders[sheet], weights, standings.best, sheet, margin)
-  }
-
-  decision
+  Decision { verdicts, absent: uncontested(by_sheet, weights.student_count) }
 }
 
 fn verdict_for(found: [Contender]) -> Verdict {
@@ -133,6 +159,7 @@ spec fn follows_from(verdict: Verdict, found: [Contender]) -> Bool {
   match verdict {
     :matched(student) => found.size == 1 and found[0].owner == student
     :held(listed) => listed == found and (found.size != 1 or found[0].owner is none)
+    :by_hand(_) => false
   }
 }
 
@@ -157,22 +184,23 @@ proof fn verdict_is_exact(
   verdict: Verdict,
   found: [Contender],
   weights: Weights,
-  best: [Owner],
+  rulings: Rulings,
   sheet: Size,
   margin: Margin,
 ) {
-  require is_nearly_best(weights, best, margin), sheet < weights.rows.size
+  require any best: [Owner] { is_nearly_best(weights, rulings, best, margin) }
+  require sheet < weights.rows.size, sheet < rulings.sheets.size, rulings.sheets[sheet] is :open
   require follows_from(verdict, found), found.all_distinct(contender => contender.owner)
   require every owner: Owner {
-    includes(found, owner) == may_go_to(weights, margin, sheet, owner)
+    includes(found, owner) == may_go_to(weights, rulings, margin, sheet, owner)
   }
 
-  claim verdict.is_exact(weights, margin, sheet)
+  claim verdict.is_exact(weights, rulings, margin, sheet)
 
-  prove every contender in found { may_go_to(weights, margin, sheet, contender.owner) }
+  prove every contender in found { may_go_to(weights, rulings, margin, sheet, contender.owner) }
 
   // Every rival picks one of the contenders, so if there's just one, they all agree.
   prove every rival: [Owner] {
-    if is_nearly_best(weights, rival, margin) { includes(found, rival[sheet]) }
+    if is_nearly_best(weights, rulings, rival, margin) { includes(found, rival[sheet]) }
   }
 }
