@@ -3,7 +3,7 @@ import printf
 import unicode
 import ./attendance { Status }
 import ./contenders { Contender }
-import ./listings { are_unexplained, is_held, is_match, is_student, times_listed }
+import ./listings { are_unexplained, is_given, is_held, is_match, is_student, times_listed }
 import ./matching { Findings }
 import ./reasons
 
@@ -17,6 +17,8 @@ data Contents {
   likely_absent: List<List<Text>>,
   absent: List<List<Text>>,
   unexplained: List<Text>,  // the labels for the warning above the absences
+  given: List<List<Text>>,  // the sheets decided by hand, with no number if they're set aside
+  absent_by_hand: List<List<Text>>,
   matched: List<List<Text>>,
 }
 
@@ -29,6 +31,7 @@ fn contents(findings: Findings) -> Contents {
   // Each sheet is listed once, and so is each student.
   claim every sheet in findings.scan.sheets {
     times_listed(result.matched, 0, sheet.label)
+        + times_listed(result.given, 0, sheet.label)
         + result.held.count(entry => entry.label == sheet.label)
       == 1
   }
@@ -38,6 +41,8 @@ fn contents(findings: Findings) -> Contents {
         + times_listed(result.undecided, 0, student.number)
         + times_listed(result.likely_absent, 0, student.number)
         + times_listed(result.absent, 0, student.number)
+        + times_listed(result.given, 1, student.number)
+        + times_listed(result.absent_by_hand, 0, student.number)
       == 1
   }
 
@@ -45,15 +50,29 @@ fn contents(findings: Findings) -> Contents {
   claim every row in result.matched { row.size >= 3 and is_match(findings, row[0], row[1], row[2]) }
   claim every entry in result.held { is_held(findings, entry.label) }
   claim every at, student in findings.roster.students {
-    times_listed(result.absent, 0, student.number) == Int(findings.decision.absent.has(at))
+    times_listed(result.absent, 0, student.number)
+      == Int(findings.decision.absent.has(at) and not findings.rulings.is_absent(at))
+  }
+
+  // What was decided by hand is listed as such, and so nowhere else.
+  claim every row in result.given { row.size >= 3 and is_given(findings, row[0], row[1], row[2]) }
+  claim every at, sheet in findings.scan.sheets {
+    times_listed(result.given, 0, sheet.label) == Int(findings.rulings.sheets[at] is :given(_))
+  }
+
+  claim every at, student in findings.roster.students {
+    times_listed(result.absent_by_hand, 0, student.number) == Int(findings.rulings.is_absent(at))
   }
 
   // The warning has the labels of just the unexplained sheets.
   claim are_unexplained(findings, result.unexplained)
 
   // There's nobody else, so the counts at the top add up.
-  claim result.matched.size + result.held.size == findings.scan.sheets.size
-  claim every row in result.undecided + result.likely_absent + result.absent {
+  claim result.matched.size + result.held.size + result.given.size == findings.scan.sheets.size
+  claim every row in result.undecided
+      + result.likely_absent
+      + result.absent
+      + result.absent_by_hand {
     row.size >= 2 and is_student(findings, row[0], row[1])
   }
 
@@ -64,20 +83,26 @@ fn contents(findings: Findings) -> Contents {
     likely_absent: student_rows(findings, statuses, :likely_absent),
     absent: student_rows(findings, statuses, :absent),
     unexplained: attendance.unexplained_labels(findings),
+    given: given_rows(findings),
+    absent_by_hand: student_rows(findings, statuses, :absent_by_hand),
     matched: match_rows(findings),
   }
 }
 
 fn lay_out(listed: Contents) -> Text {
-  Contents { held, undecided, likely_absent, absent, unexplained, matched } = listed
+  Contents { held, undecided, likely_absent, absent, unexplained, given, absent_by_hand, matched } =
+    listed
+  set_aside = given.count(row => row[1].is_empty())
+  set_aside_words = if set_aside == 0 { "" } else { ", {set_aside} set aside" }
+  match_count = matched.size + given.size - set_aside
   entries = held.map(entry => {
     "{printf.replace_control_chars("{entry.label}: {entry.cause}")}\n{entry.contenders}"
   })
 
   [
-    "Sheets: {matched.size} matched, {held.size} to inspect\n",
-    "Students: {matched.size} matched, {undecided.size} undecided, ",
-    "{likely_absent.size} likely absent, {absent.size} absent\n",
+    "Sheets: {match_count} matched, {held.size} to inspect{set_aside_words}\n",
+    "Students: {match_count} matched, {undecided.size} undecided, ",
+    "{likely_absent.size} likely absent, {absent.size + absent_by_hand.size} absent\n",
     section("INSPECT BY HAND", entries.join("\n")),
     section("UNDECIDED: A HELD SHEET POINTS TO THEM", aligned(undecided)),
     section(
@@ -85,6 +110,7 @@ fn lay_out(listed: Contents) -> Text {
       aligned(likely_absent),
     ),
     section("APPEAR TO BE ABSENT", absences(absent, unexplained)),
+    section("DECIDED BY HAND", decided_lines(given, absent_by_hand)),
     section("CONFIDENT MATCHES", aligned(matched)),
   ].join("")
 }
@@ -97,6 +123,20 @@ fn absences(rows: [List<Text>], unexplained: [Text]) -> Text {
   if rows.is_empty() or unexplained.is_empty() { return aligned(rows) }
   labels = printf.replace_control_chars(abridge(unexplained))
   "Unless one of these sheets is theirs: {labels}\n{aligned(rows)}"
+}
+
+fn decided_lines(given: [List<Text>], absent: [List<Text>]) -> Text {
+  sheets = given.map(row => {
+    [label, number, name] = row else panic("a decided sheet has three cells")
+    if number.is_empty() { "{label}: set aside" } else { "{label}: {number} {name}" }
+  })
+
+  students = absent.map(row => {
+    [number, name] = row else panic("an absence by hand has two cells")
+    "{number} {name}: absent"
+  })
+
+  (sheets + students).map(line => "{printf.replace_control_chars(line)}\n").join("")
 }
 
 fn aligned(rows: [List<Text>]) -> Text { unicode.format_table(rows, []) }
@@ -116,7 +156,7 @@ fn student_rows(findings: Findings, statuses: [Status], status: Status) -> List<
 
     if statuses[at] != status { continue }
     var row: List<Text> = [student.number, student.name]
-    if status != :absent {
+    if status is :undecided | :likely_absent {
       row.push("see {abridge(attendance.possible_labels(findings, at))}")
     }
 
@@ -152,6 +192,41 @@ fn match_rows(findings: Findings) -> List<List<Text>> {
     owner = findings.roster.students[student]
     why = reasons.for_match(findings, sheet, student)
     rows.push([findings.scan.sheets[sheet].label, owner.number, owner.name, why])
+  }
+
+  rows
+}
+
+fn given_rows(findings: Findings) -> List<List<Text>> {
+  claim result.size == findings.decision.verdicts.count(verdict => verdict is :by_hand(_))
+  claim every row in result { row.size >= 3 and is_given(findings, row[0], row[1], row[2]) }
+  claim every at, sheet in findings.scan.sheets {
+    times_listed(result, 0, sheet.label) == Int(findings.decision.verdicts[at] is :by_hand(_))
+  }
+
+  claim every at, student in findings.roster.students {
+    times_listed(result, 1, student.number) == Int(findings.decision.verdicts.has(:by_hand(at)))
+  }
+
+  verdicts = findings.decision.verdicts
+  students = findings.roster.students
+  var rows = List<List<Text>>()
+  for sheet, verdict in verdicts {
+    invariant every at, each in findings.scan.sheets {
+      times_listed(rows, 0, each.label) == Int(at < sheet and verdicts[at] is :by_hand(_))
+    }
+
+    invariant every at, each in students {
+      times_listed(rows, 1, each.number) == Int(verdicts[..sheet].has(:by_hand(at)))
+    }
+
+    :by_hand(owner) = verdict else continue
+    label = findings.scan.sheets[sheet].label
+    if owner is some(student) {
+      rows.push([label, students[student].number, students[student].name])
+    } else {
+      rows.push([label, "", ""])
+    }
   }
 
   rows

@@ -1,3 +1,4 @@
+import ./brute_force
 import ./matching
 import ./roster
 import ./samples { Written }
@@ -44,21 +45,33 @@ fn read_back(text: Str, title: Str, word_count: Size) -> List<Text> {
 }
 
 // The claims stop at the contents, so this covers laying them out.
-test "the printed report reads back as the decision" (sheets: List<Written>) {
-  findings = samples.findings(List.filled_by(sheets.size, at => "p{at},{sheets[at].text}"))
-  students = findings.roster.students.map(student => "{student.number} {student.name}")
-  var matched = List<Text>(), held = List<Text>()
+test "the printed report reads back as the decision" (sheets: List<Written>, seed: u32) {
+  class_list = roster.parse(samples.roster_csv).students
+  students = class_list.map(student => "{student.number} {student.name}")
+  rows = if each(false, true) { brute_force.random_rows(sheets.size, 5, seed) } else { [] }
+  findings = samples.decided(
+    List.filled_by(sheets.size, at => "p{at},{sheets[at].text}"),
+    rows.map(row => samples.decision_line(row, class_list)),
+  )
+  var matched = List<Text>(), held = List<Text>(), by_hand = List<Text>()
   for sheet, verdict in findings.decision.verdicts {
     match verdict {
       :matched(student) => matched.push("p{sheet} {students[student]}")
       :held(_) => held.push("p{sheet}:")
-      :by_hand(_) => panic("nothing was decided by hand")
+      :by_hand(_) => {}
+    }
+
+    if rows.first_where(row => row.sheet == sheet) is some(row) {
+      by_hand.push("p{sheet}: {if row.student is some(at) { students[at] } else { "set aside" }}")
     }
   }
 
   var by_status = Status.all.map(_ => List<Text>())
   for at, student in students {
     by_status[Int(attendance.status(findings, at))].push(student)
+    if rows.any(row => row.sheet is none and row.student == at) {
+      by_hand.push("{student}: absent")
+    }
   }
 
   undecided = by_status[Int(Status.undecided)]
@@ -71,10 +84,30 @@ test "the printed report reads back as the decision" (sheets: List<Written>) {
   expect read_back(text, "UNDECIDED", 3) == undecided
   expect read_back(text, "LIKELY ABSENT", 3) == likely_absent
   expect read_back(text, "APPEAR TO BE ABSENT", 3) == absent
+  expect read_back(text, "DECIDED BY HAND", 4) == by_hand
+  expect text.contains("DECIDED BY HAND") == not rows.is_empty()
+
+  matches = matched.size + rows.count(row => row.sheet is not none and row.student is not none)
+  absences = absent.size + rows.count(row => row.sheet is none)
+  set_aside = rows.count(row => row.student is none)
   expect text.lines()[..2].map(line => Text(line)) == [
-    "Sheets: {matched.size} matched, {held.size} to inspect",
-    "Students: {matched.size} matched, {undecided.size} undecided, {likely_absent.size} likely absent, {absent.size} absent",
+    "Sheets: {matches} matched, {held.size} to inspect"
+      + if set_aside > 0 { ", {set_aside} set aside" } else { "" },
+    "Students: {matches} matched, {undecided.size} undecided, {likely_absent.size} likely absent, {absences} absent",
   ]
+}
+
+test "there's no warning if every absence is by hand" {
+  absences = ["305179", "301579", "846201", "846202", "729438"].map(number => "absent,,{number}")
+  text = render(samples.decided(["p1,______,MAX POWER,102"], absences))
+  expect text.contains("nobody on the roster\n\nDECIDED BY HAND\n305179 Ann Lee: absent\n")
+  expect not text.contains("Unless")
+}
+
+test "control characters in a decided sheet's label are made harmless" {
+  label = "\"\u{1b}a\nb\""
+  expect render(samples.decided(["{label},______,,"], ["set aside,{label},"]))
+    .ends_with("\nDECIDED BY HAND\n\u{fffd}a\u{fffd}b: set aside\n")
 }
 
 // The labels begin with a drawn number, so that their order isn't that of the scan.

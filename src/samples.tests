@@ -1,9 +1,10 @@
 // Builds test data from short descriptions.
+import ./brute_force { Row }
 import ./bubbles { Column, Darkness, Digit }
 import ./contenders { Margin }
 import ./decisions
 import ./matching { Findings }
-import ./roster { Roster }
+import ./roster { Roster, Student }
 import ./rulings { Rulings }
 import ./scan { Scan }
 
@@ -73,4 +74,11 @@ pub fn decided(lines: [Text], rows: [Text], margin: Margin = matching.default_ma
   sheets = scan.parse(scan_csv(lines), 6)
   rulings = decisions.parse("decision,sheet,number\n{rows.join("\n")}", class_list, sheets)
   matching.match_sheets(class_list, sheets, rulings, margin)
+}
+
+// The sheets are labeled p0, p1 and so on.
+pub fn decision_line(row: Row, students: [Student]) -> Text {
+  number = if row.student is some(student) { students[student].number[..] } else { "" }
+  sheet = row.sheet else return "absent,,{number}"
+  "{if row.student is none { "set aside" } else { "match" }},p{sheet},{number}"
 }
