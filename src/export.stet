@@ -1,7 +1,7 @@
 // The findings as CSV, to join with the scores by sheet or with a gradebook by student number.
 import csv
 import ./attendance
-import ./listings { are_unexplained, is_given, is_held, is_match, times_listed }
+import ./listings { are_unexplained, is_given, is_held, is_match, is_ruled_absent, times_listed }
 import ./matching { Findings }
 import ./reasons
 
@@ -43,12 +43,13 @@ fn all_rows(findings: Findings) -> List<List<Text>> {
 // Only a match has both a sheet and a number, so a join can't credit anyone with a held sheet.
 spec fn is_true(findings: Findings, row: [Text]) -> Bool {
   [status, label, number, name, why, candidates] = row else return false
-  is_by_hand = why == "decided by hand" and candidates == ""
+  is_flagged = why == "decided by hand (overrules a confident match)"
+  is_by_hand = (is_flagged or why == "decided by hand") and candidates == ""
   if status == "inspect" { return number == "" and is_held(findings, label) }
   if status == "matched" and is_match(findings, label, number, name) { return true }
   if status == "matched" or status == "set aside" {
     return is_by_hand
-      and is_given(findings, label, number, name)
+      and is_given(findings, label, number, name, is_flagged)
       and (status == "set aside") == (number == "")
   }
 
@@ -58,7 +59,11 @@ spec fn is_true(findings: Findings, row: [Text]) -> Bool {
       and not findings.decision.has_sheet(at)
       and (status == "absent") == findings.decision.absent.has(at)
       and if status == "absent" {
-        if findings.rulings.is_absent(at) { is_by_hand } else { is_warning(findings, why) }
+        if findings.rulings.is_absent(at) {
+          is_by_hand and is_ruled_absent(findings, number, is_flagged)
+        } else {
+          is_warning(findings, why)
+        }
       }
   }
 }
@@ -110,10 +115,10 @@ fn sheet_rows(findings: Findings) -> List<List<Text>> {
         rows.push(["inspect", label, "", "", why, candidates.join("; ")])
       }
       :by_hand(some(student)) => {
-        why = "decided by hand"
+        why = by_hand(findings, sheet, student)
         rows.push(["matched", label, students[student].number, students[student].name, why, ""])
       }
-      :by_hand(none) => rows.push(["set aside", label, "", "", "decided by hand", ""])
+      :by_hand(none) => rows.push(["set aside", label, "", "", by_hand(findings, sheet, none), ""])
     }
   }
 
@@ -138,8 +143,8 @@ fn student_rows(findings: Findings) -> List<List<Text>> {
     status = attendance.status(findings, at)
     if status == :matched { continue }
     why = match status {
-      :absent => warning[..]
-      :absent_by_hand => "decided by hand"
+      :absent => warning
+      :absent_by_hand => by_hand(findings, none, at)
       else => ""
     }
 
@@ -148,6 +153,10 @@ fn student_rows(findings: Findings) -> List<List<Text>> {
   }
 
   rows
+}
+
+fn by_hand(findings: Findings, sheet: Size?, student: Size?) -> Text {
+  "decided by hand{reasons.overruling(findings, sheet, student)}"
 }
 
 fn absence_warning(findings: Findings) -> Text {

@@ -32,6 +32,31 @@ test "decided rows keep their places, and only the program's own absences have a
   ]
 }
 
+// The reasons in the row that names this sheet or this student.
+fn reasons_of(cell: Str, lines: [Text], rows: [Text], margin: u16 = 25) -> Text {
+  written = csv.rows(render(samples.decided(lines, rows, margin)), ',')
+  row = written.first_where(cells => cells.has(cell)) else panic("it's listed")
+  row[4]
+}
+
+const overrules = "decided by hand (overrules a confident match)"
+
+test "a decision overrules if it takes a sheet or a student from a confident match" {
+  lines: List<Text> = ["p1,305179,ANN LEE,101", "p2,84620_,,102"]
+  expect reasons_of("p1", lines, [each("match,p1,729438", "set aside,p1,")]) == overrules
+  expect reasons_of("305179", lines, [each("match,p2,305179", "absent,,305179")]) == overrules
+  expect reasons_of("p1", lines, ["match,p1,305179"]) == "decided by hand"
+  expect reasons_of("p2", lines, ["match,p2,729438"]) == "decided by hand"
+}
+
+test "what's overruled is judged without the whole file, and at the same margin" {
+  // The first decision by itself would make p2 a confident match.
+  twins: List<Text> = ["p1,84620_,,102", "p2,84620_,,102"]
+  expect reasons_of("p2", twins, ["match,p1,846201", "set aside,p2,"]) == "decided by hand"
+  expect reasons_of("p1", ["p1,301579,,101"], ["match,p1,305179"], 25) == "decided by hand"
+  expect reasons_of("p1", ["p1,301579,,101"], ["match,p1,305179"], 20) == overrules
+}
+
 test "a spreadsheet can't run a label as a formula" {
   expect exported(["=A1,305179,,"])[1][1] == "'=A1"
 }

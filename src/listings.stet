@@ -19,14 +19,32 @@ pub spec fn is_match(findings: Findings, label: Str, number: Str, name: Str) -> 
 }
 
 // These cells are the label of a sheet that was decided by hand, and the number and name of the
-// student it was given to. Those are empty if it was set aside.
-pub spec fn is_given(findings: Findings, label: Str, number: Str, name: Str) -> Bool {
+// student it was given to. Those are empty if it was set aside. It's flagged just if it overrules.
+pub spec fn is_given(
+  findings: Findings,
+  label: Str,
+  number: Str,
+  name: Str,
+  is_flagged: Bool,
+) -> Bool {
   any sheet, ruling in findings.rulings.sheets {
-    ruling is :given(owner) and label == findings.scan.sheets[sheet].label and match owner {
-      some(student) => number == findings.roster.students[student].number
-        and name == findings.roster.students[student].name
-      none => number == "" and name == ""
-    }
+    ruling is :given(owner)
+      and label == findings.scan.sheets[sheet].label
+      and is_flagged == findings.overrules(sheet, owner)
+      and match owner {
+        some(student) => number == findings.roster.students[student].number
+          and name == findings.roster.students[student].name
+        none => number == "" and name == ""
+      }
+  }
+}
+
+// This is the number of a student who's absent by hand, which is flagged just if it overrules.
+pub spec fn is_ruled_absent(findings: Findings, number: Str, is_flagged: Bool) -> Bool {
+  any at, student in findings.roster.students {
+    number == student.number
+      and findings.rulings.is_absent(at)
+      and is_flagged == findings.overrules(none, at)
   }
 }
 

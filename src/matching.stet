@@ -14,7 +14,8 @@ pub const default_margin: Margin = 25
 // The claims below about conflicts and empty sheets need this much.
 claim default_margin >= 20
 
-// `evidence` and `weights` have a row for each sheet and a column for each student.
+// `evidence` and `weights` have a row for each sheet and a column for each student. `unaided` has
+// each sheet's confident match, as it would be with nothing decided by hand.
 pub type Findings {
   pub readonly roster: Roster,
   pub readonly scan: Scan,
@@ -24,6 +25,7 @@ pub type Findings {
   pub readonly evidence: List<List<Evidence>>,
   pub readonly weights: Weights,
   pub readonly decision: Decision,
+  pub readonly unaided: List<Owner>,
 }
   claim @weights.rows.size == @scan.sheets.size and @weights.student_count == @roster.students.size
   claim @decision.is_consistent(@scan.sheets.size, @roster.students.size)
@@ -37,6 +39,18 @@ pub spec fn are_sums(weights: Weights, evidence: [List<Evidence>]) -> Bool {
     evidence[sheet].size == row.size
       and every student, points in row { points == evidence[sheet][student].sum() }
   }
+}
+
+// Whether a ruling on this sheet, this student or both takes either from a confident match.
+pub fn Findings.overrules(self, sheet: Size?, student: Size?) -> Bool {
+  claim result
+    == any at, owner in @unaided { owner is not none and (sheet == at) != (student == owner) }
+
+  for at, owner in @unaided {
+    if owner is not none and (sheet == at) != (student == owner) { return true }
+  }
+
+  false
 }
 
 pub fn match_sheets(roster: Roster, scan: Scan, rulings: Rulings, margin: Margin) -> Findings {
@@ -88,5 +102,12 @@ pub fn match_sheets(roster: Roster, scan: Scan, rulings: Rulings, margin: Margin
   found = scan.sheets.map(sheet => class.weigh(sheet))
   weights = Weights(found.map(row => row.map(each => each.weight())), roster.students.size)
   decision = verdicts.decide(weights, rulings, margin)
-  Findings { roster, scan, rulings, margin, class, evidence: found, weights, decision }
+  blank = Rulings(scan.sheets.size, roster.students.size)
+  unaided = if rulings == blank {
+    decision.owners()
+  } else {
+    verdicts.decide(weights, blank, margin).owners()
+  }
+
+  Findings { roster, scan, rulings, margin, class, evidence: found, weights, decision, unaided }
 }

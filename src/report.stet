@@ -3,7 +3,9 @@ import printf
 import unicode
 import ./attendance { Status }
 import ./contenders { Contender }
-import ./listings { are_unexplained, is_given, is_held, is_match, is_student, times_listed }
+import ./listings {
+  are_unexplained, is_given, is_held, is_match, is_ruled_absent, is_student, times_listed,
+}
 import ./matching { Findings }
 import ./reasons
 
@@ -55,13 +57,20 @@ fn contents(findings: Findings) -> Contents {
   }
 
   // What was decided by hand is listed as such, and so nowhere else.
-  claim every row in result.given { row.size >= 3 and is_given(findings, row[0], row[1], row[2]) }
+  claim every row in result.given {
+    row.size == 4 and is_given(findings, row[0], row[1], row[2], row[3] != "")
+  }
+
   claim every at, sheet in findings.scan.sheets {
     times_listed(result.given, 0, sheet.label) == Int(findings.rulings.sheets[at] is :given(_))
   }
 
   claim every at, student in findings.roster.students {
     times_listed(result.absent_by_hand, 0, student.number) == Int(findings.rulings.is_absent(at))
+  }
+
+  claim every row in result.absent_by_hand {
+    row.size == 3 and is_ruled_absent(findings, row[0], row[2] != "")
   }
 
   // The warning has the labels of just the unexplained sheets.
@@ -127,13 +136,13 @@ fn absences(rows: [List<Text>], unexplained: [Text]) -> Text {
 
 fn decided_lines(given: [List<Text>], absent: [List<Text>]) -> Text {
   sheets = given.map(row => {
-    [label, number, name] = row else panic("a decided sheet has three cells")
-    if number.is_empty() { "{label}: set aside" } else { "{label}: {number} {name}" }
+    [label, number, name, flag] = row else panic("a decided sheet has four cells")
+    if number.is_empty() { "{label}: set aside{flag}" } else { "{label}: {number} {name}{flag}" }
   })
 
   students = absent.map(row => {
-    [number, name] = row else panic("an absence by hand has two cells")
-    "{number} {name}: absent"
+    [number, name, flag] = row else panic("an absence by hand has three cells")
+    "{number} {name}: absent{flag}"
   })
 
   (sheets + students).map(line => "{printf.replace_control_chars(line)}\n").join("")
@@ -158,6 +167,8 @@ fn student_rows(findings: Findings, statuses: [Status], status: Status) -> List<
     var row: List<Text> = [student.number, student.name]
     if status is :undecided | :likely_absent {
       row.push("see {abridge(attendance.possible_labels(findings, at))}")
+    } else if status == :absent_by_hand {
+      row.push(reasons.overruling(findings, none, at))
     }
 
     rows.push(row)
@@ -199,7 +210,10 @@ fn match_rows(findings: Findings) -> List<List<Text>> {
 
 fn given_rows(findings: Findings) -> List<List<Text>> {
   claim result.size == findings.decision.verdicts.count(verdict => verdict is :by_hand(_))
-  claim every row in result { row.size >= 3 and is_given(findings, row[0], row[1], row[2]) }
+  claim every row in result {
+    row.size == 4 and is_given(findings, row[0], row[1], row[2], row[3] != "")
+  }
+
   claim every at, sheet in findings.scan.sheets {
     times_listed(result, 0, sheet.label) == Int(findings.decision.verdicts[at] is :by_hand(_))
   }
@@ -222,10 +236,11 @@ fn given_rows(findings: Findings) -> List<List<Text>> {
 
     :by_hand(owner) = verdict else continue
     label = findings.scan.sheets[sheet].label
+    flag = reasons.overruling(findings, sheet, owner)
     if owner is some(student) {
-      rows.push([label, students[student].number, students[student].name])
+      rows.push([label, students[student].number, students[student].name, flag])
     } else {
-      rows.push([label, "", ""])
+      rows.push([label, "", "", flag])
     }
   }
 

@@ -3,6 +3,7 @@ import ./matching
 import ./roster
 import ./samples { Written }
 import ./scan
+import ./verdicts { Verdict }
 
 test "a sheet that fits nobody is held, and says whose number it bears" {
   expect render(samples.findings(["p1,729438,EVE TANAKA,", "p2,729438,MAX POWER,"])).contains("""
@@ -44,15 +45,23 @@ fn read_back(text: Str, title: Str, word_count: Size) -> List<Text> {
   found
 }
 
+// Without the file, its sheet or its student would have a confident match other than this one.
+fn flag_for(row: brute_force.Row, without: [Verdict]) -> Text {
+  moves_sheet =
+    row.sheet is some(sheet) and without[sheet] is :matched(owner) and row.student != owner
+  moves_student =
+    row.student is some(student) and without.find(:matched(student)) is some(at) and row.sheet != at
+  if moves_sheet or moves_student { " (overrules a confident match)" } else { "" }
+}
+
 // The claims stop at the contents, so this covers laying them out.
 test "the printed report reads back as the decision" (sheets: List<Written>, seed: u32) {
   class_list = roster.parse(samples.roster_csv).students
   students = class_list.map(student => "{student.number} {student.name}")
   rows = if each(false, true) { brute_force.random_rows(sheets.size, 5, seed) } else { [] }
-  findings = samples.decided(
-    List.filled_by(sheets.size, at => "p{at},{sheets[at].text}"),
-    rows.map(row => samples.decision_line(row, class_list)),
-  )
+  lines = List.filled_by(sheets.size, at => "p{at},{sheets[at].text}")
+  findings = samples.decided(lines, rows.map(row => samples.decision_line(row, class_list)))
+  without = samples.findings(lines).decision.verdicts
   var matched = List<Text>(), held = List<Text>(), by_hand = List<Text>()
   for sheet, verdict in findings.decision.verdicts {
     match verdict {
@@ -62,15 +71,16 @@ test "the printed report reads back as the decision" (sheets: List<Written>, see
     }
 
     if rows.first_where(row => row.sheet == sheet) is some(row) {
-      by_hand.push("p{sheet}: {if row.student is some(at) { students[at] } else { "set aside" }}")
+      owner = if row.student is some(at) { students[at] } else { "set aside" }
+      by_hand.push("p{sheet}: {owner}{flag_for(row, without)}")
     }
   }
 
   var by_status = Status.all.map(_ => List<Text>())
   for at, student in students {
     by_status[Int(attendance.status(findings, at))].push(student)
-    if rows.any(row => row.sheet is none and row.student == at) {
-      by_hand.push("{student}: absent")
+    if rows.first_where(row => row.sheet is none and row.student == at) is some(row) {
+      by_hand.push("{student}: absent{flag_for(row, without)}")
     }
   }
 
@@ -84,7 +94,7 @@ test "the printed report reads back as the decision" (sheets: List<Written>, see
   expect read_back(text, "UNDECIDED", 3) == undecided
   expect read_back(text, "LIKELY ABSENT", 3) == likely_absent
   expect read_back(text, "APPEAR TO BE ABSENT", 3) == absent
-  expect read_back(text, "DECIDED BY HAND", 4) == by_hand
+  expect read_back(text, "DECIDED BY HAND", 8) == by_hand
   expect text.contains("DECIDED BY HAND") == not rows.is_empty()
 
   matches = matched.size + rows.count(row => row.sheet is not none and row.student is not none)

@@ -28,6 +28,8 @@ pub fn Verdict.leaves_room_for(self, student: Size) -> Bool {
 // There's one verdict for each sheet. `absent` includes those who are absent by hand.
 pub data Decision { verdicts: List<Verdict>, absent: List<Size> }
 
+pub fn Decision.owners(self) -> List<Owner> { @verdicts.map(verdict => verdict.owner()) }
+
 pub fn Decision.has_sheet(self, student: Size) -> Bool {
   @verdicts.has(:matched(student)) or @verdicts.has(:by_hand(student))
 }
