@@ -1,11 +1,12 @@
-// exam-sheets ROSTER SHEETS
+// exam-sheets ROSTER SHEETS [--decisions FILE]
 //
-// Reads the two files and prints the report. It exits with 1 for a mistake in a file, with 2 for a
+// Reads the files and prints the report. It exits with 1 for a mistake in a file, with 2 for a
 // wrong option or a file that can't be read, and with 3 if output was lost.
 import cli
 import io
 import system
 import ./contenders { Margin }
+import ./decisions
 import ./export
 import ./matching
 import ./records { Problem }
@@ -18,12 +19,16 @@ import ./scan
 data Options {
   roster: cli.File,  // a CSV file with the columns number, name and room
   sheets: cli.File,  // a CSV file with the columns sheet, name, room, digit1, digit2 and so on
+  decisions: cli.File?,  // your decisions by hand, as CSV with decision, sheet and number
   margin: Margin = matching.default_margin,  // hold a sheet if another assignment is this close
   csv: Bool,  // print CSV in place of the report
 }
 
 Options is cli.Cli {
-  roster as "ROSTER", sheets as "SHEETS", margin as "--margin POINTS"
+  roster as "ROSTER",
+  sheets as "SHEETS",
+  decisions as "--decisions FILE",
+  margin as "--margin POINTS"
 }
 
 type Failure { exit_code: u8, message: Text }
@@ -40,8 +45,14 @@ fn mistake_in(file: cli.File, problem: Problem) -> Failure {
   Failure { exit_code: 1, message: "{file.setting()}: line {problem.line}: {problem.message}" }
 }
 
-fn output_for(class_list: roster.Roster, scanned: scan.Scan, options: Options) -> Text {
-  rulings = Rulings(scanned.sheets.size, class_list.students.size)
+fn output_for(
+  class_list: roster.Roster,
+  scanned: scan.Scan,
+  rulings: Rulings,
+  options: Options,
+) -> Text {
+  proved require rulings.fits(scanned.sheets.size, class_list.students.size)
+
   findings = matching.match_sheets(class_list, scanned, rulings, options.margin)
   if options.csv { export.render(findings) } else { report.render(findings) }
 }
@@ -56,16 +67,32 @@ fn run(options: Options) {
           and sheets_file == options.sheets
           and roster.parse(roster_text) returns class_list
           and scan.parse(sheets_text, class_list.width) returns scanned
-          and io.printed() == output_for(class_list, scanned, options)
+          and if options.decisions is some(file) {
+            any read_text(decisions_file) returned decisions_text {
+              decisions_file == file
+                and decisions.parse(decisions_text, class_list, scanned) returns rulings
+                and io.printed() == output_for(class_list, scanned, rulings, options)
+            }
+          } else {
+            blank = Rulings(scanned.sheets.size, class_list.students.size)
+            io.printed() == output_for(class_list, scanned, blank, options)
+          }
       }
     }
   }
 
   roster_text = read_text(options.roster)
   sheets_text = read_text(options.sheets)
+  decisions_text = options.decisions.map(file => read_text(file))
   class_list = roster.parse(roster_text) catch e { fail mistake_in(options.roster, e) }
   scanned = scan.parse(sheets_text, class_list.width) catch e { fail mistake_in(options.sheets, e) }
-  output = output_for(class_list, scanned, options)
+  rulings = if options.decisions is some(file) and decisions_text is some(text) {
+    decisions.parse(text, class_list, scanned) catch e { fail mistake_in(file, e) }
+  } else {
+    Rulings(scanned.sheets.size, class_list.students.size)
+  }
+
+  output = output_for(class_list, scanned, rulings, options)
   io.with_stdout(add => add(output)) catch e {
     fail Failure { exit_code: 3, message: "the output is incomplete: {e.text()}" }
   }
