@@ -1,11 +1,14 @@
 // These tests run the real main on a simulated machine.
 import csv
 import server/scenarios { CommandResult, run_command, start_command, write_file }
+import ./brute_force
 import ./samples { Written }
 
 const example_roster: Str = embed "../example/roster.csv"
 const example_sheets: Str = embed "../example/sheets.csv"
 const example_report: Str = embed "../example/report.txt"
+const example_decisions: Str = embed "../example/decisions.csv"
+const example_decided_report: Str = embed "../example/decided_report.txt"
 
 fn with_tool(scene: fn()) {
   scenarios.run(
@@ -28,6 +31,14 @@ fn expect_output(options: Str, students: [Text], sheets: [Text], output: Str) {
 test "the example gives its report" with scenarios {
   with_tool(() => {
     expect run_command("roster sheets") == CommandResult { stdout: example_report }
+  })
+}
+
+test "the example's decisions finish its report" with scenarios {
+  with_tool(() => {
+    write_file("decisions", example_decisions)
+    expect run_command("roster sheets --decisions decisions")
+      == CommandResult { stdout: example_decided_report }
   })
 }
 
@@ -498,6 +509,49 @@ test "neither the scores nor the order of the files changes any row" (sheets: Li
     with_scores = run_command("reversed scored --csv")
     expect without_scores.exit_code == 0
     expect with_scores.stdout.lines().sorted() == without_scores.stdout.lines().sorted()
+  })
+}
+
+test "no file's order changes a row, whatever is decided" (sheets: List<Written>, seed: u32)
+    with scenarios {
+  students = roster.parse(samples.roster_csv).students
+  rows = brute_force.random_rows(sheets.size, 5, seed)
+  decided = decisions_header + rows.map(row => samples.decision_line(row, students)).join("\n")
+  scanned = samples.scan_csv(List.filled_by(sheets.size, at => "p{at},{sheets[at].text}"))
+  with_tool(() => {
+    for (name, text) in [
+      ("roster", samples.roster_csv),
+      ("sheets", scanned),
+      ("decisions", decided),
+    ] {
+      lines = text.lines()
+      write_file("./{name}", text)
+      write_file("./{name}2", "{lines[0]}\n{lines[1..].reversed().join("\n")}")
+    }
+
+    plain = run_command("roster sheets --decisions decisions --csv")
+    expect plain.exit_code == 0
+    expect run_command("roster sheets --decisions decisions2 --csv") == plain
+    expect run_command("roster2 sheets2 --decisions decisions --csv").stdout.lines().sorted()
+      == plain.stdout.lines().sorted()
+  })
+}
+
+test "damaged decisions give a report or a message" (position: u16, new_byte: u8?) with scenarios {
+  var damaged = copy example_decisions.bytes
+  index = Int(position) % damaged.size
+  if new_byte is some(byte) { damaged[index] = byte } else { damaged.truncate(index) }
+  with_tool(() => {
+    write_file("decisions", damaged)
+    result = run_command("roster sheets --decisions decisions")
+    if damaged.utf8() is none {
+      expect result.exit_code == 2
+    } else {
+      expect (result.exit_code == 0 and result.stdout.starts_with("Sheets: "))
+        or (result.exit_code == 1
+          and result.stdout == ""
+          and result.stderr.contains("decisions: line "))
+    }
   })
 }
 

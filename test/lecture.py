@@ -55,14 +55,19 @@ def partly_read(rng, name):
         rng.choices([letter, "?", rng.choice("AEHNRST")], [83, 15, 2])[0] for letter in text)
 
 
-def run(roster, sheets):
+def run(roster, sheets, decisions=None):
+    command = [os.environ["PROGRAM"], "roster.csv", "sheets.csv", "--csv"]
+    if decisions:
+        with open("decisions.csv", "w", newline="") as file:
+            csv.writer(file).writerows([["decision", "sheet", "number"]] + decisions)
+        command += ["--decisions", "decisions.csv"]
     with open("roster.csv", "w", newline="") as file:
         csv.writer(file).writerows([["number", "name", "room"]] + roster)
     with open("sheets.csv", "w", newline="") as file:
         digits = [f"digit{at + 1}" for at in range(WIDTH)]
         csv.writer(file).writerows([["sheet", "name", "room"] + digits] + sheets)
     start = time.monotonic()
-    output = subprocess.check_output([os.environ["PROGRAM"], "roster.csv", "sheets.csv", "--csv"])
+    output = subprocess.check_output(command)
     print(f"{len(sheets)} sheets took {time.monotonic() - start:.1f} s")
     return list(csv.DictReader(io.StringIO(output.decode())))
 
@@ -104,6 +109,21 @@ def check_course(seed, numbers, most_held):
     missing = {student[0] for student in roster[:ABSENT]}
     noticed = {row["number"] for row in rows if row["status"] in ["absent", "likely absent"]}
     assert len(missing & noticed) >= ABSENT // 2
+    check_finishing(roster, sheets, owners, [row["sheet"] for row in held])
+
+
+def check_finishing(roster, sheets, owners, held):
+    """The instructor looks at the held sheets, and then at every sheet and every student."""
+    enrolled = {student[0] for student in roster}
+    missing = enrolled - set(owners.values())
+    truth = {label: ["match", label, number] if number in enrolled else ["set aside", label, ""]
+             for label, number in owners.items()}
+    everything = list(truth.values()) + [["absent", "", number] for number in sorted(missing)]
+    expected = sorted([word.replace("match", "matched"), *cells] for word, *cells in everything)
+    for decisions in [[truth[label] for label in held], everything]:
+        rows = run(roster, sheets, decisions)
+        assert sorted([row["status"], row["sheet"], row["number"]] for row in rows) == expected
+        assert [row["reasons"] for row in rows].count("decided by hand") == len(decisions)
 
 
 def check_empty_sheets():
@@ -112,6 +132,11 @@ def check_empty_sheets():
     roster = enroll(rng, range(10**7, 10**8))[:STUDENTS]
     sheets = [[f"s{at}", "", ""] + ["4 4 4 4 4 4 4 4 4 4"] * WIDTH for at in range(STUDENTS)]
     assert {row["status"] for row in run(roster, sheets)} == {"inspect", "likely absent"}
+
+    # With a decision, the class is worked out twice, to see what's overruled.
+    rows = run(roster, sheets, [["match", "s0", roster[0][0]]])
+    assert [row["status"] for row in rows] == (
+        ["matched"] + ["inspect"] * (STUDENTS - 1) + ["likely absent"] * (STUDENTS - 1))
 
 
 def check_unexplained_sheets():

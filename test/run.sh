@@ -3,10 +3,13 @@
 set -eu
 
 example=$(dirname "$0")/../example
-cp "$example/roster.csv" "$example/sheets.csv" .
+cp "$example/roster.csv" "$example/sheets.csv" "$example/decisions.csv" .
 
 "$PROGRAM" roster.csv sheets.csv > out
 diff "$example/report.txt" out
+
+"$PROGRAM" roster.csv sheets.csv --decisions decisions.csv > out
+diff "$example/decided_report.txt" out
 
 code=0
 "$PROGRAM" roster.csv missing.csv 2> err || code=$?
