@@ -2,8 +2,10 @@
 //
 // The decided sheets earn the same in all of those, so what's left is a contest between the open
 // sheets for the free students.
-import ./assignment { Owner, Weights, total }
-import ./contenders { Contender, Margin, includes }
+part proofs/remainder
+
+import ./assignment { Owner, Weights, earned, is_assignment, is_unbeaten, total }
+import ./contenders { Contender, Margin, includes, invents_none, is_nearly_as_good, misses_none }
 import ./rulings { Rulings, obeys }
 
 // What a pair earns once its sheet or its student is decided. It only has to be no more than going
@@ -45,26 +47,47 @@ pub fn contenders_by_sheet(
 ) -> List<List<Contender>> {
   proved require rulings.fits(weights.rows.size, weights.student_count)
   claim result.size == weights.rows.size
+  claim any best: [Owner] { is_nearly_best(weights, rulings, best, 0) }
   claim every sheet, found in result {
     found.all_distinct(contender => contender.owner) and every owner: Owner {
       includes(found, owner) == may_go_to(weights, rulings, margin, sheet, owner)
     }
   }
 
-  var by_sheet = contenders.standings(open_weights(weights, rulings), margin).contenders
-  for sheet, ruling in rulings.sheets {
-    match ruling {
-      :given(owner) => by_sheet[sheet] = [Contender { owner, behind: 0 }]
-
-      // A margin can be wide enough to let a barred pair through.
-      :open => by_sheet[sheet].retain(contender => rulings.is_free(contender.owner))
+  open = open_weights(weights, rulings)
+  standings = contenders.standings(open, margin)
+  proof completed_is_nearly_best(open, weights, rulings, standings.best, standings.best, 0)
+  List.filled_by(weights.rows.size, sheet => {
+    found = standings.contenders[sheet]
+    left = permitted(found, rulings, sheet)
+    prove every owner: Owner {
+      includes(left, owner) == may_go_to(weights, rulings, margin, sheet, owner)
+    } by {
+      left_is_exact(open, weights, rulings, standings.best, margin, found, sheet, owner)
     }
+
+    left
+  })
+}
+
+// A margin can be wide enough to let a barred pair through, so those are dropped here.
+fn permitted(found: [Contender], rulings: Rulings, sheet: Size) -> List<Contender> {
+  proved require found.all_distinct(contender => contender.owner)
+  claim result.all_distinct(contender => contender.owner)
+  claim every owner: Owner {
+    includes(result, owner) == is_left(found, rulings, sheet, owner)
   }
 
-  by_sheet
+  match rulings.sheets[sheet] {
+    :given(owner) => [Contender { owner, behind: 0 }]
+    :open => found.filter(contender => rulings.is_free(contender.owner))
+  }
 }
 
 fn open_weights(weights: Weights, rulings: Rulings) -> Weights {
+  proved require rulings.fits(weights.rows.size, weights.student_count)
+  claim is_open_part(result, weights, rulings)
+
   rows = List.filled_by(weights.rows.size, sheet => {
     List.filled_by(weights.student_count, student => {
       is_open = rulings.sheets[sheet] is :open and rulings.is_free(student)
