@@ -152,9 +152,19 @@ fn aligned(rows: [List<Text>]) -> Text { unicode.format_table(rows, []) }
 
 fn student_rows(findings: Findings, statuses: [Status], status: Status) -> List<List<Text>> {
   proved require statuses.size == findings.roster.students.size
+  proved require every at, each in statuses {
+    (each == :absent_by_hand) == findings.rulings.is_absent(at)
+  }
+
   claim every row in result { row.size >= 2 and is_student(findings, row[0], row[1]) }
   claim every at, student in findings.roster.students {
     times_listed(result, 0, student.number) == Int(statuses[at] == status)
+  }
+
+  claim if status == :absent_by_hand {
+    every row in result {
+      row.size == 3 and is_ruled_absent(findings, row[0], row[2] != "")
+    }
   }
 
   var rows = List<List<Text>>()

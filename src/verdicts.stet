@@ -1,4 +1,6 @@
 // Decides which sheets are matched, which are held, and who was absent.
+part proofs/verdicts
+
 import ./assignment { Owner, Weights }
 import ./contenders { Contender, Margin, includes }
 import ./remainder { is_nearly_best, may_go_to }
@@ -142,13 +144,18 @@ pub fn decide(weights: Weights, rulings: Rulings, margin: Margin) -> Decision {
     :open => verdict_for(by_sheet[sheet])
   })
 
-  prove every sheet, verdict in verdicts {
-    if rulings.sheets[sheet] is :open { verdict.is_exact(weights, rulings, margin, sheet) }
+  decision = Decision { verdicts, absent: uncontested(by_sheet, weights.student_count) }
+  prove every sheet, verdict in decision.verdicts {
+    verdict.is_exact(weights, rulings, margin, sheet)
   } by {
-    verdict_is_exact(verdict, by_sheet[sheet], weights, rulings, sheet, margin)
+    if rulings.sheets[sheet] is :open {
+      verdict_is_exact(verdict, by_sheet[sheet], weights, rulings, sheet, margin)
+    }
   }
 
-  Decision { verdicts, absent: uncontested(by_sheet, weights.student_count) }
+  // All the other claims follow from being exact.
+  proof exact_is_sound(decision, weights, rulings, margin)
+  decision
 }
 
 fn verdict_for(found: [Contender]) -> Verdict {
@@ -180,29 +187,4 @@ fn uncontested(by_sheet: [List<Contender>], student_count: Size) -> List<Size> {
   }
 
   students
-}
-
-proof fn verdict_is_exact(
-  verdict: Verdict,
-  found: [Contender],
-  weights: Weights,
-  rulings: Rulings,
-  sheet: Size,
-  margin: Margin,
-) {
-  require any best: [Owner] { is_nearly_best(weights, rulings, best, margin) }
-  require sheet < weights.rows.size, sheet < rulings.sheets.size, rulings.sheets[sheet] is :open
-  require follows_from(verdict, found), found.all_distinct(contender => contender.owner)
-  require every owner: Owner {
-    includes(found, owner) == may_go_to(weights, rulings, margin, sheet, owner)
-  }
-
-  claim verdict.is_exact(weights, rulings, margin, sheet)
-
-  prove every contender in found { may_go_to(weights, rulings, margin, sheet, contender.owner) }
-
-  // Every rival picks one of the contenders, so if there's just one, they all agree.
-  prove every rival: [Owner] {
-    if is_nearly_best(weights, rulings, rival, margin) { includes(found, rival[sheet]) }
-  }
 }

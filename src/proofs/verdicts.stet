@@ -1,0 +1,132 @@
+// Why the verdicts are exact, and what follows from that.
+part of verdicts
+
+proof fn verdict_is_exact(
+  verdict: Verdict,
+  found: [Contender],
+  weights: Weights,
+  rulings: Rulings,
+  sheet: Size,
+  margin: Margin,
+) {
+  require any best: [Owner] { is_nearly_best(weights, rulings, best, 0) }
+  require sheet < weights.rows.size, sheet < rulings.sheets.size, rulings.sheets[sheet] is :open
+  require follows_from(verdict, found), found.all_distinct(contender => contender.owner)
+  require every owner: Owner {
+    includes(found, owner) == may_go_to(weights, rulings, margin, sheet, owner)
+  }
+
+  claim verdict.is_exact(weights, rulings, margin, sheet)
+
+  prove every contender in found { may_go_to(weights, rulings, margin, sheet, contender.owner) }
+
+  // Every rival picks one of the contenders, so if there's just one, they all agree.
+  prove every rival: [Owner] {
+    if is_nearly_best(weights, rulings, rival, margin) { includes(found, rival[sheet]) }
+  }
+}
+
+spec fn is_exact_decision(
+  decision: Decision,
+  weights: Weights,
+  rulings: Rulings,
+  margin: Margin,
+) -> Bool {
+  rulings.fits(weights.rows.size, weights.student_count)
+    and decision.is_exact(weights, rulings, margin)
+    and every student in decision.absent { student < weights.student_count }
+}
+
+proof fn exact_is_sound(decision: Decision, weights: Weights, rulings: Rulings, margin: Margin) {
+  require is_exact_decision(decision, weights, rulings, margin)
+  require any best: [Owner] { is_nearly_best(weights, rulings, best, 0) }
+  claim every rival: [Owner] {
+    if is_nearly_best(weights, rulings, rival, margin) { decision.allows(rival) }
+  } by {
+    rival_is_allowed(decision, weights, rulings, margin, rival)
+  }
+
+  claim decision.is_consistent(weights.rows.size, weights.student_count)
+  claim decision.follows(rulings)
+  claim every sheet, verdict in decision.verdicts {
+    if verdict is :matched(student) { weights.rows[sheet][student] > margin }
+  }
+
+  // The best assignment is one of the rivals, and is one to one and obedient.
+  prove every best: [Owner] {
+    if is_nearly_best(weights, rulings, best, 0) {
+      decision.is_consistent(weights.rows.size, weights.student_count)
+        and decision.follows(rulings)
+        and every sheet, verdict in decision.verdicts {
+          if verdict is :matched(student) { weights.rows[sheet][student] > margin }
+        }
+    }
+  } by {
+    rival_is_allowed(decision, weights, rulings, margin, best)
+    rulings_are_followed(decision, weights, rulings, margin, best)
+
+    // Giving the sheet to nobody is a rival too, and it's behind by just that sheet's points.
+    prove every sheet, verdict in decision.verdicts {
+      if verdict is :matched(student) { weights.rows[sheet][student] > margin }
+    } by {
+      assignment.moving_changes_total(weights, best, sheet, none)
+      prove not is_nearly_best(weights, rulings, best.with_item_at(sheet, none), margin)
+    }
+  }
+}
+
+proof fn rival_is_allowed(
+  decision: Decision,
+  weights: Weights,
+  rulings: Rulings,
+  margin: Margin,
+  rival: [Owner],
+) {
+  require is_exact_decision(decision, weights, rulings, margin)
+  require is_nearly_best(weights, rulings, rival, margin)
+  claim decision.allows(rival)
+
+  prove every student in decision.absent {
+    every sheet, owner in rival { owner != student }
+  } by {
+    prove decision.absent.has(student)
+    prove not may_go_to(weights, rulings, margin, sheet, student)
+  }
+
+  prove every sheet, verdict in decision.verdicts {
+    verdict is :held(_) or rival[sheet] == verdict.owner()
+  } by {
+    prove rulings.permits(sheet, rival[sheet]) and verdict.is_exact(weights, rulings, margin, sheet)
+    if verdict is :matched(student) { prove must_go_to(weights, rulings, margin, sheet, student) }
+  }
+}
+
+proof fn rulings_are_followed(
+  decision: Decision,
+  weights: Weights,
+  rulings: Rulings,
+  margin: Margin,
+  best: [Owner],
+) {
+  require is_exact_decision(decision, weights, rulings, margin)
+  require is_nearly_best(weights, rulings, best, margin), decision.allows(best)
+  claim decision.follows(rulings)
+
+  prove every sheet, verdict in decision.verdicts {
+    every student in 0..weights.student_count {
+      if verdict.leaves_room_for(student) { rulings.permits(sheet, student) }
+    }
+  } by {
+    prove rulings.permits(sheet, best[sheet]) and verdict.is_exact(weights, rulings, margin, sheet)
+  }
+
+  prove every student, is_decided in rulings.is_decided {
+    if is_decided {
+      decision.absent.has(student) != decision.verdicts.has(:by_hand(student))
+    }
+  } by {
+    prove every sheet, verdict in decision.verdicts {
+      if may_go_to(weights, rulings, margin, sheet, student) { verdict == :by_hand(student) }
+    }
+  }
+}
