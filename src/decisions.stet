@@ -10,12 +10,53 @@ table Kind  | word: Str   | has_sheet: Bool | has_number: Bool {
   absent    | "absent"    | false           | true
 }
 
+// The rulings do what a row with these cells says.
+spec fn carries_out(rulings: Rulings, roster: Roster, scan: Scan, cells: [Text]) -> Bool {
+  [word, label, number] = cells else return false
+  kind = word.lower_ascii()
+  if kind == "absent" {
+    return label == ""
+      and any at, student in roster.students { student.number == number and rulings.is_absent(at) }
+  }
+
+  any at, sheet in scan.sheets {
+    sheet.label == label and rulings.sheets[at] is :given(owner) and match owner {
+      some(student) => kind == "match" and roster.students[student].number == number
+      none => kind == "set aside" and number == ""
+    }
+  }
+}
+
+// Every row is carried out, and no sheet or student is decided unless a row names them.
+spec fn are_from(rulings: Rulings, roster: Roster, scan: Scan, rows: [Record]) -> Bool {
+  rulings.fits(scan.sheets.size, roster.students.size)
+    and (every row in rows {
+      row.cells.size == 3 and carries_out(rulings, roster, scan, row.cells)
+    })
+    and (every at, sheet in scan.sheets {
+      rulings.sheets[at] is :open or any row in rows { row.cells[1] == sheet.label }
+    })
+    and every at, student in roster.students {
+      not rulings.is_decided[at] or any row in rows { row.cells[2] == student.number }
+    }
+}
+
+const columns: List<Text> = ["decision", "sheet", "number"]
+
 pub fn parse(text: Str, roster: Roster, scan: Scan) -> Rulings {
   claim if succeeds { result.fits(scan.sheets.size, roster.students.size) }
+  claim if succeeds {
+    records.parse(text) returns file
+      and file.select(columns, []) returns rows
+      and are_from(result, roster, scan, rows)
+  }
 
   (file, malformed) = records.parse_until_malformed(text)
   var rulings = Rulings(scan.sheets.size, roster.students.size)
-  for row in file.select(["decision", "sheet", "number"], optional: []) {
+  rows = file.select(columns, optional: [])
+  for at, row in rows {
+    invariant are_from(rulings, roster, scan, rows[..at])
+
     [word, label, number] = row.cells else panic("three columns were selected")
     check_cells(row, word, label, number)
     rulings.add(open_sheet(row, label, scan, rulings), free_student(row, number, roster, rulings))
@@ -54,4 +95,24 @@ fn free_student(row: Record, number: Str, roster: Roster, rulings: Rulings) -> S
     else fail row.problem("the number {number} isn't on the roster")
   if rulings.is_decided[student] { fail row.problem("the number {number} is listed twice") }
   student
+}
+
+// Two files with the same rows give the same rulings, in whatever order the rows are.
+pub proof fn order_is_ignored(text: Str, other_text: Str, roster: Roster, scan: Scan) {
+  claim if records.parse(text) returns file
+      and records.parse(other_text) returns other_file
+      and file.select(columns, []) returns rows
+      and other_file.select(columns, []) returns other_rows
+      and are_among(rows, other_rows)
+      and are_among(other_rows, rows)
+      and parse(text, roster, scan) returns rulings
+      and parse(other_text, roster, scan) returns other_rulings {
+    rulings == other_rulings
+  }
+}
+
+spec fn are_among(rows: [Record], others: [Record]) -> Bool {
+  every row in rows {
+    any other in others { other.cells == row.cells }
+  }
 }

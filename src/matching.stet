@@ -83,6 +83,12 @@ pub fn match_sheets(roster: Roster, scan: Scan, rulings: Rulings, margin: Margin
   // And all that they agree on is decided.
   claim result.decision.is_exact(result.weights, rulings, margin)
 
+  // What the rulings may overrule is decided on the same points, at the same margin.
+  claim if Rulings(scan.sheets.size, roster.students.size) returns blank
+      and verdicts.decide(result.weights, blank, margin) returns without {
+    result.unaided == without.owners()
+  }
+
   // The program matches no sheet on its room alone, unless the margin was narrowed.
   claim every sheet, verdict in result.decision.verdicts {
     if margin >= 20 and verdict is :matched(student) {
@@ -110,4 +116,25 @@ pub fn match_sheets(roster: Roster, scan: Scan, rulings: Rulings, margin: Margin
   }
 
   Findings { roster, scan, rulings, margin, class, evidence: found, weights, decision, unaided }
+}
+
+// A ruling overrules just if, with no rulings and at the same margin, its sheet or its student
+// would have some other confident match.
+pub proof fn overruling_is_exact(
+  roster: Roster,
+  scan: Scan,
+  rulings: Rulings,
+  margin: Margin,
+  sheet: Size?,
+  student: Size?,
+) {
+  require rulings.fits(scan.sheets.size, roster.students.size)
+  claim if match_sheets(roster, scan, rulings, margin) returns aided
+      and Rulings(scan.sheets.size, roster.students.size) returns blank
+      and match_sheets(roster, scan, blank, margin) returns without {
+    aided.overrules(sheet, student) == any at, verdict in without.decision.verdicts {
+      verdict is :matched(owner)
+        and ((sheet == at and student != owner) or (student == owner and sheet != at))
+    }
+  }
 }
