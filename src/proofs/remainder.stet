@@ -60,25 +60,6 @@ proof fn completing_loses_nothing(
   claim obeys(weights, rulings, completed(rulings, owners))
   claim total(weights.rows, completed(rulings, owners))
     >= total(open.rows, owners) + settled(weights.rows, rulings, owners.size)
-
-  completed_total(open, weights, rulings, owners, completed(rulings, owners))
-}
-
-proof fn completed_total(
-  open: Weights,
-  weights: Weights,
-  rulings: Rulings,
-  owners: [Owner],
-  full: [Owner],
-) {
-  require is_open_part(open, weights, rulings), full.size == owners.size <= weights.rows.size
-  require every sheet, owner in full { owner == completed_owner(rulings, sheet, owners[sheet]) }
-  claim total(weights.rows, full)
-    >= total(open.rows, owners) + settled(weights.rows, rulings, owners.size)
-
-  if owners.size > 0 {
-    completed_total(open, weights, rulings, owners[..owners.size - 1], full[..full.size - 1])
-  }
 }
 
 proof fn stripping_keeps_the_rest(

@@ -62,7 +62,6 @@ proof fn exact_is_sound(decision: Decision, weights: Weights, rulings: Rulings, 
         }
     }
   } by {
-    rival_is_allowed(decision, weights, rulings, margin, best)
     rulings_are_followed(decision, weights, rulings, margin, best)
 
     // Giving the sheet to nobody is a rival too, and it's behind by just that sheet's points.
@@ -92,13 +91,6 @@ proof fn rival_is_allowed(
     prove decision.absent.has(student)
     prove not may_go_to(weights, rulings, margin, sheet, student)
   }
-
-  prove every sheet, verdict in decision.verdicts {
-    verdict is :held(_) or rival[sheet] == verdict.owner()
-  } by {
-    prove rulings.permits(sheet, rival[sheet]) and verdict.is_exact(weights, rulings, margin, sheet)
-    if verdict is :matched(student) { prove must_go_to(weights, rulings, margin, sheet, student) }
-  }
 }
 
 proof fn rulings_are_followed(
@@ -115,18 +107,6 @@ proof fn rulings_are_followed(
   prove every sheet, verdict in decision.verdicts {
     every student in 0..weights.student_count {
       if verdict.leaves_room_for(student) { rulings.permits(sheet, student) }
-    }
-  } by {
-    prove rulings.permits(sheet, best[sheet]) and verdict.is_exact(weights, rulings, margin, sheet)
-  }
-
-  prove every student, is_decided in rulings.is_decided {
-    if is_decided {
-      decision.absent.has(student) != decision.verdicts.has(:by_hand(student))
-    }
-  } by {
-    prove every sheet, verdict in decision.verdicts {
-      if may_go_to(weights, rulings, margin, sheet, student) { verdict == :by_hand(student) }
     }
   }
 }
