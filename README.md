@@ -10,20 +10,22 @@ appear to have been absent. A course of 900 takes about a second.
     stet release -o out/exam-sheets
     out/exam-sheets example/roster.csv example/sheets.csv
     out/exam-sheets example/roster.csv example/sheets.csv --csv --margin 30
+    out/exam-sheets example/roster.csv example/sheets.csv --decisions example/decisions.csv
 
 The first run prints [example/report.txt](example/report.txt), in which `_` is a blank column and
-`*` a double mark.
+`*` a double mark. The last prints [example/decided_report.txt](example/decided_report.txt).
 
 - `--margin POINTS` holds a sheet if an assignment of the whole class that gives it another owner,
   or nobody on the roster, is at most that far behind the best one. Each 10 points stand for a factor
   of ten in the odds. The default is 25.
+- `--decisions FILE` takes what you [decided by hand](#deciding-by-hand), and works out the rest.
 - `--csv` prints a row for each sheet and each unmatched student. Only a match has both a sheet and a
   number, so you can join it with the scores and then with a gradebook.
 
 A held sheet is *unexplained* if "nobody on the roster" is one of its candidates, however far behind.
 It may be the sheet of a student who's listed as absent, so look at it before you give a zero. The
 report warns of these under APPEAR TO BE ABSENT, with five labels at most, and `--csv` gives all
-their labels in the `reasons` cell of each `absent` row.
+their labels in the `reasons` cell of each `absent` row, unless that absence is by hand.
 
 It exits with 0 after a report, even if sheets are held, with 1 for a mistake in a file, with 2 for a
 wrong option or a file that can't be read as UTF-8, and with 3 if output was lost.
@@ -39,6 +41,28 @@ columns, such as scores, are ignored.
 | Sheets | `sheet` | A label by which you can find the paper. |
 | | `name`, `room` | What the scanner read, with `?` for each unreadable character. Either may be empty. |
 | | `digit1`, `digit2`, … | The darkness, from 0 to 100, of that column's bubbles 0 to 9, as in `3 4 2 5 3 4 6 91 3 2`. |
+
+## Deciding by hand
+Once you've looked at the papers, write your answers in a CSV file with these three columns, and run
+the command again with `--decisions`. Other columns, such as your notes, are ignored.
+
+| `decision` | `sheet` | `number` | Meaning |
+|-|-|-|-|
+| `match` | p3 | 846202 | The sheet is this student's. |
+| `set aside` | p7 | | The sheet is nobody's: an answer key, a blank page, a second scan. |
+| `absent` | | 583967 | No sheet is this student's. |
+
+The word may be in any case, but labels and numbers have to be exact, with any leading zeros. You may
+decide any sheet or student, held or not, in one row at most. A mistake names its line, and nothing
+is printed.
+
+A decision stands even if the name or the number conflicts. The points stay as they are, and the rest
+is decided among just the assignments that obey you, so settling one sheet can settle its rivals.
+
+The report lists your decisions under DECIDED BY HAND, and counts them at its top. In `--csv` they
+have the status `matched`, `set aside` or `absent`, and the reasons `decided by hand`. One is marked
+`(overrules a confident match)` if, without the file, its sheet or its student would have had another
+confident match. Check those for slips.
 
 ## How sheets are weighed
 A sheet earns points for each student, and 0 for going to nobody.
@@ -58,50 +82,64 @@ The proofs are about runs that finish, and they trust the libraries' claims.
 **Checked on every run.** The solver is a library's. The program stops unless its answer gives no
 student two sheets and no other assignment earns more. The proofs below start from those two checks.
 
-**Proved about the decision,** whatever points the numbers, names and rooms earn:
-- A sheet is matched exactly when every assignment within the margin of the best gives it to the same
-  student. So no doubtful sheet is matched, and no other is held, unless it goes to nobody.
+**Proved about the decision,** whatever points the numbers, names and rooms earn, and whatever is
+decided by hand. Only the assignments that obey the decisions by hand count here.
+- Every decision by hand stands, and none is taken for the program's own match. A decided student is
+  no other sheet's match or candidate.
+- Any other sheet is matched exactly when every assignment within the margin of the best gives it to
+  the same student. So no doubtful sheet is matched, and no other is held, unless it goes to nobody.
 - A held sheet's candidates are just the owners that those assignments give it, and a student is
   absent exactly when none of them gives that student a sheet.
-- Every sheet gets one verdict, and no student number is on two matches.
+- Every sheet gets one verdict, and no student number is on two matches, by hand or not.
 - The points for a sheet and a student are 10 plus those for that sheet's number, name and room
-  against that student's, and the same evidence is kept for the reasons.
-- At a margin of 20 or more, a match has no number or name that conflicts, and has one that earns
-  points.
-- Swapping any two sheets in the scan changes no match, candidate or absence, so sorting it by score
-  doesn't. Two sheets with the same name, room and bubbles are both held. A second scan that was
-  read differently counts as another paper.
+  against that student's, and the same evidence is kept for the reasons. Decisions don't change them.
+- At a margin of 20 or more, a confident match has no number or name that conflicts, and has one that
+  earns points.
+- A decision overrules exactly when, with no decisions and at the same margin, its sheet or its
+  student has another confident match.
+- Swapping any two sheets in the scan, along with what's decided about them, changes no match,
+  candidate or absence, so sorting it by score doesn't. Two sheets with the same name, room and
+  bubbles are both held, unless one is decided by hand. A second scan that was read differently
+  counts as another paper.
 
 **Proved about the bubbles:** a column whose ten bubbles all have a darkness of 50 or more favors no
 digit.
 
 **Proved about the files,** if they're accepted:
-- Each row after the header that isn't empty becomes one sheet or one student, made from just the
-  columns in the table above. No sheet label or student number is accepted twice.
-- Two files that agree in those columns give the same sheets or students, whatever scores they have.
-  The output is worked out from those and the options alone, so scores can't influence it.
+- In the scan and the roster, each row after the header that isn't empty becomes one sheet or one
+  student, made from just the columns under "The files". No label or number is accepted twice.
+- Each row of the decisions is carried out, and nothing else is decided by hand. The order of the
+  rows and any other columns make no difference.
+- Two scans or rosters that agree in their columns give the same sheets or students, whatever scores
+  they have. The output is worked out from those, the decisions and the options alone, so scores
+  can't influence it.
 
 **Proved about the output:**
 - `--csv` reads back, apart from any `'` that guards a cell, as rows that list each sheet once and
-  each student once. The rows that say `matched`, `inspect` or `absent` are those that were decided,
-  and only a match has both a sheet and a number.
-- Each `absent` row's warning names just the unexplained sheets, each once and sorted as text. It's
-  empty only if there's none.
-- Each of the other sheets goes to a student who isn't absent, in every assignment within the margin.
+  each student once. The rows that say `matched`, `set aside`, `inspect` or `absent` are those that
+  were decided, and only a match has both a sheet and a number.
+- A decision's row says `decided by hand`, has no candidates, and is marked just if it overrules.
+- Any other `absent` row's warning names just the unexplained sheets, each once and sorted as text.
+  It's empty only if there's none.
+- Each of the other sheets was set aside, or goes to a student who isn't absent, in every assignment
+  within the margin.
 - The report's sections list each sheet once and each student once, with the matches, held sheets and
-  absences that were decided, and its warning is made from just the unexplained sheets. That proof
-  stops before they're laid out as text.
+  absences that were decided. The decisions by hand are in a section of their own, marked just if
+  they overrule, and the warning is made from just the unexplained sheets. That proof stops before
+  they're laid out as text.
 
 **Only tested:**
 - The other points for bubbles, slips, names and rooms, and so which numbers and names conflict. A
   blank grid earns none, and nor does a number with half its digits wrong. The points for numbers
   are compared with a plain model.
 - That valid files are accepted, that the run finishes, and that the options have their effect.
+- That a sheet or a student who's decided twice is refused, and that a mistake in the decisions names
+  the first line at fault.
 - That the default margin holds a nameless sheet whose swapped digits spell the number of a missing
   student in the same room, and a sheet like ANNA KOWALSKI's with Piotr Kowalski's number.
 - That the roster's order changes no row.
-- The report's layout, which is read back and compared with the decision. That includes printing the
-  warning, and cutting it short.
+- The report's layout, which is read back and compared with the decision. That includes the counts
+  at its top, printing the warning, and cutting it short.
 - The wording of the reasons, the printed lists of candidates and how far each is behind, and whether
   a student is printed as "likely absent" or "undecided".
 
@@ -114,6 +152,9 @@ A confident match can still be wrong:
 - Someone who isn't on the roster can be matched to an absent student who shares part of their name.
 - Each row of the scan is a different paper, so a second scan that reads differently can be matched
   to a classmate.
+
+A slip in the decisions is marked only if it overrules a confident match. If you give a held sheet to
+the wrong candidate, its rival may be matched wrongly too, and confidently.
 
 Paper has to read below 50, and darker paper reads as blank. Faint marks count, so six at 25 on paper
 of 4 can match a sheet.
