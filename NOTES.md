@@ -1,5 +1,10 @@
 # Notes
 
+## Open questions
+- `--room` is to leave out the other rooms' sheets and students. May a room's report still name them
+  where it would be incomplete without them? It does today: in a match across two rooms (rule 8), in
+  the warning (rule 9), and among the candidates and reasons (rule 12).
+
 ## Rules that must always hold
 These hold whatever the instructor decides by hand. "Assignments" are just those that obey the
 decisions, and so are the best one and the nearly as good ones.
@@ -13,12 +18,17 @@ decisions, and so are the best one and the nearly as good ones.
    a margin of 20 or more. The instructor may.
 7. Whatever all nearly as good assignments agree on is decided: no sheet is held needlessly.
 8. The report and `--csv` each list every sheet once and every student once, as they were decided.
+   With `--room`, they list each of that room's sheets and students once. So a match, by hand or not,
+   is listed in both its sheet's room and its student's.
 9. Nobody is listed as absent, except by hand, without a warning that covers every unexplained sheet,
    which is a held sheet that has "nobody on the roster" as a candidate. The warning changes no
-   match, candidate or status.
+   match, candidate or status. With `--room` it still covers the whole class's sheets, since a
+   student may have sat elsewhere.
 10. An accepted decision by hand is always obeyed, and is never shown as the program's own confident
     match. One that overrules a confident match says so.
 11. Decisions by hand change no sheet's points for any student, and their order changes nothing.
+12. `--room` only chooses which rows are shown. The whole class is still assigned together, so no
+    match, candidate, status or reason changes.
 
 ## Other rules
 - A sheet with no number and no name is held at a margin of 20 or more, even if just one student is
@@ -38,6 +48,8 @@ decisions, and so are the best one and the nearly as good ones.
 - Names are compared without case, accents or spacing, and may begin at any of their first or last
   four words. A word that the roster lacks, such as a nickname, costs 30. A name's loss counts double.
 - Rooms are compared without case, spaces or leading zeros. One with a `?` counts as unknown.
+- A ROOM that's blank or has a `?` has no sheet and no student. A mistake in a file is reported
+  before a ROOM that has neither.
 - The scan has to have as many digit columns as the roster's numbers have digits.
 - A roster with no students is refused. With a scan that has no sheets, everyone is absent.
 - Headings may be in any case, cells are trimmed, and rows of empty cells are skipped. A row with
@@ -46,9 +58,10 @@ decisions, and so are the best one and the nearly as good ones.
   other, so it's named only if no line above it is at fault. A file with no header is refused.
 - A student who's absent by hand still "appears absent" in another sheet's reasons. If every absence
   is by hand, the report has no APPEAR TO BE ABSENT, and so no warning.
+- A student with no name on the roster is printed with an empty one.
 - The report lists at most five candidates for a sheet or a student, and `--csv` lists them all.
 - The warning's labels are sorted as text, so p10 comes before p2, and the report counts those after
   the fifth. With no unexplained sheet, or nobody absent, there's no warning.
 - `--csv` passes labels and names through, control characters included, so that they still join with
   other files. But a cell that a spreadsheet would run as a formula begins with an added `'`.
-- The report makes control characters harmless.
+- The report makes control characters harmless, even those in ROOM.
