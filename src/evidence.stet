@@ -122,6 +122,10 @@ fn temper(fits: [Int]) -> List<Points> {
   fits.map(fit => Points(max(fit - excess, contradiction)))
 }
 
+pub fn is_same_room(room: Str, other: Str) -> Bool {
+  room_fit(room_key(room), room_key(other)) == :same
+}
+
 // Returns none if the room is blank or only partly read. A bubbled room may be padded with zeros.
 fn room_key(room: Str) -> Text? {
   if room.is_empty() or room.has('?') { return none }
