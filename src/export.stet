@@ -1,17 +1,21 @@
 // The findings as CSV, to join with the scores by sheet or with a gradebook by student number.
 import csv
 import ./attendance
-import ./listings { are_unexplained, is_given, is_held, is_match, is_ruled_absent, times_listed }
+import ./listings {
+  are_unexplained, is_given, is_held, is_match, is_ruled_absent, lists_sheet, lists_student,
+  times_listed,
+}
 import ./matching { Findings }
 import ./reasons
+import ./scope { Scope }
 
 const header: List<Text> = ["status", "sheet", "number", "name", "reasons", "candidates"]
 
-pub fn render(findings: Findings) -> Text {
+pub fn render(findings: Findings, scope: Scope = :whole_class) -> Text {
   // A CSV reader gets just these rows back, whatever is in their cells.
-  claim csv.is_written_table(result, all_rows(findings), ',', true)
+  claim csv.is_written_table(result, all_rows(findings, scope), ',', true)
 
-  rows = all_rows(findings)
+  rows = all_rows(findings, scope)
   var out = csv.Writer.for_people(',', line_ending: :lf)
   for at, row in rows {
     spec before = out.pending_text()
@@ -23,20 +27,24 @@ pub fn render(findings: Findings) -> Text {
 }
 
 // There's a row for each sheet, and then one for each student without a match.
-fn all_rows(findings: Findings) -> List<List<Text>> {
+fn all_rows(findings: Findings, scope: Scope) -> List<List<Text>> {
   claim result.size > 0 and result[0] == header
   claim every row in result { row.size == header.size }
   claim every row in result[1..] { is_true(findings, row) }
 
-  // Each sheet is listed once, and so is each student.
-  claim every sheet in findings.scan.sheets { times_listed(result[1..], 1, sheet.label) == 1 }
-  claim every student in findings.roster.students {
-    times_listed(result[1..], 2, student.number) == 1
+  // Each sheet in the scope is listed once, and so is each student. No others are, but for their
+  // matches.
+  claim every at, sheet in findings.scan.sheets {
+    times_listed(result[1..], 1, sheet.label) == Int(lists_sheet(findings, scope, at))
+  }
+
+  claim every at, student in findings.roster.students {
+    times_listed(result[1..], 2, student.number) == Int(lists_student(findings, scope, at))
   }
 
   var rows: List<List<Text>> = [header]
-  rows.append(sheet_rows(findings))
-  rows.append(student_rows(findings))
+  rows.append(sheet_rows(findings, scope))
+  rows.append(student_rows(findings, scope))
   rows
 }
 
@@ -80,11 +88,15 @@ spec fn is_warning(findings: Findings, cell: Str) -> Bool {
   }
 }
 
-fn sheet_rows(findings: Findings) -> List<List<Text>> {
+fn sheet_rows(findings: Findings, scope: Scope) -> List<List<Text>> {
   claim every row in result { is_true(findings, row) }
-  claim every sheet in findings.scan.sheets { times_listed(result, 1, sheet.label) == 1 }
+  claim every at, sheet in findings.scan.sheets {
+    times_listed(result, 1, sheet.label) == Int(lists_sheet(findings, scope, at))
+  }
+
   claim every at, student in findings.roster.students {
-    times_listed(result, 2, student.number) == Int(findings.decision.has_sheet(at))
+    times_listed(result, 2, student.number)
+      == Int(findings.decision.has_sheet(at) and lists_student(findings, scope, at))
   }
 
   students = findings.roster.students
@@ -92,14 +104,17 @@ fn sheet_rows(findings: Findings) -> List<List<Text>> {
   for sheet, verdict in findings.decision.verdicts {
     invariant every row in rows { is_true(findings, row) }
     invariant every at, each in findings.scan.sheets {
-      times_listed(rows, 1, each.label) == Int(at < sheet)
+      times_listed(rows, 1, each.label) == Int(at < sheet and lists_sheet(findings, scope, at))
     }
 
     invariant every at, student in students {
-      times_listed(rows, 2, student.number)
-        == Int(findings.decision.verdicts[..sheet].any(each => each.owner() == at))
+      times_listed(rows, 2, student.number) == Int(
+        findings.decision.verdicts[..sheet].any(each => each.owner() == at)
+          and lists_student(findings, scope, at)
+      )
     }
 
+    if not scope.shows_sheet(findings, sheet) { continue }
     label = findings.scan.sheets[sheet].label
     match verdict {
       :matched(student) => {
@@ -125,11 +140,12 @@ fn sheet_rows(findings: Findings) -> List<List<Text>> {
   rows
 }
 
-fn student_rows(findings: Findings) -> List<List<Text>> {
+fn student_rows(findings: Findings, scope: Scope) -> List<List<Text>> {
   claim every row in result { is_true(findings, row) }
   claim every sheet in findings.scan.sheets { times_listed(result, 1, sheet.label) == 0 }
   claim every at, student in findings.roster.students {
-    times_listed(result, 2, student.number) == Int(not findings.decision.has_sheet(at))
+    times_listed(result, 2, student.number)
+      == Int(not findings.decision.has_sheet(at) and scope.covers(student.room))
   }
 
   warning = absence_warning(findings)
@@ -137,9 +153,10 @@ fn student_rows(findings: Findings) -> List<List<Text>> {
   for at, student in findings.roster.students {
     invariant every other, each in findings.roster.students {
       times_listed(rows, 2, each.number)
-        == Int(other < at and not findings.decision.has_sheet(other))
+        == Int(other < at and not findings.decision.has_sheet(other) and scope.covers(each.room))
     }
 
+    if not scope.covers(student.room) { continue }
     status = attendance.status(findings, at)
     if status == :matched { continue }
     why = match status {

@@ -1,5 +1,6 @@
+import ./brute_force
 import ./roster
-import ./samples
+import ./samples { Seat, Written }
 import ./scan
 
 fn exported(lines: [Text]) -> List<List<Text>> { csv.rows(render(samples.findings(lines)), ',') }
@@ -82,4 +83,42 @@ test "the warning passes labels through as they are" {
   expect rows[1][1] == "b\u{1b}"
   expect rows[3][0] == "absent"
     and csv.unescape_formula(rows[3][4]) == "unless one of these sheets is theirs: =A1, b\u{1b}"
+}
+
+test "a match across two rooms is a row of both" {
+  findings = samples.findings(["p1,305179,ANN LEE,102", "p2,301579,BO OKAFOR,101"])
+  listed = ["101", "102"].map(room => {
+    csv.rows(render(findings, :room(room)), ',')[1..].map(cells => cells[..3].join("|"))
+  })
+
+  expect listed[0] == ["matched|p1|305179", "matched|p2|301579"]
+  expect listed[1] == ["matched|p1|305179", "absent||846201", "absent||846202", "absent||729438"]
+}
+
+test "an absence in one room is warned of the unexplained sheets of every room" {
+  findings = samples.findings(["p1,______,MAX POWER,204", "p2,160584,MAX POWER,"])
+  expect csv.rows(render(findings, :room("101")), ',')[1..].map(cells => cells.join("|")) == [
+    "absent||305179|Ann Lee|unless one of these sheets is theirs: p1, p2|",
+    "absent||301579|Bo Okafor|unless one of these sheets is theirs: p1, p2|",
+  ]
+}
+
+test "a room's rows are those of the whole class that have one of its sheets or students" (
+  sheets: List<(Written, Seat)>,
+  seed: u32,
+) {
+  students = roster.parse(samples.roster_csv).students
+  decided = if each(false, true) { brute_force.random_rows(sheets.size, 5, seed) } else { [] }
+  findings = samples.decided(
+    samples.seated(sheets),
+    decided.map(row => samples.decision_line(row, students)),
+  )
+  whole = csv.rows(render(findings), ',')
+  for room in ["101", "102", "204"] {
+    expect csv.rows(render(findings, :room(room)), ',')
+      == whole[..1] + whole[1..].filter(row => {
+        findings.scan.sheets.any(sheet => sheet.label == row[1] and sheet.room == room)
+          or students.any(student => student.number == row[2] and student.room == room)
+      })
+  }
 }

@@ -1,10 +1,29 @@
 // Terms for the claims about what the report and the CSV list.
 import ./contenders { includes }
 import ./matching { Findings }
+import ./scope { Scope }
 
 // How many of these rows have this text in this column.
 pub spec fn times_listed(rows: [List<Text>], column: Size, cell: Str) -> Int {
   rows.count(row => column < row.size and row[column] == cell)
+}
+
+// The sheet is in the scope, or it's that of a student who is.
+pub spec fn lists_sheet(findings: Findings, scope: Scope, sheet: Int) -> Bool {
+  0 <= sheet < findings.scan.sheets.size
+    and (scope.covers(findings.scan.sheets[sheet].room)
+      or any at, student in findings.roster.students {
+        findings.decision.verdicts[sheet].owner() == at and scope.covers(student.room)
+      })
+}
+
+// The student is in the scope, or has a sheet that is.
+pub spec fn lists_student(findings: Findings, scope: Scope, student: Int) -> Bool {
+  0 <= student < findings.roster.students.size
+    and (scope.covers(findings.roster.students[student].room)
+      or any at, sheet in findings.scan.sheets {
+        findings.decision.verdicts[at].owner() == student and scope.covers(sheet.room)
+      })
 }
 
 // These cells are the label of a sheet, and the number and name of the student whom the

@@ -58,6 +58,23 @@ pub table Written | text: Str {
   empty           | "______,,"
 }
 
+// The rooms of the roster, one that it lacks, and two readings that are no room.
+pub table Seat | room: Str {
+  first        | "101"
+  second       | "102"
+  other        | "204"
+  blank        | ""
+  unread       | "10?"
+}
+
+// The sheets are labeled p0, p1 and so on, and have these rooms in place of their own.
+pub fn seated(sheets: [(Written, Seat)]) -> List<Text> {
+  List.filled_by(sheets.size, at => {
+    (written, seat) = sheets[at]
+    "p{at},{written.text.cut_last(',').0},{seat.room}"
+  })
+}
+
 pub fn findings(lines: [Text], margin: Margin = matching.default_margin) -> Findings {
   unaided(roster.parse(roster_csv), scan.parse(scan_csv(lines), 6), margin)
 }

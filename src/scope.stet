@@ -1,5 +1,4 @@
-// Which sheets and students the output is about. The whole class is decided first, whatever this
-// is.
+// Which sheets and students the output is about. The whole class is always decided first.
 import unicode
 import ./evidence
 import ./matching { Findings }
