@@ -4,10 +4,12 @@ import unicode
 import ./attendance { Status }
 import ./contenders { Contender }
 import ./listings {
-  are_unexplained, is_given, is_held, is_match, is_ruled_absent, is_student, times_listed,
+  are_unexplained, is_given, is_held, is_match, is_ruled_absent, is_student, lists_sheet,
+  lists_student, times_listed,
 }
 import ./matching { Findings }
 import ./reasons
+import ./scope { Scope }
 
 // An empty sheet could be that of any absent student, so long lists are cut short.
 const most_listed = 5
@@ -22,38 +24,50 @@ data Contents {
   given: List<List<Text>>,  // the sheets decided by hand, with no number if they're set aside
   absent_by_hand: List<List<Text>>,
   matched: List<List<Text>>,
+
+  // A match across two rooms is listed in both, but counts for its sheet in one and its student in
+  // the other.
+  matched_sheets: Size,
+  matched_students: Size,
 }
 
 // A held sheet, with a table of its contenders.
 data Entry { label: Text, cause: Text, contenders: Text }
 
-pub fn render(findings: Findings) -> Text { lay_out(contents(findings)) }
+pub fn render(findings: Findings, scope: Scope = :whole_class) -> Text {
+  body = lay_out(contents(findings, scope))
+  if scope is :room(typed) { "Room {printf.replace_control_chars(typed)}\n{body}" } else { body }
+}
 
-fn contents(findings: Findings) -> Contents {
-  // Each sheet is listed once, and so is each student.
-  claim every sheet in findings.scan.sheets {
+fn contents(findings: Findings, scope: Scope) -> Contents {
+  // Each sheet in the scope is listed once, and so is each student. No others are, but for their
+  // matches.
+  claim every at, sheet in findings.scan.sheets {
     times_listed(result.matched, 0, sheet.label)
         + times_listed(result.given, 0, sheet.label)
         + result.held.count(entry => entry.label == sheet.label)
-      == 1
+      == Int(lists_sheet(findings, scope, at))
   }
 
-  claim every student in findings.roster.students {
+  claim every at, student in findings.roster.students {
     times_listed(result.matched, 1, student.number)
         + times_listed(result.undecided, 0, student.number)
         + times_listed(result.likely_absent, 0, student.number)
         + times_listed(result.absent, 0, student.number)
         + times_listed(result.given, 1, student.number)
         + times_listed(result.absent_by_hand, 0, student.number)
-      == 1
+      == Int(lists_student(findings, scope, at))
   }
 
   // The matches, the held sheets and the absences are those that were decided.
   claim every row in result.matched { row.size >= 3 and is_match(findings, row[0], row[1], row[2]) }
   claim every entry in result.held { is_held(findings, entry.label) }
   claim every at, student in findings.roster.students {
-    times_listed(result.absent, 0, student.number)
-      == Int(findings.decision.absent.has(at) and not findings.rulings.is_absent(at))
+    times_listed(result.absent, 0, student.number) == Int(
+      findings.decision.absent.has(at)
+        and not findings.rulings.is_absent(at)
+        and scope.covers(student.room)
+    )
   }
 
   // What was decided by hand is listed as such, and so nowhere else.
@@ -62,22 +76,25 @@ fn contents(findings: Findings) -> Contents {
   }
 
   claim every at, sheet in findings.scan.sheets {
-    times_listed(result.given, 0, sheet.label) == Int(findings.rulings.sheets[at] is :given(_))
+    times_listed(result.given, 0, sheet.label)
+      == Int(findings.rulings.sheets[at] is :given(_) and lists_sheet(findings, scope, at))
   }
 
   claim every at, student in findings.roster.students {
-    times_listed(result.absent_by_hand, 0, student.number) == Int(findings.rulings.is_absent(at))
+    times_listed(result.absent_by_hand, 0, student.number)
+      == Int(findings.rulings.is_absent(at) and scope.covers(student.room))
   }
 
   claim every row in result.absent_by_hand {
     row.size == 3 and is_ruled_absent(findings, row[0], row[2] != "")
   }
 
-  // The warning has the labels of just the unexplained sheets.
+  // The warning has the labels of just the unexplained sheets, whatever the scope.
   claim are_unexplained(findings, result.unexplained)
 
   // There's nobody else, so the counts at the top add up.
-  claim result.matched.size + result.held.size + result.given.size == findings.scan.sheets.size
+  claim result.matched.size + result.held.size + result.given.size
+    == range_list(0, findings.scan.sheets.size).count(at => lists_sheet(findings, scope, at))
   claim every row in result.undecided
       + result.likely_absent
       + result.absent
@@ -85,32 +102,64 @@ fn contents(findings: Findings) -> Contents {
     row.size >= 2 and is_student(findings, row[0], row[1])
   }
 
+  // Just the scope's own sheets and students are counted as matched.
+  claim result.matched_sheets == range_list(0, findings.scan.sheets.size).count(at => {
+    findings.decision.verdicts[at].owner() is not none
+      and scope.covers(findings.scan.sheets[at].room)
+  })
+
+  claim result.matched_students == range_list(0, findings.roster.students.size).count(at => {
+    findings.decision.has_sheet(at) and scope.covers(findings.roster.students[at].room)
+  })
+
   statuses = List.filled_by(findings.roster.students.size, at => attendance.status(findings, at))
+  var matched_sheets = 0, matched_students = 0
+  for at, sheet in findings.scan.sheets {
+    if findings.decision.verdicts[at].owner() is not none and scope.covers(sheet.room) {
+      matched_sheets += 1
+    }
+  }
+
+  for at, student in findings.roster.students {
+    if statuses[at] == :matched and scope.covers(student.room) { matched_students += 1 }
+  }
+
   Contents {
-    held: held_entries(findings),
-    undecided: student_rows(findings, statuses, :undecided),
-    likely_absent: student_rows(findings, statuses, :likely_absent),
-    absent: student_rows(findings, statuses, :absent),
+    held: held_entries(findings, scope),
+    undecided: student_rows(findings, scope, statuses, :undecided),
+    likely_absent: student_rows(findings, scope, statuses, :likely_absent),
+    absent: student_rows(findings, scope, statuses, :absent),
     unexplained: attendance.unexplained_labels(findings),
-    given: given_rows(findings),
-    absent_by_hand: student_rows(findings, statuses, :absent_by_hand),
-    matched: match_rows(findings),
+    given: given_rows(findings, scope),
+    absent_by_hand: student_rows(findings, scope, statuses, :absent_by_hand),
+    matched: match_rows(findings, scope),
+    matched_sheets,
+    matched_students,
   }
 }
 
 fn lay_out(listed: Contents) -> Text {
-  Contents { held, undecided, likely_absent, absent, unexplained, given, absent_by_hand, matched } =
-    listed
+  Contents {
+    held,
+    undecided,
+    likely_absent,
+    absent,
+    unexplained,
+    given,
+    absent_by_hand,
+    matched,
+    ..,
+  } = listed
+
   set_aside = given.count(row => row[1].is_empty())
   set_aside_words = if set_aside == 0 { "" } else { ", {set_aside} set aside" }
-  match_count = matched.size + given.size - set_aside
   entries = held.map(entry => {
     "{printf.replace_control_chars("{entry.label}: {entry.cause}")}\n{entry.contenders}"
   })
 
   [
-    "Sheets: {match_count} matched, {held.size} to inspect{set_aside_words}\n",
-    "Students: {match_count} matched, {undecided.size} undecided, ",
+    "Sheets: {listed.matched_sheets} matched, {held.size} to inspect{set_aside_words}\n",
+    "Students: {listed.matched_students} matched, {undecided.size} undecided, ",
     "{likely_absent.size} likely absent, {absent.size + absent_by_hand.size} absent\n",
     section("INSPECT BY HAND", entries.join("\n")),
     section("UNDECIDED: A HELD SHEET POINTS TO THEM", aligned(undecided)),
@@ -150,7 +199,12 @@ fn decided_lines(given: [List<Text>], absent: [List<Text>]) -> Text {
 
 fn aligned(rows: [List<Text>]) -> Text { unicode.format_table(rows, []) }
 
-fn student_rows(findings: Findings, statuses: [Status], status: Status) -> List<List<Text>> {
+fn student_rows(
+  findings: Findings,
+  scope: Scope,
+  statuses: [Status],
+  status: Status,
+) -> List<List<Text>> {
   proved require statuses.size == findings.roster.students.size
   proved require every at, each in statuses {
     (each == :absent_by_hand) == findings.rulings.is_absent(at)
@@ -158,7 +212,8 @@ fn student_rows(findings: Findings, statuses: [Status], status: Status) -> List<
 
   claim every row in result { row.size >= 2 and is_student(findings, row[0], row[1]) }
   claim every at, student in findings.roster.students {
-    times_listed(result, 0, student.number) == Int(statuses[at] == status)
+    times_listed(result, 0, student.number)
+      == Int(statuses[at] == status and scope.covers(student.room))
   }
 
   claim if status == :absent_by_hand {
@@ -170,10 +225,11 @@ fn student_rows(findings: Findings, statuses: [Status], status: Status) -> List<
   var rows = List<List<Text>>()
   for at, student in findings.roster.students {
     invariant every other, each in findings.roster.students {
-      times_listed(rows, 0, each.number) == Int(other < at and statuses[other] == status)
+      times_listed(rows, 0, each.number)
+        == Int(other < at and statuses[other] == status and scope.covers(each.room))
     }
 
-    if statuses[at] != status { continue }
+    if statuses[at] != status or not scope.covers(student.room) { continue }
     var row: List<Text> = [student.number, student.name]
     if status is :undecided | :likely_absent {
       row.push("see {abridge(attendance.possible_labels(findings, at))}")
@@ -187,29 +243,37 @@ fn student_rows(findings: Findings, statuses: [Status], status: Status) -> List<
   rows
 }
 
-fn match_rows(findings: Findings) -> List<List<Text>> {
-  claim result.size == findings.decision.verdicts.count(verdict => verdict is :matched(_))
+fn match_rows(findings: Findings, scope: Scope) -> List<List<Text>> {
+  claim result.size == range_list(0, findings.scan.sheets.size).count(at => {
+    findings.decision.verdicts[at] is :matched(_) and lists_sheet(findings, scope, at)
+  })
+
   claim every row in result { row.size >= 3 and is_match(findings, row[0], row[1], row[2]) }
   claim every at, sheet in findings.scan.sheets {
-    times_listed(result, 0, sheet.label) == Int(findings.decision.verdicts[at] is :matched(_))
+    times_listed(result, 0, sheet.label)
+      == Int(findings.decision.verdicts[at] is :matched(_) and lists_sheet(findings, scope, at))
   }
 
   claim every at, student in findings.roster.students {
-    times_listed(result, 1, student.number) == Int(findings.decision.verdicts.has(:matched(at)))
+    times_listed(result, 1, student.number)
+      == Int(findings.decision.verdicts.has(:matched(at)) and lists_student(findings, scope, at))
   }
 
   verdicts = findings.decision.verdicts
   var rows = List<List<Text>>()
   for sheet, verdict in verdicts {
     invariant every at, each in findings.scan.sheets {
-      times_listed(rows, 0, each.label) == Int(at < sheet and verdicts[at] is :matched(_))
+      times_listed(rows, 0, each.label)
+        == Int(at < sheet and verdicts[at] is :matched(_) and lists_sheet(findings, scope, at))
     }
 
     invariant every at, each in findings.roster.students {
-      times_listed(rows, 1, each.number) == Int(verdicts[..sheet].has(:matched(at)))
+      times_listed(rows, 1, each.number)
+        == Int(verdicts[..sheet].has(:matched(at)) and lists_student(findings, scope, at))
     }
 
     :matched(student) = verdict else continue
+    if not scope.shows_sheet(findings, sheet) { continue }
     owner = findings.roster.students[student]
     why = reasons.for_match(findings, sheet, student)
     rows.push([findings.scan.sheets[sheet].label, owner.number, owner.name, why])
@@ -218,18 +282,23 @@ fn match_rows(findings: Findings) -> List<List<Text>> {
   rows
 }
 
-fn given_rows(findings: Findings) -> List<List<Text>> {
-  claim result.size == findings.decision.verdicts.count(verdict => verdict is :by_hand(_))
+fn given_rows(findings: Findings, scope: Scope) -> List<List<Text>> {
+  claim result.size == range_list(0, findings.scan.sheets.size).count(at => {
+    findings.decision.verdicts[at] is :by_hand(_) and lists_sheet(findings, scope, at)
+  })
+
   claim every row in result {
     row.size == 4 and is_given(findings, row[0], row[1], row[2], row[3] != "")
   }
 
   claim every at, sheet in findings.scan.sheets {
-    times_listed(result, 0, sheet.label) == Int(findings.decision.verdicts[at] is :by_hand(_))
+    times_listed(result, 0, sheet.label)
+      == Int(findings.decision.verdicts[at] is :by_hand(_) and lists_sheet(findings, scope, at))
   }
 
   claim every at, student in findings.roster.students {
-    times_listed(result, 1, student.number) == Int(findings.decision.verdicts.has(:by_hand(at)))
+    times_listed(result, 1, student.number)
+      == Int(findings.decision.verdicts.has(:by_hand(at)) and lists_student(findings, scope, at))
   }
 
   verdicts = findings.decision.verdicts
@@ -237,14 +306,17 @@ fn given_rows(findings: Findings) -> List<List<Text>> {
   var rows = List<List<Text>>()
   for sheet, verdict in verdicts {
     invariant every at, each in findings.scan.sheets {
-      times_listed(rows, 0, each.label) == Int(at < sheet and verdicts[at] is :by_hand(_))
+      times_listed(rows, 0, each.label)
+        == Int(at < sheet and verdicts[at] is :by_hand(_) and lists_sheet(findings, scope, at))
     }
 
     invariant every at, each in students {
-      times_listed(rows, 1, each.number) == Int(verdicts[..sheet].has(:by_hand(at)))
+      times_listed(rows, 1, each.number)
+        == Int(verdicts[..sheet].has(:by_hand(at)) and lists_student(findings, scope, at))
     }
 
     :by_hand(owner) = verdict else continue
+    if not scope.shows_sheet(findings, sheet) { continue }
     label = findings.scan.sheets[sheet].label
     flag = reasons.overruling(findings, sheet, owner)
     if owner is some(student) {
@@ -257,12 +329,15 @@ fn given_rows(findings: Findings) -> List<List<Text>> {
   rows
 }
 
-fn held_entries(findings: Findings) -> List<Entry> {
-  claim result.size == findings.decision.verdicts.count(verdict => verdict is :held(_))
+fn held_entries(findings: Findings, scope: Scope) -> List<Entry> {
+  claim result.size == range_list(0, findings.scan.sheets.size).count(at => {
+    findings.decision.verdicts[at] is :held(_) and lists_sheet(findings, scope, at)
+  })
+
   claim every entry in result { is_held(findings, entry.label) }
   claim every at, sheet in findings.scan.sheets {
     result.count(entry => entry.label == sheet.label)
-      == Int(findings.decision.verdicts[at] is :held(_))
+      == Int(findings.decision.verdicts[at] is :held(_) and lists_sheet(findings, scope, at))
   }
 
   verdicts = findings.decision.verdicts
@@ -270,10 +345,11 @@ fn held_entries(findings: Findings) -> List<Entry> {
   for sheet, verdict in verdicts {
     invariant every at, each in findings.scan.sheets {
       entries.count(entry => entry.label == each.label)
-        == Int(at < sheet and verdicts[at] is :held(_))
+        == Int(at < sheet and verdicts[at] is :held(_) and lists_sheet(findings, scope, at))
     }
 
     :held(contenders) = verdict else continue
+    if not scope.shows_sheet(findings, sheet) { continue }
     entries.push(Entry {
       label: findings.scan.sheets[sheet].label,
       cause: reasons.for_holding(findings, sheet, contenders),

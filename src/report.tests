@@ -1,7 +1,7 @@
 import ./brute_force
 import ./matching
 import ./roster
-import ./samples { Written }
+import ./samples { Seat, Written }
 import ./scan
 import ./verdicts { Verdict }
 
@@ -159,4 +159,106 @@ test "a sheet is in the warning even if nobody is among the candidates that aren
   text = render(samples.unaided(class_list, sheets, matching.default_margin))
   expect not text.contains("nobody on the roster")
   expect text.ends_with("\nUnless one of these sheets is theirs: p1\n729438  Eve Tanaka\n")
+}
+
+test "a match across two rooms is listed in both, and each counts its own side of it" {
+  findings = samples.decided(
+    ["p1,305179,ANN LEE,102", "p2,301579,BO OKAFOR,204", "p3,______,,101"],
+    ["match,p3,729438"],
+  )
+  expect render(findings, :room("101")) == """
+    Room 101
+    Sheets: 1 matched, 0 to inspect
+    Students: 2 matched, 0 undecided, 0 likely absent, 0 absent
+
+    DECIDED BY HAND
+    p3: 729438 Eve Tanaka
+
+    CONFIDENT MATCHES
+    p1  305179  Ann Lee    exact number; name ANN LEE fits; room 102 instead of 101
+    p2  301579  Bo Okafor  exact number; name BO OKAFOR fits; room 204 instead of 101
+
+    """
+  expect render(findings, :room("102")) == """
+    Room 102
+    Sheets: 1 matched, 0 to inspect
+    Students: 1 matched, 0 undecided, 0 likely absent, 2 absent
+
+    APPEAR TO BE ABSENT
+    846201  Cy Novak
+    846202  Di Haddad
+
+    DECIDED BY HAND
+    p3: 729438 Eve Tanaka
+
+    CONFIDENT MATCHES
+    p1  305179  Ann Lee  exact number; name ANN LEE fits; room 102 instead of 101
+
+    """
+}
+
+test "a room's absences are warned of the unexplained sheets of every room" {
+  findings = samples.findings(["p1,______,MAX POWER,204", "p2,160584,MAX POWER,"])
+  expect render(findings, :room("101")) == """
+    Room 101
+    Sheets: 0 matched, 0 to inspect
+    Students: 0 matched, 0 undecided, 0 likely absent, 2 absent
+
+    APPEAR TO BE ABSENT
+    Unless one of these sheets is theirs: p1, p2
+    305179  Ann Lee
+    301579  Bo Okafor
+
+    """
+}
+
+test "a held sheet keeps its candidates from another room, and they still point to it" {
+  findings = samples.findings(["p1,84620_,,101"])
+  expect render(findings, :room("101")).contains("  best  846201 Cy Novak   number 84620_")
+  expect render(findings, :room("102")).contains("\n846201  Cy Novak   see p1\n")
+}
+
+test "control characters in the room are made harmless" {
+  expect render(samples.findings([]), :room("1\n01")).starts_with("Room 1\u{fffd}01\nSheets: ")
+}
+
+test "a room's report is its part of the whole one, and counts just its own" (
+  sheets: List<(Written, Seat)>,
+  seed: u32,
+) {
+  students = roster.parse(samples.roster_csv).students
+  rows = if each(false, true) { brute_force.random_rows(sheets.size, 5, seed) } else { [] }
+  findings =
+    samples.decided(samples.seated(sheets), rows.map(row => samples.decision_line(row, students)))
+  whole = render(findings)
+  for room in ["101", "102", "204"] {
+    labels =
+      findings.scan.sheets.filter(sheet => sheet.room == room).map(sheet => Text(sheet.label))
+    numbers = students.filter(student => student.room == room).map(student => Text(student.number))
+    text = render(findings, :room(room))
+    for title in ["INSPECT", "UNDECIDED", "LIKELY", "APPEAR", "DECIDED", "CONFIDENT"] {
+      expect read_back(text, title, 99)
+        == read_back(whole, title, 99).filter(line => is_about(line, labels + numbers))
+    }
+
+    matches = read_back(whole, "CONFIDENT", 2) + read_back(whole, "DECIDED", 2)
+      .filter(line => { line.starts_with("p") and not line.ends_with(": set") })
+
+    held = read_back(text, "INSPECT", 1).size
+    set_aside = text.count(": set aside")
+    absent = read_back(text, "APPEAR", 1).size + text.count(": absent")
+    expect text.lines()[..3].map(line => Text(line)) == [
+      "Room {room}",
+      "Sheets: {matches.count(line => is_about(line, labels))} matched, {held} to inspect"
+        + if set_aside > 0 { ", {set_aside} set aside" } else { "" },
+      "Students: {matches.count(line => is_about(line, numbers))} matched, "
+        + "{read_back(text, "UNDECIDED", 1).size} undecided, "
+        + "{read_back(text, "LIKELY", 1).size} likely absent, {absent} absent",
+    ]
+  }
+}
+
+// A line begins with the label or the number that it lists, or with both.
+fn is_about(line: Str, labels_or_numbers: [Text]) -> Bool {
+  line.words().list().first_items(2).any(word => labels_or_numbers.has(word.trim_suffix(":")))
 }
