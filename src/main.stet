@@ -1,7 +1,7 @@
-// exam-sheets ROSTER SHEETS [--decisions FILE]
+// exam-sheets ROSTER SHEETS [--decisions FILE] [--room ROOM]
 //
 // Reads the files and prints the report. It exits with 1 for a mistake in a file, with 2 for a
-// wrong option or a file that can't be read, and with 3 if output was lost.
+// wrong option, an unknown room or a file that can't be read, and with 3 if output was lost.
 import cli
 import io
 import system
@@ -14,6 +14,7 @@ import ./report
 import ./roster
 import ./rulings { Rulings }
 import ./scan
+import ./scope { Scope }
 
 // Assigns scanned answer sheets to a class roster, despite badly filled student numbers.
 data Options {
@@ -21,6 +22,7 @@ data Options {
   sheets: cli.File,  // a CSV file with the columns sheet, name, room, digit1, digit2 and so on
   decisions: cli.File?,  // your decisions by hand, as CSV with decision, sheet and number
   margin: Margin = matching.default_margin,  // hold a sheet if another assignment is this close
+  room: Text?,  // report on just this room's sheets and students
   csv: Bool,  // print CSV in place of the report
 }
 
@@ -28,7 +30,12 @@ Options is cli.Cli {
   roster as "ROSTER",
   sheets as "SHEETS",
   decisions as "--decisions FILE",
-  margin as "--margin POINTS"
+  margin as "--margin POINTS",
+  room as "--room ROOM"
+}
+
+fn Options.scope(self) -> Scope {
+  if @room is some(room) { :room(room) } else { :whole_class }
 }
 
 type Failure { exit_code: u8, message: Text }
@@ -54,7 +61,8 @@ fn output_for(
   proved require rulings.fits(scanned.sheets.size, class_list.students.size)
 
   findings = matching.match_sheets(class_list, scanned, rulings, options.margin)
-  if options.csv { export.render(findings) } else { report.render(findings) }
+  scope = options.scope()
+  if options.csv { export.render(findings, scope) } else { report.render(findings, scope) }
 }
 
 // Nothing but the parsers looks at the files, so the scores that they drop can't come back.
@@ -90,6 +98,10 @@ fn run(options: Options) {
     decisions.parse(text, class_list, scanned) catch e { fail mistake_in(file, e) }
   } else {
     Rulings(scanned.sheets.size, class_list.students.size)
+  }
+
+  if options.room is some(room) and options.scope().is_empty(class_list, scanned) {
+    fail Failure { exit_code: 2, message: "room \"{room}\" has no sheet and no student" }
   }
 
   output = output_for(class_list, scanned, rulings, options)
