@@ -128,6 +128,8 @@ pub fn is_same_room(room: Str, other: Str) -> Bool {
 
 // Returns none if the room is blank or only partly read. A bubbled room may be padded with zeros.
 fn room_key(room: Str) -> Text? {
+  claim (result is none) == (room.is_empty() or room.has('?'))
+
   if room.is_empty() or room.has('?') { return none }
   var joined = ""
   for char in room.chars {

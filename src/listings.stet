@@ -26,6 +26,20 @@ pub spec fn lists_student(findings: Findings, scope: Scope, student: Int) -> Boo
       })
 }
 
+// The sheet is in the scope itself, and has a student, by hand or not.
+pub spec fn is_matched_sheet(findings: Findings, scope: Scope, sheet: Int) -> Bool {
+  0 <= sheet < findings.scan.sheets.size
+    and scope.covers(findings.scan.sheets[sheet].room)
+    and findings.decision.verdicts[sheet].owner() is not none
+}
+
+// The student is in the scope themselves, and has a sheet, by hand or not.
+pub spec fn is_matched_student(findings: Findings, scope: Scope, student: Int) -> Bool {
+  0 <= student < findings.roster.students.size
+    and scope.covers(findings.roster.students[student].room)
+    and findings.decision.has_sheet(student)
+}
+
 // These cells are the label of a sheet, and the number and name of the student whom the
 // program matched it to.
 pub spec fn is_match(findings: Findings, label: Str, number: Str, name: Str) -> Bool {

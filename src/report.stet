@@ -4,8 +4,8 @@ import unicode
 import ./attendance { Status }
 import ./contenders { Contender }
 import ./listings {
-  are_unexplained, is_given, is_held, is_match, is_ruled_absent, is_student, lists_sheet,
-  lists_student, times_listed,
+  are_unexplained, is_given, is_held, is_match, is_matched_sheet, is_matched_student,
+  is_ruled_absent, is_student, lists_sheet, lists_student, times_listed,
 }
 import ./matching { Findings }
 import ./reasons
@@ -103,27 +103,12 @@ fn contents(findings: Findings, scope: Scope) -> Contents {
   }
 
   // Just the scope's own sheets and students are counted as matched.
-  claim result.matched_sheets == range_list(0, findings.scan.sheets.size).count(at => {
-    findings.decision.verdicts[at].owner() is not none
-      and scope.covers(findings.scan.sheets[at].room)
-  })
-
-  claim result.matched_students == range_list(0, findings.roster.students.size).count(at => {
-    findings.decision.has_sheet(at) and scope.covers(findings.roster.students[at].room)
-  })
+  claim result.matched_sheets
+    == range_list(0, findings.scan.sheets.size).count(at => is_matched_sheet(findings, scope, at))
+  claim result.matched_students == range_list(0, findings.roster.students.size)
+    .count(at => is_matched_student(findings, scope, at))
 
   statuses = List.filled_by(findings.roster.students.size, at => attendance.status(findings, at))
-  var matched_sheets = 0, matched_students = 0
-  for at, sheet in findings.scan.sheets {
-    if findings.decision.verdicts[at].owner() is not none and scope.covers(sheet.room) {
-      matched_sheets += 1
-    }
-  }
-
-  for at, student in findings.roster.students {
-    if statuses[at] == :matched and scope.covers(student.room) { matched_students += 1 }
-  }
-
   Contents {
     held: held_entries(findings, scope),
     undecided: student_rows(findings, scope, statuses, :undecided),
@@ -133,9 +118,39 @@ fn contents(findings: Findings, scope: Scope) -> Contents {
     given: given_rows(findings, scope),
     absent_by_hand: student_rows(findings, scope, statuses, :absent_by_hand),
     matched: match_rows(findings, scope),
-    matched_sheets,
-    matched_students,
+    matched_sheets: count_matched_sheets(findings, scope),
+    matched_students: count_matched_students(findings, scope),
   }
+}
+
+fn count_matched_sheets(findings: Findings, scope: Scope) -> Size {
+  claim result
+    == range_list(0, findings.scan.sheets.size).count(at => is_matched_sheet(findings, scope, at))
+
+  var count = 0
+  for at, sheet in findings.scan.sheets {
+    invariant count == range_list(0, at).count(each => is_matched_sheet(findings, scope, each))
+
+    if findings.decision.verdicts[at].owner() is not none and scope.covers(sheet.room) {
+      count += 1
+    }
+  }
+
+  count
+}
+
+fn count_matched_students(findings: Findings, scope: Scope) -> Size {
+  claim result == range_list(0, findings.roster.students.size)
+    .count(at => is_matched_student(findings, scope, at))
+
+  var count = 0
+  for at, student in findings.roster.students {
+    invariant count == range_list(0, at).count(each => is_matched_student(findings, scope, each))
+
+    if findings.decision.has_sheet(at) and scope.covers(student.room) { count += 1 }
+  }
+
+  count
 }
 
 fn lay_out(listed: Contents) -> Text {
@@ -262,6 +277,10 @@ fn match_rows(findings: Findings, scope: Scope) -> List<List<Text>> {
   verdicts = findings.decision.verdicts
   var rows = List<List<Text>>()
   for sheet, verdict in verdicts {
+    invariant rows.size == range_list(0, sheet).count(at => {
+      verdicts[at] is :matched(_) and lists_sheet(findings, scope, at)
+    })
+
     invariant every at, each in findings.scan.sheets {
       times_listed(rows, 0, each.label)
         == Int(at < sheet and verdicts[at] is :matched(_) and lists_sheet(findings, scope, at))
@@ -305,6 +324,10 @@ fn given_rows(findings: Findings, scope: Scope) -> List<List<Text>> {
   students = findings.roster.students
   var rows = List<List<Text>>()
   for sheet, verdict in verdicts {
+    invariant rows.size == range_list(0, sheet).count(at => {
+      verdicts[at] is :by_hand(_) and lists_sheet(findings, scope, at)
+    })
+
     invariant every at, each in findings.scan.sheets {
       times_listed(rows, 0, each.label)
         == Int(at < sheet and verdicts[at] is :by_hand(_) and lists_sheet(findings, scope, at))
@@ -343,6 +366,10 @@ fn held_entries(findings: Findings, scope: Scope) -> List<Entry> {
   verdicts = findings.decision.verdicts
   var entries = List<Entry>()
   for sheet, verdict in verdicts {
+    invariant entries.size == range_list(0, sheet).count(at => {
+      verdicts[at] is :held(_) and lists_sheet(findings, scope, at)
+    })
+
     invariant every at, each in findings.scan.sheets {
       entries.count(entry => entry.label == each.label)
         == Int(at < sheet and verdicts[at] is :held(_) and lists_sheet(findings, scope, at))

@@ -11,7 +11,13 @@ pub type Scope = whole_class | room(Text)
 // Whether this takes in a sheet or a student who has this room.
 pub fn Scope.covers(self, room: Str) -> Bool {
   claim if self is :whole_class { result }
-  claim if self is :room(_) and (room.is_empty() or room.has('?')) { not result }
+  claim if self is :room(typed) {
+    if room.is_empty() or room.has('?') {
+      not result
+    } else if unicode.trim(typed) == room {
+      result
+    }
+  }
 
   match self {
     :whole_class => true
