@@ -4,6 +4,7 @@ import csv
 import io
 import os
 import random
+import re
 import subprocess
 import time
 
@@ -55,8 +56,10 @@ def partly_read(rng, name):
         rng.choices([letter, "?", rng.choice("AEHNRST")], [83, 15, 2])[0] for letter in text)
 
 
-def run(roster, sheets, decisions=None):
+def run(roster, sheets, decisions=None, room=None):
     command = [os.environ["PROGRAM"], "roster.csv", "sheets.csv", "--csv"]
+    if room:
+        command += ["--room", room]
     if decisions:
         with open("decisions.csv", "w", newline="") as file:
             csv.writer(file).writerows([["decision", "sheet", "number"]] + decisions)
@@ -110,6 +113,23 @@ def check_course(seed, numbers, most_held):
     noticed = {row["number"] for row in rows if row["status"] in ["absent", "likely absent"]}
     assert len(missing & noticed) >= ABSENT // 2
     check_finishing(roster, sheets, owners, [row["sheet"] for row in held])
+    check_rooms(roster, sheets, rows)
+
+
+def check_rooms(roster, sheets, whole):
+    """Each proctor gets their own part of the whole, though some students sat in the wrong room."""
+    for room in ROOMS:
+        labels = {sheet[0] for sheet in sheets if sheet[2] == room}
+        numbers = {student[0] for student in roster if student[2] == room}
+        rows = run(roster, sheets, room=room)
+        assert rows == [row for row in whole if row["sheet"] in labels or row["number"] in numbers]
+
+        report = subprocess.check_output(
+            [os.environ["PROGRAM"], "roster.csv", "sheets.csv", "--room", room], text=True)
+        title, *counts = report.splitlines()[:3]
+        assert title == f"Room {room}"
+        totals = [sum(map(int, re.findall(r"\d+", line))) for line in counts]
+        assert totals == [len(labels), len(numbers)]
 
 
 def check_finishing(roster, sheets, owners, held):

@@ -11,6 +11,9 @@ diff "$example/report.txt" out
 "$PROGRAM" roster.csv sheets.csv --decisions decisions.csv > out
 diff "$example/decided_report.txt" out
 
+"$PROGRAM" roster.csv sheets.csv --room 101 > out
+diff "$example/room_report.txt" out
+
 code=0
 "$PROGRAM" roster.csv missing.csv 2> err || code=$?
 test "$code" = 2
