@@ -11,14 +11,17 @@ appear to have been absent. A course of 900 takes about a second.
     out/exam-sheets example/roster.csv example/sheets.csv
     out/exam-sheets example/roster.csv example/sheets.csv --csv --margin 30
     out/exam-sheets example/roster.csv example/sheets.csv --decisions example/decisions.csv
+    out/exam-sheets example/roster.csv example/sheets.csv --room 101
 
 The first run prints [example/report.txt](example/report.txt), in which `_` is a blank column and
-`*` a double mark. The last prints [example/decided_report.txt](example/decided_report.txt).
+`*` a double mark. The last two print [example/decided_report.txt](example/decided_report.txt) and
+[example/room_report.txt](example/room_report.txt).
 
 - `--margin POINTS` holds a sheet if an assignment of the whole class that gives it another owner,
   or nobody on the roster, is at most that far behind the best one. Each 10 points stand for a factor
   of ten in the odds. The default is 25.
 - `--decisions FILE` takes what you [decided by hand](#deciding-by-hand), and works out the rest.
+- `--room ROOM` reports on [one room](#one-room), for its proctor to check.
 - `--csv` prints a row for each sheet and each unmatched student. Only a match has both a sheet and a
   number, so you can join it with the scores and then with a gradebook.
 
@@ -28,7 +31,8 @@ report warns of these under APPEAR TO BE ABSENT, with five labels at most, and `
 their labels in the `reasons` cell of each `absent` row, unless that absence is by hand.
 
 It exits with 0 after a report, even if sheets are held, with 1 for a mistake in a file, with 2 for a
-wrong option or a file that can't be read as UTF-8, and with 3 if output was lost.
+wrong option, a room that has no sheet and no student, or a file that can't be read as UTF-8, and
+with 3 if output was lost.
 
 ## The files
 Both are CSV with a header. Columns may be in any order, `room` may be left out, and all other
@@ -63,6 +67,20 @@ The report lists your decisions under DECIDED BY HAND, and counts them at its to
 have the status `matched`, `set aside` or `absent`, and the reasons `decided by hand`. One is marked
 `(overrules a confident match)` if, without the file, its sheet or its student would have had another
 confident match. Check those for slips.
+
+## One room
+`--room 101` lists the sheets on which the scanner read that room, and the students whom the roster
+assigns to it. Case, spaces and leading zeros don't count. The report begins with `Room 101`, and the
+next two lines count just those sheets and students. `--csv` has its usual header and their rows.
+
+The whole class is still assigned together, with `--margin` and all of `--decisions`, so each row
+says what it does in the whole report. A mistake in a file is refused whichever room it's about.
+- If a student sat in the wrong room, their match is listed in both rooms. One counts the sheet and
+  the other the student, so a room's two counts of "matched" can differ.
+- Candidates and reasons can name another room's sheet or student. The warning above the absences
+  covers the unexplained sheets of every room, since an absent student may have sat elsewhere.
+- A sheet or a student whose room is empty or has a `?` belongs to no room. Unless they're matched
+  with one who does, only the whole report has a row for them, so check that too.
 
 ## How sheets are weighed
 A sheet earns points for each student, and 0 for going to nobody.
@@ -114,19 +132,22 @@ digit.
   they have. The output is worked out from those, the decisions and the options alone, so scores
   can't influence it.
 
-**Proved about the output:**
+**Proved about the output.** With `--room`, "each sheet" and "each student" mean that room's, and any
+that are matched with them. No others have a row, and the warning is still about the whole class.
 - `--csv` reads back, apart from any `'` that guards a cell, as rows that list each sheet once and
   each student once. The rows that say `matched`, `set aside`, `inspect` or `absent` are those that
   were decided, and only a match has both a sheet and a number.
 - A decision's row says `decided by hand`, has no candidates, and is marked just if it overrules.
 - Any other `absent` row's warning names just the unexplained sheets, each once and sorted as text.
   It's empty only if there's none.
-- Each of the other sheets was set aside, or goes to a student who isn't absent, in every assignment
-  within the margin.
+- Every sheet that it doesn't name was set aside, or goes to a student who isn't absent, in every
+  assignment within the margin.
 - The report's sections list each sheet once and each student once, with the matches, held sheets and
   absences that were decided. The decisions by hand are in a section of their own, marked just if
-  they overrule, and the warning is made from just the unexplained sheets. That proof stops before
-  they're laid out as text.
+  they overrule, and the warning is made from just the unexplained sheets. Just the room's own
+  sheets and students are counted as matched. That proof stops before they're laid out as text.
+- A sheet or a student whose room is empty or has a `?` is in no room. Any other is in the room that's
+  spelled exactly like theirs.
 
 **Only tested:**
 - The other points for bubbles, slips, names and rooms, and so which numbers and names conflict. A
@@ -138,6 +159,8 @@ digit.
 - That the default margin holds a nameless sheet whose swapped digits spell the number of a missing
   student in the same room, and a sheet like ANNA KOWALSKI's with Piotr Kowalski's number.
 - That the roster's order changes no row.
+- Which other spellings are the same room, that a room with no sheet and no student is refused, and
+  that a room's rows have the same words and order as in the whole report.
 - The report's layout, which is read back and compared with the decision. That includes the counts
   at its top, printing the warning, and cutting it short.
 - The wording of the reasons, the printed lists of candidates and how far each is behind, and whether
