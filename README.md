@@ -95,26 +95,27 @@ A sheet earns points for each student, and 0 for going to nobody.
 A number or a name at -35 *conflicts* with the student's.
 
 ## How sure it is
-The proofs are about runs that finish, and they trust the libraries' claims.
+The proofs are about runs that finish, and they trust the libraries' claims. They show that the
+result follows from the points, and not that a match is right: see [Limits](#limits).
 
-**Checked on every run.** The solver is a library's. The program stops unless its answer gives no
-student two sheets and no other assignment earns more. The proofs below start from those two checks.
+**Checked on every run.** A library finds the best assignment. The program stops if that gives a
+student two sheets, or if another assignment earns more. The proofs below start from those two checks.
 
-**Proved about the decision,** whatever points the numbers, names and rooms earn, and whatever is
+**Proved about the matching,** whatever points the numbers, names and rooms earn, and whatever is
 decided by hand. Only the assignments that obey the decisions by hand count here.
 - Every decision by hand stands, and none is taken for the program's own match. A decided student is
   no other sheet's match or candidate.
-- Any other sheet is matched exactly when every assignment within the margin of the best gives it to
-  the same student. So no doubtful sheet is matched, and no other is held, unless it goes to nobody.
+- Any other sheet is matched if every assignment within the margin of the best gives it to the same
+  student. Otherwise it's held.
 - A held sheet's candidates are just the owners that those assignments give it, and a student is
   absent exactly when none of them gives that student a sheet.
-- Every sheet gets one verdict, and no student number is on two matches, by hand or not.
+- Every sheet is matched, held or set aside, and no student number is on two matches, by hand or not.
 - The points for a sheet and a student are 10 plus those for that sheet's number, name and room
   against that student's, and the same evidence is kept for the reasons. Decisions don't change them.
-- At a margin of 20 or more, a confident match has no number or name that conflicts, and has one that
-  earns points.
-- A decision overrules exactly when, with no decisions and at the same margin, its sheet or its
-  student has another confident match.
+- At a margin of 20 or more, a confident match has no number or name that conflicts, and at least
+  one of the two earns points.
+- A decision counts as overruling exactly when, with no decisions and at the same margin, its sheet or
+  its student would have another confident match.
 - Swapping any two sheets in the scan, along with what's decided about them, changes no match,
   candidate or absence, so sorting it by score doesn't. Two sheets with the same name, room and
   bubbles are both held, unless one is decided by hand. A second scan that was read differently
@@ -123,45 +124,46 @@ decided by hand. Only the assignments that obey the decisions by hand count here
 **Proved about the bubbles:** a column whose ten bubbles all have a darkness of 50 or more favors no
 digit.
 
-**Proved about the files,** if they're accepted:
+**Proved about the files,** if they're accepted. A row isn't always a line: a cell that begins with `"`
+runs on to the next `"`, so two stray quotes, such as ditto marks, can hide rows without a warning.
 - In the scan and the roster, each row after the header that isn't empty becomes one sheet or one
   student, made from just the columns under "The files". No label or number is accepted twice.
 - Each row of the decisions is carried out, and nothing else is decided by hand. The order of the
   rows and any other columns make no difference.
-- Two scans or rosters that agree in their columns give the same sheets or students, whatever scores
-  they have. The output is worked out from those, the decisions and the options alone, so scores
-  can't influence it.
+- Scores can't influence the output. It's worked out from just the columns under "The files", the
+  decisions and the options.
 
-**Proved about the output.** With `--room`, "each sheet" and "each student" mean that room's, and any
-that are matched with them. No others have a row, and the warning is still about the whole class.
-- `--csv` reads back, apart from any `'` that guards a cell, as rows that list each sheet once and
-  each student once. The rows that say `matched`, `set aside`, `inspect` or `absent` are those that
-  were decided, and only a match has both a sheet and a number.
-- A decision's row says `decided by hand`, has no candidates, and is marked just if it overrules.
-- Any other `absent` row's warning names just the unexplained sheets, each once and sorted as text.
-  It's empty only if there's none.
-- Every sheet that it doesn't name was set aside, or goes to a student who isn't absent, in every
-  assignment within the margin.
-- The report's sections list each sheet once and each student once, with the matches, held sheets and
-  absences that were decided. The decisions by hand are in a section of their own, marked just if
-  they overrule, and the warning is made from just the unexplained sheets. Just the room's own
-  sheets and students are counted as matched. That proof stops before they're laid out as text.
-- A sheet or a student whose room is empty or has a `?` is in no room. Any other is in the room that's
-  spelled exactly like theirs.
+**Proved about the output.** For the report, the proofs stop before it's laid out as text. For
+`--csv`, they leave out the `'` that's added to stop a spreadsheet from running a cell. It can change
+a label, as from `=A1` to `'=A1` or from `'0012` to `''0012`, so check any join on such labels.
+- Both list each sheet once and each student once. What they call matched, set aside, held or absent
+  is what the matching found.
+- Decisions by hand are marked if, and only if, they overrule. The report has a section for them, and
+  in `--csv` they say `decided by hand` and have no candidates.
+- In `--csv`, only a match has both a sheet and a number.
+- In `--csv`, each absence that isn't by hand names all the unexplained sheets and no others, once each
+  and sorted as text. The report's warning is made from the same list.
+- A sheet that isn't on that list was set aside, or else every assignment within the margin gives it
+  to a student who isn't absent.
+- With `--room`, the rows are those of the room's sheets and students, and of any that are matched
+  with them. Only the room's own are counted as matched, and the warning still covers the whole class.
+- A sheet or a student is in the room that's spelled exactly like theirs, and in none if theirs is
+  empty or has a `?`. Telling two rooms apart is only tested, and so is leaving the other rooms out.
 
 **Only tested:**
 - The other points for bubbles, slips, names and rooms, and so which numbers and names conflict. A
   blank grid earns none, and nor does a number with half its digits wrong. The points for numbers
   are compared with a plain model.
-- That valid files are accepted, that the run finishes, and that the options have their effect.
+- That valid files are accepted and that the run finishes.
+- That the margin, the room and the decisions that you give are the ones that are used.
 - That a sheet or a student who's decided twice is refused, and that a mistake in the decisions names
   the first line at fault.
 - That the default margin holds a nameless sheet whose swapped digits spell the number of a missing
   student in the same room, and a sheet like ANNA KOWALSKI's with Piotr Kowalski's number.
 - That the roster's order changes no row.
-- Which other spellings are the same room, that a room with no sheet and no student is refused, and
-  that a room's rows have the same words and order as in the whole report.
-- The report's layout, which is read back and compared with the decision. That includes the counts
+- That a room is found whatever its case, spaces and leading zeros, that one with no sheet and no
+  student is refused, and that its rows have the same words and order as in the whole report.
+- The report's layout, which is read back and compared with the matching. That includes the counts
   at its top, printing the warning, and cutting it short.
 - The wording of the reasons, the printed lists of candidates and how far each is behind, and whether
   a student is printed as "likely absent" or "undecided".
