@@ -1,9 +1,7 @@
 # Notes
 
 ## Open questions
-- `--room` is to leave out the other rooms' sheets and students. May a room's report still name them
-  where it would be incomplete without them? It does today: in a match across two rooms (rule 8), in
-  the warning (rule 9), and among the candidates and reasons (rule 12).
+None.
 
 ## Rules that must always hold
 These hold whatever the instructor decides by hand. "Assignments" are just those that obey the
@@ -28,7 +26,7 @@ decisions, and so are the best one and the nearly as good ones.
     match. One that overrules a confident match says so.
 11. Decisions by hand change no sheet's points for any student, and their order changes nothing.
 12. `--room` only chooses which rows are shown. The whole class is still assigned together, so no
-    match, candidate, status or reason changes.
+    match, candidate, status or reason changes, even if it names another room's sheet or student.
 
 ## Other rules
 - A sheet with no number and no name is held at a margin of 20 or more, even if just one student is
