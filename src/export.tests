@@ -75,7 +75,8 @@ test "all the candidates are listed, however many" {
   sheets = scan.parse(samples.scan_csv(List.filled_by(6, at => "p{at},______,,")), 6)
   rows = csv.rows(render(samples.unaided(class_list, sheets, 20)), ',')
   expect rows[1][5] == "100000; 100001; 100002; 100003; 100004; 100005; 100006; nobody"
-  expect rows[7].join("|") == "likely absent||100000|Al||p0; p1; p2; p3; p4; p5"
+  expect rows[7].join("|")
+    == "likely absent||100000|Al|unless one of these sheets is theirs: p0, p1, p2, p3, p4, p5|p0; p1; p2; p3; p4; p5"
 }
 
 test "the warning passes labels through as they are" {

@@ -179,6 +179,49 @@ test "a sheet is in the warning even if nobody is only its second candidate" wit
     """)
 }
 
+test "a blank page doesn't take the warning away" with scenarios {
+  sheets: List<Text> = ["p1,______,DAVID LI,102", "p2,417730,BO OKAFOR,102", "p3,______,,"]
+  expect_output("", ["305179,Wei Li,101", "417730,Bo Okafor,102"], sheets, """
+    Sheets: 1 matched, 2 to inspect
+    Students: 1 matched, 0 undecided, 1 likely absent, 0 absent
+
+    INSPECT BY HAND
+    p1: fits no student who is free (read: number ______, name DAVID LI, room 102)
+      best  nobody on the roster
+
+    p3: another assignment is nearly as good (read: number ______)
+      best       305179 Wei Li         no clear number; no name
+      10 behind  nobody on the roster
+
+    LIKELY ABSENT: A HELD SHEET COULD BE THEIRS, BUT NONE POINTS TO THEM
+    Unless one of these sheets is theirs: p1, p3
+    305179  Wei Li  see p3
+
+    CONFIDENT MATCHES
+    p2  417730  Bo Okafor  exact number; name BO OKAFOR fits; right room
+    """)
+}
+
+test "the CSV warns of the absent and the likely absent, but not the undecided" with scenarios {
+  students: List<Text> = [
+    "305179,Wei Li,101",
+    "846201,Cy Novak,101",
+    "846202,Di Haddad,101",
+    "583967,Tom Becker,102",
+  ]
+  sheets: List<Text> = ["p2,______,MAX POWER,102", "p3,84620_,,101", "p10,______,DAVID LI,204"]
+  expect_output("--csv", students, sheets, """
+    status,sheet,number,name,reasons,candidates
+    "inspect","p2","","","another assignment is nearly as good (read: number ______, name MAX POWER, room 102)","nobody; 583967"
+    "inspect","p3","","","another assignment is nearly as good (read: number 84620_, room 101)","846201; 846202"
+    inspect,p10,,,"fits no student who is free (read: number ______, name DAVID LI, room 204)",nobody
+    absent,,305179,Wei Li,"unless one of these sheets is theirs: p10, p2",
+    undecided,,846201,Cy Novak,,p3
+    undecided,,846202,Di Haddad,,p3
+    likely absent,,583967,Tom Becker,"unless one of these sheets is theirs: p10, p2",p2
+    """)
+}
+
 const seven_strangers: List<Text> = [
   "p9,______,QUINN ZYX,102",
   "p2,______,MAX POWER,102",
@@ -409,6 +452,7 @@ test "the decisions may come from a spreadsheet" with scenarios {
       13 behind  nobody on the roster
 
     LIKELY ABSENT: A HELD SHEET COULD BE THEIRS, BUT NONE POINTS TO THEM
+    Unless one of these sheets is theirs: p4
     583967  Tom Becker  see p4
 
     DECIDED BY HAND
