@@ -66,12 +66,12 @@ spec fn is_true(findings: Findings, row: [Text]) -> Bool {
       and name == student.name
       and not findings.decision.has_sheet(at)
       and (status == "absent") == findings.decision.absent.has(at)
-      and if status == "absent" {
-        if findings.rulings.is_absent(at) {
-          is_by_hand and is_ruled_absent(findings, number, is_flagged)
-        } else {
-          is_warning(findings, why)
-        }
+      and if findings.rulings.is_absent(at) {
+        is_by_hand and is_ruled_absent(findings, number, is_flagged)
+      } else if status == "undecided" {
+        why == ""
+      } else {
+        is_warning(findings, why)  // Any other status may earn the student a zero.
       }
   }
 }

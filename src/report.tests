@@ -121,7 +121,7 @@ test "control characters in a decided sheet's label are made harmless" {
 }
 
 // The labels begin with a drawn number, so that their order isn't that of the scan.
-test "nobody is printed as absent without a warning that covers every unexplained sheet" (
+test "every section of absences begins with a warning that covers every unexplained sheet" (
   sheets: List<(u8, Written)>,
   margin: u8,
 ) {
@@ -135,15 +135,18 @@ test "nobody is printed as absent without a warning that covers every unexplaine
   }
 
   text = render(findings)
-  if findings.decision.absent.is_empty() or labels.is_empty() {
+  headings = text.lines().filter(line => line.contains("ABSENT"))
+  expect headings.has("APPEAR TO BE ABSENT") == not findings.decision.absent.is_empty()
+  if labels.is_empty() {
     expect not text.contains("Unless")
   } else {
     shown = labels.sorted().first_items(5).join(", ")
     more = if labels.size > 5 { " and {labels.size - 5} more" } else { "" }
-    expect text.contains(
-      "\nAPPEAR TO BE ABSENT\nUnless one of these sheets is theirs: {shown}{more}\n"
-    )
-    expect text.count("Unless") == 1
+    for heading in headings {
+      expect text.contains("\n{heading}\nUnless one of these sheets is theirs: {shown}{more}\n")
+    }
+
+    expect text.count("Unless") == headings.size
   }
 }
 
