@@ -18,10 +18,10 @@ decisions, and so are the best one and the nearly as good ones.
 8. The report and `--csv` each list every sheet once and every student once, as they were decided.
    With `--room`, they list each of that room's sheets and students once. So a match, by hand or not,
    is listed in both its sheet's room and its student's.
-9. Nobody is listed as absent, except by hand, without a warning that covers every unexplained sheet,
-   which is a held sheet that has "nobody on the roster" as a candidate. The warning changes no
-   match, candidate or status. With `--room` it still covers the whole class's sheets, since a
-   student may have sat elsewhere.
+9. Nobody is listed as absent or likely absent, except by hand, without a warning that covers every
+   unexplained sheet, which is a held sheet that has "nobody on the roster" as a candidate. The
+   warning changes no match, candidate or status. With `--room` it still covers the whole class's
+   sheets, since a student may have sat elsewhere.
 10. An accepted decision by hand is always obeyed, and is never shown as the program's own confident
     match. One that overrules a confident match says so.
 11. Decisions by hand change no sheet's points for any student, and their order changes nothing.
@@ -55,11 +55,11 @@ decisions, and so are the best one and the nearly as good ones.
 - In the decisions, a row with the wrong number of cells or a broken quote is a mistake like any
   other, so it's named only if no line above it is at fault. A file with no header is refused.
 - A student who's absent by hand still "appears absent" in another sheet's reasons. If every absence
-  is by hand, the report has no APPEAR TO BE ABSENT, and so no warning.
+  is by hand, the report has no APPEAR TO BE ABSENT.
 - A student with no name on the roster is printed with an empty one.
 - The report lists at most five candidates for a sheet or a student, and `--csv` lists them all.
 - The warning's labels are sorted as text, so p10 comes before p2, and the report counts those after
-  the fifth. With no unexplained sheet, or nobody absent, there's no warning.
+  the fifth. With no unexplained sheet there's no warning, and "undecided" never has one.
 - `--csv` passes labels and names through, control characters included, so that they still join with
   other files. But a cell that a spreadsheet would run as a formula begins with an added `'`.
 - The report makes control characters harmless, even those in ROOM.

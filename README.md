@@ -26,9 +26,10 @@ The first run prints [example/report.txt](example/report.txt), in which `_` is a
   number, so you can join it with the scores and then with a gradebook.
 
 A held sheet is *unexplained* if "nobody on the roster" is one of its candidates, however far behind.
-It may be the sheet of a student who's listed as absent, so look at it before you give a zero. The
-report warns of these under APPEAR TO BE ABSENT, with five labels at most, and `--csv` gives all
-their labels in the `reasons` cell of each `absent` row, unless that absence is by hand.
+It may be the sheet of a student who's listed as absent or likely absent, so look at it before you
+give a zero. The report warns of these under LIKELY ABSENT and APPEAR TO BE ABSENT, with five labels
+at most. `--csv` gives all their labels in the `reasons` cell of each `likely absent` or `absent`
+row, unless that absence is by hand.
 
 It exits with 0 after a report, even if sheets are held, with 1 for a mistake in a file, with 2 for a
 wrong option, a room that has no sheet and no student, or a file that can't be read as UTF-8, and
@@ -141,8 +142,8 @@ a label, as from `=A1` to `'=A1` or from `'0012` to `''0012`, so check any join 
 - Decisions by hand are marked if, and only if, they overrule. The report has a section for them, and
   in `--csv` they say `decided by hand` and have no candidates.
 - In `--csv`, only a match has both a sheet and a number.
-- In `--csv`, each absence that isn't by hand names all the unexplained sheets and no others, once each
-  and sorted as text. The report's warning is made from the same list.
+- In `--csv`, each `absent` or `likely absent` row that isn't by hand names all the unexplained sheets
+  and no others, once each and sorted as text. The report's warnings are made from the same list.
 - A sheet that isn't on that list was set aside, or else every assignment within the margin gives it
   to a student who isn't absent.
 - With `--room`, the rows are those of the room's sheets and students, and of any that are matched

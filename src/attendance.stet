@@ -57,7 +57,7 @@ pub fn possible_labels(findings: Findings, student: Size) -> List<Text> {
 }
 
 // A sheet that may be nobody's may also be that of an absent student, whom the points failed to
-// recognize. So these labels go with every absence but those by hand.
+// recognize. So these labels go with every absence, likely or not, but those by hand.
 pub fn unexplained_labels(findings: Findings) -> List<Text> {
   claim are_unexplained(findings, result)
 

@@ -160,7 +160,7 @@ fn student_rows(findings: Findings, scope: Scope) -> List<List<Text>> {
     status = attendance.status(findings, at)
     if status == :matched { continue }
     why = match status {
-      :absent => warning
+      :absent | :likely_absent => warning
       :absent_by_hand => by_hand(findings, none, at)
       else => ""
     }

@@ -180,7 +180,7 @@ fn lay_out(listed: Contents) -> Text {
     section("UNDECIDED: A HELD SHEET POINTS TO THEM", aligned(undecided)),
     section(
       "LIKELY ABSENT: A HELD SHEET COULD BE THEIRS, BUT NONE POINTS TO THEM",
-      aligned(likely_absent),
+      absences(likely_absent, unexplained),
     ),
     section("APPEAR TO BE ABSENT", absences(absent, unexplained)),
     section("DECIDED BY HAND", decided_lines(given, absent_by_hand)),

@@ -107,10 +107,11 @@ def check_course(seed, numbers, most_held):
     assert sorted(row["number"] for row in rows if row["number"]) == sorted(s[0] for s in roster)
     assert [row for row in matched if row["number"] != owners[row["sheet"]]] == []
     assert [row for row in absent if row["number"] in owners.values()] == []
-    assert {row["reasons"] for row in absent} <= {warning_for(held)}
+    unmatched = [row for row in rows if row["status"] in ["absent", "likely absent"]]
+    assert {row["reasons"] for row in unmatched} == {warning_for(held)}
     assert len(held) <= most_held
     missing = {student[0] for student in roster[:ABSENT]}
-    noticed = {row["number"] for row in rows if row["status"] in ["absent", "likely absent"]}
+    noticed = {row["number"] for row in unmatched}
     assert len(missing & noticed) >= ABSENT // 2
     check_finishing(roster, sheets, owners, [row["sheet"] for row in held])
     check_rooms(roster, sheets, rows)
