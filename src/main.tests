@@ -678,6 +678,28 @@ test "the help shows --room" with scenarios {
   with_tool(() => { expect run_command("--help").stdout.contains("--room ROOM") })
 }
 
+test "a second file of decisions is refused, so that the first isn't lost" with scenarios {
+  with_tool(() => {
+    write_file("a.csv", "{decisions_header}absent,,417730\n")
+    write_file("b.csv", "{decisions_header}match,p3,846202\n")
+    expect run_command("roster sheets --decisions a.csv --decisions b.csv")
+      == CommandResult { exit_code: 2, stderr: given_twice("--decisions") }
+  })
+}
+
+test "no option may be given twice, even with the same value" with scenarios {
+  option = each("--decisions decisions", "--margin 25", "--room 101", "--csv")
+  again = each(Text(option), option.replace(" ", "="))
+  with_tool(() => {
+    write_file("decisions", example_decisions)
+    expect run_command("{option} roster sheets").exit_code == 0
+    expect run_command("{option} roster sheets {again}")
+      == CommandResult { exit_code: 2, stderr: given_twice(option.cut(' ').0) }
+  })
+}
+
+fn given_twice(option: Str) -> Text { "exam-sheets: {option} was given twice (see --help)\n" }
+
 test "with no sheets, everyone is absent" with scenarios {
   with_tool(() => {
     write_file("sheets", samples.scan_csv([]))
