@@ -46,6 +46,7 @@ decisions, and so are the best one and the nearly as good ones.
 - Names are compared without case, accents or spacing, and may begin at any of their first or last
   four words. A word that the roster lacks, such as a nickname, costs 30. A name's loss counts double.
 - Rooms are compared without case, spaces or leading zeros. One with a `?` counts as unknown.
+- An option that's given twice is refused even with the same value, and so is a second `--csv`.
 - A ROOM that's blank or has a `?` has no sheet and no student. A mistake in a file is reported
   before a ROOM that has neither.
 - The scan has to have as many digit columns as the roster's numbers have digits.

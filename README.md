@@ -32,8 +32,8 @@ at most. `--csv` gives all their labels in the `reasons` cell of each `likely ab
 row, unless that absence is by hand.
 
 It exits with 0 after a report, even if sheets are held, with 1 for a mistake in a file, with 2 for a
-wrong option, a room that has no sheet and no student, or a file that can't be read as UTF-8, and
-with 3 if output was lost.
+wrong option, one that's given twice, a room that has no sheet and no student, or a file that can't
+be read as UTF-8, and with 3 if output was lost.
 
 ## The files
 Both are CSV with a header. Columns may be in any order, `room` may be left out, and all other
@@ -49,7 +49,8 @@ columns, such as scores, are ignored.
 
 ## Deciding by hand
 Once you've looked at the papers, write your answers in a CSV file with these three columns, and run
-the command again with `--decisions`. Other columns, such as your notes, are ignored.
+the command again with `--decisions`. Other columns, such as your notes, are ignored. If you have
+several files of decisions, such as one from each proctor, combine them into one with a single header.
 
 | `decision` | `sheet` | `number` | Meaning |
 |-|-|-|-|
@@ -156,7 +157,8 @@ a label, as from `=A1` to `'=A1` or from `'0012` to `''0012`, so check any join 
   blank grid earns none, and nor does a number with half its digits wrong. The points for numbers
   are compared with a plain model.
 - That valid files are accepted and that the run finishes.
-- That the margin, the room and the decisions that you give are the ones that are used.
+- That the margin, the room and the decisions that you give are the ones that are used, and that an
+  option that's given twice is refused.
 - That a sheet or a student who's decided twice is refused, and that a mistake in the decisions names
   the first line at fault.
 - That the default margin holds a nameless sheet whose swapped digits spell the number of a missing

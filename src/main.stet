@@ -110,8 +110,21 @@ fn run(options: Options) {
   }
 }
 
+fn read_options() -> Options {
+  options = cli.read<Options>("exam-sheets", reject_repeats: true)
+
+  // That leaves out flags. Whatever follows `--` is a file's name.
+  args = Env.args()
+  end = args.find_where(arg => arg == "--") else args.size
+  if args[..end].count(arg => arg == "--csv") > 1 {
+    fail cli.invalid("exam-sheets", "--csv was given twice")
+  }
+
+  options
+}
+
 fn main() -> u8 {
-  options = cli.read<Options>("exam-sheets") catch e { return cli.report(e) }
+  options = read_options() catch e { return cli.report(e) }
   run(options) catch failure {
     return io.report(failure.exit_code, "exam-sheets: {system.unquoted_line(failure.message)}")
   }

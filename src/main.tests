@@ -698,6 +698,13 @@ test "no option may be given twice, even with the same value" with scenarios {
   })
 }
 
+test "a file or a room that's called --csv isn't that option again" with scenarios {
+  with_tool(() => {
+    write_file("./--csv", samples.scan_csv(["p1,305179,ANN LEE,--csv"]))
+    expect run_command("--csv --room=--csv -- roster --csv").stdout.starts_with("status,sheet,")
+  })
+}
+
 fn given_twice(option: Str) -> Text { "exam-sheets: {option} was given twice (see --help)\n" }
 
 test "with no sheets, everyone is absent" with scenarios {
