@@ -482,6 +482,60 @@ test "a decision's number needs its leading zeros" with scenarios {
   }
 }
 
+const margaret_and_classmates: List<Text> = [
+  "846201,Cy Novak,102",
+  "846202,Di Haddad,102",
+  "417730,Margaret Smith,101",
+  "583967,Tom Becker,102",
+]
+
+fn run_with_notes(first: Str, second: Str) -> CommandResult {
+  decided = "decision,sheet,number,note\nmatch,p3,846202,{first}\nmatch,p6,583967,{second}\n"
+  run_decided("", margaret_and_classmates, ["p3,84620_,,102", "p6,417730,M SMITH,101"], decided)
+}
+
+fn stray_quote_in(file: Str, line: Size) -> CommandResult {
+  CommandResult {
+    exit_code: 1,
+    stderr: "exam-sheets: {file}: line {line}: a stray quote may be hiding rows in a cell of several lines\n",
+  }
+}
+
+test "two ditto marks don't cancel a decision" with scenarios {
+  expect run_with_notes("\"", "\"") == stray_quote_in("decisions", 2)
+}
+
+test "two stray quotes don't hide a sheet or a student" with scenarios {
+  students: List<Text> = ["305179,Ann Lee,101", "846202,Tom Becker,101", "417730,Bo Okafor,102"]
+  sheets: List<Text> = [
+    "p1,417730,BO OKAFOR,102",
+    "p2,305179,\"ANN LEE,101",
+    "p3,846202,TOM BECKER\",101",
+  ]
+  expect run_class("", students, sheets) == stray_quote_in("sheets", 3)
+  expect run_class("", ["305179,Ann Lee,\"", "846202,Tom Becker,\""], [])
+    == stray_quote_in("roster", 2)
+}
+
+test "a note may have several lines or many commas" with scenarios {
+  output = """
+    Sheets: 2 matched, 0 to inspect
+    Students: 2 matched, 0 undecided, 0 likely absent, 2 absent
+
+    APPEAR TO BE ABSENT
+    846201  Cy Novak
+    417730  Margaret Smith
+
+    DECIDED BY HAND
+    p3: 846202 Di Haddad
+    p6: 583967 Tom Becker (overrules a confident match)
+    """
+  expect run_with_notes(
+    "\"Signed on the back,\nin pencil, by Di\"",
+    "\"Seat 4, row 2, left, by the door\"",
+  ) == CommandResult { stdout: "{output}\n" }
+}
+
 test "decisions that can't be read exit with 2" with scenarios {
   with_tool(() => {
     expect run_command("roster sheets --decisions x")
