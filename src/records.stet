@@ -32,6 +32,17 @@ pub fn parse(text: Str) -> Table {
       and result.header.cells == filled[0].cells.map(cell => cell.lower_ascii())
   }
 
+  // Nor is one hidden in a cell, where it would bring a line break and all of a row's commas.
+  claim if succeeds and read_rows(text) returns (written, _) {
+    every row in written {
+      every cell in row.cells {
+        if cell.has('\n') or cell.has('\r') {
+          cell.bytes.count(byte => byte == ',') + 1 < result.header.cells.size
+        }
+      }
+    }
+  }
+
   (written, broken) = read_rows(text)
   if broken is some(problem) { fail problem }
   tabulate(written)
