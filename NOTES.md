@@ -27,6 +27,8 @@ decisions, and so are the best one and the nearly as good ones.
 11. Decisions by hand change no sheet's points for any student, and their order changes nothing.
 12. `--room` only chooses which rows are shown. The whole class is still assigned together, so no
     match, candidate, status or reason changes, even if it names another room's sheet or student.
+13. No file is accepted with a cell that could be hiding a row: one that, before trimming, has a line
+    break and at least as many commas as separate the header's cells.
 
 ## Other rules
 - A sheet with no number and no name is held at a margin of 20 or more, even if just one student is
@@ -53,8 +55,10 @@ decisions, and so are the best one and the nearly as good ones.
 - A roster with no students is refused. With a scan that has no sheets, everyone is absent.
 - Headings may be in any case, cells are trimmed, and rows of empty cells are skipped. A row with
   nothing but a score isn't empty, so it's refused.
-- In the decisions, a row with the wrong number of cells or a broken quote is a mistake like any
-  other, so it's named only if no line above it is at fault. A file with no header is refused.
+- In the decisions, a row with the wrong number of cells or a broken or stray quote is a mistake like
+  any other, so it's named only if no line above it is at fault. A file with no header is refused.
+- A lone CR in a cell counts as a line break. A row that may be hiding others is refused for that,
+  even if it also has the wrong number of cells.
 - A student who's absent by hand still "appears absent" in another sheet's reasons. If every absence
   is by hand, the report has no APPEAR TO BE ABSENT.
 - A student with no name on the roster is printed with an empty one.

@@ -47,6 +47,11 @@ columns, such as scores, are ignored.
 | | `name`, `room` | What the scanner read, with `?` for each unreadable character. Either may be empty. |
 | | `digit1`, `digit2`, … | The darkness, from 0 to 100, of that column's bubbles 0 to 9, as in `3 4 2 5 3 4 6 91 3 2`. |
 
+A cell that begins with `"` runs on to the next `"`, so two stray quotes, such as ditto marks, could
+hide the rows between them. These files and the decisions are therefore refused if any cell, even a
+heading or in an ignored column, has a line break and at least as many commas as separate the header's
+cells. So in a file of four columns, a note of several lines may have two commas at most.
+
 ## Deciding by hand
 Once you've looked at the papers, write your answers in a CSV file with these three columns, and run
 the command again with `--decisions`. Other columns, such as your notes, are ignored. If you have
@@ -126,8 +131,9 @@ decided by hand. Only the assignments that obey the decisions by hand count here
 **Proved about the bubbles:** a column whose ten bubbles all have a darkness of 50 or more favors no
 digit.
 
-**Proved about the files,** if they're accepted. A row isn't always a line: a cell that begins with `"`
-runs on to the next `"`, so two stray quotes, such as ditto marks, can hide rows without a warning.
+**Proved about the files,** if they're accepted:
+- No cell has both a line break and as many commas as separate the header's cells. With fewer, it's
+  taken for a note, even if stray quotes made it.
 - In the scan and the roster, each row after the header that isn't empty becomes one sheet or one
   student, made from just the columns under "The files". No label or number is accepted twice.
 - Each row of the decisions is carried out, and nothing else is decided by hand. The order of the

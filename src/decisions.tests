@@ -70,13 +70,22 @@ test "no student is named twice, even with the same decision" {
 }
 
 test "the first line at fault is named, whatever is wrong with it and with those below" {
-  faults: List<Text> = ["guess,p1,", "absent,,1", "absent,305179", "match,p1,305179,", "a,\"b\"c,"]
-  first = faults[each(0..5)]
-  later = (faults + ["absent,,\"305179"])[each(0..6)]
+  faults: List<Text> = [
+    "guess,p1,",
+    "absent,,1",
+    "absent,305179",
+    "match,p1,305179,",
+    "a,\"b\"c,",
+    "set aside,p1,\"\nset aside,p3,\"",
+  ]
+  first = faults[each(0..6)]
+  later = (faults + ["absent,,\"305179"])[each(0..7)]
   alone = problem_in("{header}set aside,p2,\n{first}\n")
   expect alone.starts_with("3: ")
   expect problem_in("{header}set aside,p2,\n{first}\n{later}\n") == alone
   expect problem_in("decision,sheet\n{later}\n") == "1: there's no column called number"
+  expect problem_in("decision,sheet,number,\"\nset aside,p2,,\"\n{later}\n")
+    .starts_with("1: a stray quote")
 }
 
 test "a malformed row is refused, though the rows above it are sound" {

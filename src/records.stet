@@ -54,9 +54,10 @@ pub fn parse_until_malformed(text: Str) -> (Table, Problem?) {
   claim if succeeds and result.1 is none { parse(text) returns file and file == result.0 }
 
   (written, broken) = read_rows(text)
+  if broken is some(problem) and filled_rows(written).is_empty() { fail problem }
   file = tabulate(written) catch problem {
     above = tabulate(written.filter(row => row.line < problem.line)) catch _ {
-      fail broken else problem  // There's no header.
+      fail problem  // The header is missing or at fault.
     }
 
     return (above, problem)
@@ -69,8 +70,12 @@ fn tabulate(written: [Record]) -> Table {
   var rows = filled_rows(written)
   if rows.is_empty() { fail Problem { line: 1, message: "the file is empty" } }
   first = rows.remove(0)
-  for row in rows {
-    if row.cells.size != first.cells.size {
+  for row in written {
+    if row.cells.any(cell => may_hide_rows(cell, first.cells.size)) {
+      fail row.problem("a stray quote may be hiding rows in a cell of several lines")
+    }
+
+    if row.cells.size != first.cells.size and is_filled(trimmed(row)) {
       fail row.problem(
         "expected {first.cells.size} cells, as in the header, but found {row.cells.size}"
       )
@@ -78,6 +83,12 @@ fn tabulate(written: [Record]) -> Table {
   }
 
   Table { header: Record { ..first, cells: first.cells.map(cell => cell.lower_ascii()) }, rows }
+}
+
+// Two stray quotes in one column make a single cell of all that's between them, and leave the row
+// with the right number of cells. Trimming could drop the line break, so this needs the whole cell.
+fn may_hide_rows(cell: Str, column_count: Size) -> Bool {
+  (cell.has('\n') or cell.has('\r')) and cell.bytes.count(byte => byte == ',') >= column_count - 1
 }
 
 fn filled_rows(written: [Record]) -> List<Record> {
