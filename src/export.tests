@@ -96,6 +96,12 @@ test "a match across two rooms is a row of both" {
   expect listed[1] == ["matched|p1|305179", "absent||846201", "absent||846202", "absent||729438"]
 }
 
+test "a room's warning has the same order as the whole class's" {
+  findings = samples.findings(["z,999999,MAX POWER,101", "a,999999,MAX POWER,102"])
+  expect csv.rows(render(findings, :room("101")), ',')[2][4]
+    == "unless one of these sheets is theirs: a, z"
+}
+
 test "an absence in one room is warned of the unexplained sheets of every room" {
   findings = samples.findings(["p1,______,MAX POWER,204", "p2,160584,MAX POWER,"])
   expect csv.rows(render(findings, :room("101")), ',')[1..].map(cells => cells.join("|")) == [

@@ -622,6 +622,38 @@ test "a room's report has its held sheets and its warning" with scenarios {
     """)
 }
 
+test "a room's warnings begin with its own sheets" with scenarios {
+  sheets: List<Text> = [
+    "z2,______,A L,101",
+    "a3,999999,MAX POWER,102",
+    "a1,999999,MAX POWER,1?1",
+    "a2,999999,MAX POWER,102",
+    "a4,999999,MAX POWER,",
+    "z10,999999,MAX POWER,0101",
+  ]
+  expect_output("--room 101", ["305179,Ann Lee,101", "846202,Tom Becker,101"], sheets, """
+    Room 101
+    Sheets: 0 matched, 2 to inspect
+    Students: 0 matched, 0 undecided, 1 likely absent, 1 absent
+
+    INSPECT BY HAND
+    z2: another assignment is nearly as good (read: number ______, name A L, room 101)
+      best       305179 Ann Lee        no clear number; name A L fits; right room
+      17 behind  nobody on the roster
+
+    z10: fits no student who is free (read: number 999999, name MAX POWER, room 0101)
+      best  nobody on the roster
+
+    LIKELY ABSENT: A HELD SHEET COULD BE THEIRS, BUT NONE POINTS TO THEM
+    Unless one of these sheets is theirs: z10, z2, a1, a2, a3 and 1 more
+    305179  Ann Lee  see z2
+
+    APPEAR TO BE ABSENT
+    Unless one of these sheets is theirs: z10, z2, a1, a2, a3 and 1 more
+    846202  Tom Becker
+    """)
+}
+
 test "a room's CSV has the header and that room's rows" with scenarios {
   expect_output("--room 102 --csv", two_rooms, two_rooms_sheets, """
     status,sheet,number,name,reasons,candidates
