@@ -59,7 +59,7 @@ pub fn possible_labels(findings: Findings, student: Size) -> List<Text> {
 // A sheet that may be nobody's may also be that of an absent student, whom the points failed to
 // recognize. So these labels go with every absence, likely or not, but those by hand.
 pub fn unexplained_labels(findings: Findings) -> List<Text> {
-  claim are_unexplained(findings, result)
+  claim are_unexplained(findings, :whole_class, result)
 
   verdicts = findings.decision.verdicts
   var labels = List<Text>()

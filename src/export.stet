@@ -79,7 +79,7 @@ spec fn is_true(findings: Findings, row: [Text]) -> Bool {
 // The cell names every unexplained sheet, and is empty only if there's none.
 spec fn is_warning(findings: Findings, cell: Str) -> Bool {
   any labels: [Text] {
-    are_unexplained(findings, labels)
+    are_unexplained(findings, :whole_class, labels)
       and if labels.is_empty() {
         cell == ""
       } else {

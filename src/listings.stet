@@ -88,14 +88,29 @@ pub spec fn is_held(findings: Findings, label: Str) -> Bool {
 }
 
 // These are the labels of just the held sheets that have nobody on the roster as a candidate. Each
-// is there once, and they're sorted as text.
-pub spec fn are_unexplained(findings: Findings, labels: [Text]) -> Bool {
-  labels.is_sorted()
+// is there once. Those in the scope come before the others, and each group is sorted as text.
+pub spec fn are_unexplained(findings: Findings, scope: Scope, labels: [Text]) -> Bool {
+  (every at, label in labels {
+    every earlier in labels[..at] { may_precede(findings, scope, earlier, label) }
+  })
     and (every label in labels { is_held(findings, label) })
     and every sheet, verdict in findings.decision.verdicts {
       labels.count(label => label == findings.scan.sheets[sheet].label)
         == Int(verdict is :held(found) and includes(found, none))
     }
+}
+
+spec fn may_precede(findings: Findings, scope: Scope, earlier: Str, later: Str) -> Bool {
+  if is_in_scope(findings, scope, earlier) == is_in_scope(findings, scope, later) {
+    earlier <= later
+  } else {
+    is_in_scope(findings, scope, earlier)
+  }
+}
+
+// This is the label of a sheet that's in the scope itself.
+pub spec fn is_in_scope(findings: Findings, scope: Scope, label: Str) -> Bool {
+  any sheet in findings.scan.sheets { label == sheet.label and scope.covers(sheet.room) }
 }
 
 pub spec fn is_student(findings: Findings, number: Str, name: Str) -> Bool {

@@ -89,8 +89,9 @@ fn contents(findings: Findings, scope: Scope) -> Contents {
     row.size == 3 and is_ruled_absent(findings, row[0], row[2] != "")
   }
 
-  // The warning has the labels of just the unexplained sheets, whatever the scope.
-  claim are_unexplained(findings, result.unexplained)
+  // The warning has the labels of just the unexplained sheets, whatever the scope. Its own come
+  // first, so they're the last to be cut off.
+  claim are_unexplained(findings, scope, result.unexplained)
 
   // There's nobody else, so the counts at the top add up.
   claim result.matched.size + result.held.size + result.given.size

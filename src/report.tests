@@ -215,6 +215,19 @@ test "a room's absences are warned of the unexplained sheets of every room" {
     """
 }
 
+// No sheet fits anyone, so they're all unexplained and everyone is absent.
+test "a room's warning shows its own sheets before any other" (sheets: List<(u8, Seat)>) {
+  seated = List.filled_by(sheets.size, at => ("p{sheets[at].0}.{at}", Text(sheets[at].1.room)))
+  findings = samples.findings(seated.map(((label, room)) => "{label},999999,MAX POWER,{room}"))
+  for room in ["101", "102"] {
+    labels =
+      seated.sorted_by(((label, seat)) => (seat != room, label[..])).map(((label, _)) => label)
+    expect render(findings, :room(room))
+        .contains("\nUnless one of these sheets is theirs: {abridge(labels)}\n")
+      == not labels.is_empty()
+  }
+}
+
 test "a held sheet keeps its candidates from another room, and they still point to it" {
   findings = samples.findings(["p1,84620_,,101"])
   expect render(findings, :room("101")).contains("  best  846201 Cy Novak   number 84620_")
