@@ -27,6 +27,7 @@ decisions, and so are the best one and the nearly as good ones.
 11. Decisions by hand change no sheet's points for any student, and their order changes nothing.
 12. `--room` only chooses which rows are shown. The whole class is still assigned together, so no
     match, candidate, status or reason changes, even if it names another room's sheet or student.
+    Only the report's warnings change their order, to begin with that room's own sheets.
 13. No file is accepted with a cell that could be hiding a row: one that, before trimming, has a line
     break and at least as many commas as separate the header's cells.
 
@@ -64,7 +65,8 @@ decisions, and so are the best one and the nearly as good ones.
 - A student with no name on the roster is printed with an empty one.
 - The report lists at most five candidates for a sheet or a student, and `--csv` lists them all.
 - The warning's labels are sorted as text, so p10 comes before p2, and the report counts those after
-  the fifth. With no unexplained sheet there's no warning, and "undecided" never has one.
+  the fifth. In a room's report, its own and the others are each sorted so. With no unexplained sheet
+  there's no warning, and "undecided" never has one.
 - `--csv` passes labels and names through, control characters included, so that they still join with
   other files. But a cell that a spreadsheet would run as a formula begins with an added `'`.
 - The report makes control characters harmless, even those in ROOM.

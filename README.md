@@ -85,7 +85,8 @@ says what it does in the whole report. A mistake in a file is refused whichever 
 - If a student sat in the wrong room, their match is listed in both rooms. One counts the sheet and
   the other the student, so a room's two counts of "matched" can differ.
 - Candidates and reasons can name another room's sheet or student. The warning above the absences
-  covers the unexplained sheets of every room, since an absent student may have sat elsewhere.
+  covers the unexplained sheets of every room, since an absent student may have sat elsewhere. The
+  report gives this room's first, and `--csv` keeps the whole class's order.
 - A sheet or a student whose room is empty or has a `?` belongs to no room. Unless they're matched
   with one who does, only the whole report has a row for them, so check that too.
 
@@ -155,6 +156,7 @@ a label, as from `=A1` to `'=A1` or from `'0012` to `''0012`, so check any join 
   to a student who isn't absent.
 - With `--room`, the rows are those of the room's sheets and students, and of any that are matched
   with them. Only the room's own are counted as matched, and the warning still covers the whole class.
+  The report's warning has the room's own sheets first and then the others, each sorted as text.
 - A sheet or a student is in the room that's spelled exactly like theirs, and in none if theirs is
   empty or has a `?`. Telling two rooms apart is only tested, and so is leaving the other rooms out.
 

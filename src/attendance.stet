@@ -1,12 +1,13 @@
 // Where each student stands, once the sheets are decided.
 import ./assignment { Owner }
 import ./contenders { Margin, includes }
-import ./listings { are_unexplained }
+import ./listings { are_unexplained, is_in_scope }
 import ./matching { Findings, match_sheets }
 import ./remainder { is_nearly_best }
 import ./roster { Roster }
 import ./rulings { Rulings }
 import ./scan { Scan }
+import ./scope { Scope }
 
 pub table Status | words: Str {
   matched        | "matched"
@@ -57,24 +58,28 @@ pub fn possible_labels(findings: Findings, student: Size) -> List<Text> {
 }
 
 // A sheet that may be nobody's may also be that of an absent student, whom the points failed to
-// recognize. So these labels go with every absence, likely or not, but those by hand.
-pub fn unexplained_labels(findings: Findings) -> List<Text> {
-  claim are_unexplained(findings, :whole_class, result)
+// recognize. So these labels go with every absence, likely or not, but those by hand. They're those
+// of the whole class, and the scope only says which come first.
+pub fn unexplained_labels(findings: Findings, scope: Scope) -> List<Text> {
+  claim are_unexplained(findings, scope, result)
 
   verdicts = findings.decision.verdicts
-  var labels = List<Text>()
+  var own = List<Text>(), others = List<Text>()
   for sheet, verdict in verdicts {
+    invariant every label in own { is_in_scope(findings, scope, label) }
+    invariant every label in others { not is_in_scope(findings, scope, label) }
     invariant every at, each in findings.scan.sheets {
-      labels.count(label => label == each.label)
+      own.count(label => label == each.label) + others.count(label => label == each.label)
         == Int(at < sheet and verdicts[at] is :held(found) and includes(found, none))
     }
 
     if verdict is :held(found) and found.any(contender => contender.owner is none) {
-      labels.push(findings.scan.sheets[sheet].label)
+      paper = findings.scan.sheets[sheet]
+      if scope.covers(paper.room) { own.push(paper.label) } else { others.push(paper.label) }
     }
   }
 
-  labels.sorted()
+  own.sorted() + others.sorted()
 }
 
 // An absent student gets a zero. So each sheet that the warning leaves out has to be accounted for:
@@ -84,11 +89,12 @@ pub proof fn no_sheet_is_overlooked(
   scan: Scan,
   rulings: Rulings,
   margin: Margin,
+  scope: Scope,
   rival: [Owner],
 ) {
   require rulings.fits(scan.sheets.size, roster.students.size)
   claim if match_sheets(roster, scan, rulings, margin) returns findings
-      and unexplained_labels(findings) returns labels
+      and unexplained_labels(findings, scope) returns labels
       and is_nearly_best(findings.weights, rulings, rival, margin) {
     every at, sheet in scan.sheets {
       labels.has(sheet.label)

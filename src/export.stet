@@ -179,6 +179,6 @@ fn by_hand(findings: Findings, sheet: Size?, student: Size?) -> Text {
 fn absence_warning(findings: Findings) -> Text {
   claim is_warning(findings, result)
 
-  labels = attendance.unexplained_labels(findings)
+  labels = attendance.unexplained_labels(findings, :whole_class)
   if labels.is_empty() { "" } else { "unless one of these sheets is theirs: {labels.join(", ")}" }
 }

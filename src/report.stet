@@ -115,7 +115,7 @@ fn contents(findings: Findings, scope: Scope) -> Contents {
     undecided: student_rows(findings, scope, statuses, :undecided),
     likely_absent: student_rows(findings, scope, statuses, :likely_absent),
     absent: student_rows(findings, scope, statuses, :absent),
-    unexplained: attendance.unexplained_labels(findings),
+    unexplained: attendance.unexplained_labels(findings, scope),
     given: given_rows(findings, scope),
     absent_by_hand: student_rows(findings, scope, statuses, :absent_by_hand),
     matched: match_rows(findings, scope),
