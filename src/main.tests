@@ -56,6 +56,28 @@ test "--csv prints CSV" with scenarios {
   })
 }
 
+test "--csv adds a ' only to a label that could be a formula" with scenarios {
+  students: List<Text> = [
+    "305179,Ann Lee,101",
+    "846201,Cy Novak,102",
+    "583967,Tom Becker,101",
+    "417730,Bo Okafor,101",
+  ]
+  sheets: List<Text> = [
+    "'0012,305179,ANN LEE,101",
+    "'p1,846201,CY NOVAK,102",
+    "=A1,583967,TOM BECKER,101",
+    "'=A1,417730,BO OKAFOR,101",
+  ]
+  expect_output("--csv", students, sheets, """
+    status,sheet,number,name,reasons,candidates
+    "matched","'0012","305179","Ann Lee","exact number; name ANN LEE fits; right room",""
+    "matched","'p1","846201","Cy Novak","exact number; name CY NOVAK fits; right room",""
+    "matched","'=A1","583967","Tom Becker","exact number; name TOM BECKER fits; right room",""
+    "matched","''=A1","417730","Bo Okafor","exact number; name BO OKAFOR fits; right room",""
+    """)
+}
+
 test "a wider margin holds more sheets, and a narrower one fewer" with scenarios {
   with_tool(() => {
     expect run_command("roster sheets --margin 0").stdout.starts_with("Sheets: 6 matched, 1 to")
