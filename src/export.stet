@@ -14,6 +14,7 @@ const header: List<Text> = ["status", "sheet", "number", "name", "reasons", "can
 pub fn render(findings: Findings, scope: Scope = :whole_class) -> Text {
   // A CSV reader gets just these rows back, whatever is in their cells.
   claim csv.is_written_table(result, all_rows(findings, scope), ',', true)
+  claim csv.is_formula_free(result)
 
   rows = all_rows(findings, scope)
   var out = csv.Writer.for_people(',', line_ending: :lf)

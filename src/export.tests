@@ -70,6 +70,54 @@ test "labels that a spreadsheet would trip over stay apart" {
   expect rows[1..6].map(row => csv.unescape_formula(row[1])) == labels
 }
 
+// Each label as a plain CSV reader finds it in the output.
+fn printed(labels: [Text]) -> List<Text> {
+  quoted = labels.map(label => "\"{label.replace("\"", "\"\"")}\",,4 4 4 4 4 4 4 4 4 4\n")
+  sheets = scan.parse("sheet,name,digit1\n" + quoted.join(""), 1)
+  rows = csv.rows(render(samples.unaided(roster.parse("number,name\n1,Al"), sheets, 20)), ',')
+  rows[1..labels.size + 1].map(row => row[1])
+}
+
+// A spreadsheet may take some of these for numbers, dates or truth values, but never runs them.
+table Harmless | text: Str {
+  mark         | "'"
+  zeros        | "00"
+  digits       | "12"
+  letter       | "p"
+  truth        | "true"
+  spaced       | "t H"
+  point        | "."
+  comma        | ","
+  quote        | "\""
+}
+
+test "a cell with no formula's sign is printed as it is" (first: Harmless, rest: List<Harmless>) {
+  text = "{each("", "'")}{first.text}{rest.map(piece => piece.text).join("")}"
+  quoted = "\"{text.replace("\"", "\"\"")}\""
+  sheets = scan.parse("sheet,name,digit1\n{quoted},,4 4 4 4 4 4 4 4 4 4", 1)
+  findings = samples.unaided(roster.parse("number,name\n1,{quoted}"), sheets, 20)
+  [_, sheet, student] = csv.rows(render(findings), ',') else panic("each has a row")
+  expect [sheet[1], student[3], student[5]] == [text, text, text]
+}
+
+// Every label of up to three of these pieces, with up to two ' before it.
+test "a leading ' gets another just if what follows would, and no two labels come out alike" {
+  starts: List<Text> = ["=", "@", "+", "-", "＝", "1", "a", ",", "\""]
+  pieces = starts + ["'", ""]
+  ends = Set.of(pieces.flat_map(second => pieces.map(third => second + third))).keys()
+  labels = starts.flat_map(start => ends.map(end => start + end))
+  plain = printed(labels)
+  var seen = Set.of(plain)
+  for marks in ["'", "''"] {
+    for at, cell in printed(labels.map(label => "{marks}{label}")) {
+      expect cell.skip(0, "'") == marks.size + plain[at].skip(0, "'")
+      seen.add(cell)
+    }
+  }
+
+  expect seen.size == 3 * labels.size
+}
+
 test "all the candidates are listed, however many" {
   class_list = roster.parse("number,name\n" + List.filled_by(7, at => "10000{at},Al\n").join(""))
   sheets = scan.parse(samples.scan_csv(List.filled_by(6, at => "p{at},______,,")), 6)
