@@ -30,6 +30,7 @@ decisions, and so are the best one and the nearly as good ones.
     Only the report's warnings change their order, to begin with that room's own sheets.
 13. No file is accepted with a cell that could be hiding a row: one that, before trimming, has a line
     break and at least as many commas as separate the header's cells.
+14. No cell of `--csv` runs as a formula, and no two labels are printed alike.
 
 ## Other rules
 - A sheet with no number and no name is held at a margin of 20 or more, even if just one student is
@@ -68,5 +69,7 @@ decisions, and so are the best one and the nearly as good ones.
   the fifth. In a room's report, its own and the others are each sorted so. With no unexplained sheet
   there's no warning, and "undecided" never has one.
 - `--csv` passes labels and names through, control characters included, so that they still join with
-  other files. But a cell that a spreadsheet would run as a formula begins with an added `'`.
+  other files. But a cell that a spreadsheet would run as a formula begins with an added `'`. A plain
+  signed number isn't one, so `-1` and `'-1` are printed as they are. A formula after a comma, a
+  semicolon, a tab or a line break within a cell gets a `'` there, so `a,=b` is printed as `a,'=b`.
 - The report makes control characters harmless, even those in ROOM.

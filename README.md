@@ -23,7 +23,9 @@ The first run prints [example/report.txt](example/report.txt), in which `_` is a
 - `--decisions FILE` takes what you [decided by hand](#deciding-by-hand), and works out the rest.
 - `--room ROOM` reports on [one room](#one-room), for its proctor to check.
 - `--csv` prints a row for each sheet and each unmatched student. Only a match has both a sheet and a
-  number, so you can join it with the scores and then with a gradebook.
+  number, so you can join it with the scores and then with a gradebook. A cell that a spreadsheet
+  would run as a formula gets a `'` in front, even if it has some already: `=A1` becomes `'=A1`, and
+  `'=A1` becomes `''=A1`. So check any join on such labels. `'0012` is printed as it is.
 
 A held sheet is *unexplained* if "nobody on the roster" is one of its candidates, however far behind.
 It may be the sheet of a student who's listed as absent or likely absent, so look at it before you
@@ -143,8 +145,8 @@ digit.
   decisions and the options.
 
 **Proved about the output.** For the report, the proofs stop before it's laid out as text. For
-`--csv`, they leave out the `'` that's added to stop a spreadsheet from running a cell. It can change
-a label, as from `=A1` to `'=A1` or from `'0012` to `''0012`, so check any join on such labels.
+`--csv`, they leave out how many `'` marks a cell is printed with.
+- No line of `--csv` has a cell that a spreadsheet would run as a formula.
 - Both list each sheet once and each student once. What they call matched, set aside, held or absent
   is what the matching found.
 - Decisions by hand are marked if, and only if, they overrule. The report has a section for them, and
@@ -174,6 +176,9 @@ a label, as from `=A1` to `'=A1` or from `'0012` to `''0012`, so check any join 
 - That the roster's order changes no row.
 - That a room is found whatever its case, spaces and leading zeros, that one with no sheet and no
   student is refused, and that its rows have the same words and order as in the whole report.
+- Which cells of `--csv` get an added `'`, and that no two labels are printed alike.
+- That a file isn't refused for a note of several lines that has fewer commas than the header, and
+  that a refusal for a stray quote names the line where its row begins.
 - The report's layout, which is read back and compared with the matching. That includes the counts
   at its top, printing the warning, and cutting it short.
 - The wording of the reasons, the printed lists of candidates and how far each is behind, and whether

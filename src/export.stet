@@ -8,23 +8,21 @@ import ./listings {
 import ./matching { Findings }
 import ./reasons
 import ./scope { Scope }
+import ./spreadsheet
 
 const header: List<Text> = ["status", "sheet", "number", "name", "reasons", "candidates"]
 
 pub fn render(findings: Findings, scope: Scope = :whole_class) -> Text {
-  // A CSV reader gets just these rows back, whatever is in their cells.
-  claim csv.is_written_table(result, all_rows(findings, scope), ',', true)
-  claim csv.is_formula_free(result)
+  // A CSV reader gets just these rows back, whatever is in their cells, but for ' marks.
+  claim csv.is_written_table(
+    result,
+    all_rows(findings, scope).map(row => spreadsheet.unmarked(row)),
+    ',',
+    true,
+  )
+  claim spreadsheet.has_no_formula(result)
 
-  rows = all_rows(findings, scope)
-  var out = csv.Writer.for_people(',', line_ending: :lf)
-  for at, row in rows {
-    spec before = out.pending_text()
-    out.write_row(row)
-    proof csv.written_table_grows(out.pending_text(), before, rows, at, out)
-  }
-
-  out.take_text()
+  spreadsheet.write(all_rows(findings, scope))
 }
 
 // There's a row for each sheet, and then one for each student without a match.

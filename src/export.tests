@@ -78,6 +78,14 @@ fn printed(labels: [Text]) -> List<Text> {
   rows[1..labels.size + 1].map(row => row[1])
 }
 
+test "a ' before a signed number is enough, and a formula later in the cell still gets its own" {
+  labels: List<Text> = ["-1", "'-1", "'-x", "''0012", "'\t1", "'1,=A", "'1,'=A"]
+  expect printed(labels) == ["-1", "'-1", "''-x", "''0012", "''\t1", "'1,'=A", "'1,''=A"]
+
+  // This is no formula, but a spreadsheet may take it for a change of separator.
+  expect printed(["sep=1", "'sep=1"]) == ["'sep=1", "''sep=1"]
+}
+
 // A spreadsheet may take some of these for numbers, dates or truth values, but never runs them.
 table Harmless | text: Str {
   mark         | "'"
