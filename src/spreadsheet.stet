@@ -27,6 +27,8 @@ pub fn write(rows: [List<Text>]) -> Text {
   for at, row in rows {
     invariant lines.size == at and are_safe_lines(text, lines)
     invariant every line in lines { line.size <= text.size }
+
+    // Each row has a writer of its own, but their lines make up one table.
     invariant csv.is_written_table(text, passed[..at], ',', true)
 
     formats = row.map(cell => if is_marked_code(cell) { csv.ColumnFormat.codes } else { :general })
