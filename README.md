@@ -24,8 +24,8 @@ The first run prints [example/report.txt](example/report.txt), in which `_` is a
 - `--room ROOM` reports on [one room](#one-room), for its proctor to check.
 - `--csv` prints a row for each sheet and each unmatched student. Only a match has both a sheet and a
   number, so you can join it with the scores and then with a gradebook. A cell that a spreadsheet
-  would run as a formula gets a `'` in front, even if it has some already: `=A1` becomes `'=A1`, and
-  `'=A1` becomes `''=A1`. So check any join on such labels. `'0012` is printed as it is.
+  would run as a formula gets a `'` in front, so `=A1` becomes `'=A1`. To keep the two apart, `'=A1`
+  becomes `''=A1`. Check any join on such labels. One like `'0012` is printed as it is.
 
 A held sheet is *unexplained* if "nobody on the roster" is one of its candidates, however far behind.
 It may be the sheet of a student who's listed as absent or likely absent, so look at it before you
