@@ -19,20 +19,33 @@ fn with_tool(scene: fn()) {
   )
 }
 
-// Each student is "number,name,room", and each sheet is "label,marks,name,room".
-fn run_class(options: Str, students: [Text], sheets: [Text]) -> CommandResult {
+// Each student is "number,name,room", and each sheet is "label,marks,name,room". `decided` is the
+// text of a file for --decisions.
+fn run_class(
+  options: Str,
+  students: [Text],
+  sheets: [Text],
+  decided: Str? = none,
+) -> CommandResult {
   var result = CommandResult {}
   with_tool(() => {
     write_file("roster", "number,name,room\n{students.join("\n")}\n")
     write_file("sheets", samples.scan_csv(sheets))
-    result = run_command("roster sheets {options}")
+    if decided is some(text) {
+      write_file("decisions", text)
+      result = run_command("roster sheets --decisions decisions {options}")
+    } else {
+      result = run_command("roster sheets {options}")
+    }
   })
 
   result
 }
 
-fn expect_output(options: Str, students: [Text], sheets: [Text], output: Str) {
-  expect run_class(options, students, sheets) == CommandResult { stdout: "{output}\n" }
+fn success(output: Str) -> CommandResult { CommandResult { stdout: "{output}\n" } }
+
+fn refusal(exit_code: u8, message: Str) -> CommandResult {
+  CommandResult { exit_code, stderr: "exam-sheets: {message}\n" }
 }
 
 test "the example gives its report" with scenarios {
@@ -69,7 +82,7 @@ test "--csv adds a ' only to a label that could be a formula" with scenarios {
     "=A1,583967,TOM BECKER,101",
     "'=A1,417730,BO OKAFOR,101",
   ]
-  expect_output("--csv", students, sheets, """
+  expect run_class("--csv", students, sheets) == success("""
     status,sheet,number,name,reasons,candidates
     "matched","'0012","305179","Ann Lee","exact number; name ANN LEE fits; right room",""
     "matched","'p1","846201","Cy Novak","exact number; name CY NOVAK fits; right room",""
@@ -98,7 +111,7 @@ test "a sheet with one student's name and a relative's number is held for both" 
     "417730,Anna Kowalski,101",
     "962054,Tom Becker,102",
   ]
-  expect_output("", students, ["p1,583967,ANNA KOWALSKI,101"], """
+  expect run_class("", students, ["p1,583967,ANNA KOWALSKI,101"]) == success("""
     Sheets: 0 matched, 1 to inspect
     Students: 0 matched, 2 undecided, 0 likely absent, 1 absent
 
@@ -123,7 +136,7 @@ const one_swap_apart: List<Text> = [
 ]
 
 test "a nameless sheet is held if a swap would make it a missing classmate's" with scenarios {
-  expect_output("--csv", one_swap_apart, ["p1,301579,,101"], """
+  expect run_class("--csv", one_swap_apart, ["p1,301579,,101"]) == success("""
     status,sheet,number,name,reasons,candidates
     "inspect","p1","","","another assignment is nearly as good (read: number 301579, room 101)","301579; 305179"
     undecided,,305179,Ann Lee,,p1
@@ -133,7 +146,7 @@ test "a nameless sheet is held if a swap would make it a missing classmate's" wi
 }
 
 test "a margin of 20 doesn't allow for that swap" with scenarios {
-  expect_output("--margin 20", one_swap_apart, ["p1,301579,,101"], """
+  expect run_class("--margin 20", one_swap_apart, ["p1,301579,,101"]) == success("""
     Sheets: 1 matched, 0 to inspect
     Students: 1 matched, 0 undecided, 0 likely absent, 2 absent
 
@@ -161,7 +174,7 @@ const sheets_with_david: List<Text> = [
 ]
 
 test "the absences come with a warning if a sheet fits nobody" with scenarios {
-  expect_output("", wei_and_classmates, sheets_with_david, """
+  expect run_class("", wei_and_classmates, sheets_with_david) == success("""
     Sheets: 1 matched, 2 to inspect
     Students: 1 matched, 2 undecided, 0 likely absent, 1 absent
 
@@ -188,22 +201,23 @@ test "the absences come with a warning if a sheet fits nobody" with scenarios {
 
 test "a sheet is in the warning even if nobody is only its second candidate" with scenarios {
   students = wei_and_classmates + ["305179,Ann Lee,101"]
-  expect_output("--csv", students, sheets_with_david + ["p2,305179,MAX POWER,101"], """
-    status,sheet,number,name,reasons,candidates
-    inspect,p7,,,"fits no student who is free (read: number ______, name DAVID LI, room 102)",nobody
-    "matched","p1","962054","Tom Becker","exact number; name TOM BECKER fits; right room",""
-    "inspect","p3","","","another assignment is nearly as good (read: number 84620_, room 101)","846201; 846202"
-    "inspect","p2","","","another assignment is nearly as good (read: number 305179, name MAX POWER, room 101)","305179; nobody"
-    absent,,729438,Wei Li,"unless one of these sheets is theirs: p2, p7",
-    undecided,,846201,Cy Novak,,p3
-    undecided,,846202,Di Haddad,,p3
-    undecided,,305179,Ann Lee,,p2
-    """)
+  expect run_class("--csv", students, sheets_with_david + ["p2,305179,MAX POWER,101"])
+    == success("""
+      status,sheet,number,name,reasons,candidates
+      inspect,p7,,,"fits no student who is free (read: number ______, name DAVID LI, room 102)",nobody
+      "matched","p1","962054","Tom Becker","exact number; name TOM BECKER fits; right room",""
+      "inspect","p3","","","another assignment is nearly as good (read: number 84620_, room 101)","846201; 846202"
+      "inspect","p2","","","another assignment is nearly as good (read: number 305179, name MAX POWER, room 101)","305179; nobody"
+      absent,,729438,Wei Li,"unless one of these sheets is theirs: p2, p7",
+      undecided,,846201,Cy Novak,,p3
+      undecided,,846202,Di Haddad,,p3
+      undecided,,305179,Ann Lee,,p2
+      """)
 }
 
 test "a blank page doesn't take the warning away" with scenarios {
   sheets: List<Text> = ["p1,______,DAVID LI,102", "p2,417730,BO OKAFOR,102", "p3,______,,"]
-  expect_output("", ["305179,Wei Li,101", "417730,Bo Okafor,102"], sheets, """
+  expect run_class("", ["305179,Wei Li,101", "417730,Bo Okafor,102"], sheets) == success("""
     Sheets: 1 matched, 2 to inspect
     Students: 1 matched, 0 undecided, 1 likely absent, 0 absent
 
@@ -232,7 +246,7 @@ test "the CSV warns of the absent and the likely absent, but not the undecided" 
     "583967,Tom Becker,102",
   ]
   sheets: List<Text> = ["p2,______,MAX POWER,102", "p3,84620_,,101", "p10,______,DAVID LI,204"]
-  expect_output("--csv", students, sheets, """
+  expect run_class("--csv", students, sheets) == success("""
     status,sheet,number,name,reasons,candidates
     "inspect","p2","","","another assignment is nearly as good (read: number ______, name MAX POWER, room 102)","nobody; 583967"
     "inspect","p3","","","another assignment is nearly as good (read: number 84620_, room 101)","846201; 846202"
@@ -255,7 +269,7 @@ const seven_strangers: List<Text> = [
 ]
 
 test "the report's warning gives the first five labels, sorted as text" with scenarios {
-  expect_output("", ["305179,Ann Lee,101"], seven_strangers, """
+  expect run_class("", ["305179,Ann Lee,101"], seven_strangers) == success("""
     Sheets: 0 matched, 7 to inspect
     Students: 0 matched, 0 undecided, 0 likely absent, 1 absent
 
@@ -288,7 +302,7 @@ test "the report's warning gives the first five labels, sorted as text" with sce
 }
 
 test "the CSV's warning gives all the labels" with scenarios {
-  expect_output("--csv", ["305179,Ann Lee,101"], seven_strangers, """
+  expect run_class("--csv", ["305179,Ann Lee,101"], seven_strangers) == success("""
     status,sheet,number,name,reasons,candidates
     inspect,p9,,,"fits no student who is free (read: number ______, name QUINN ZYX, room 102)",nobody
     inspect,p2,,,"fits no student who is free (read: number ______, name MAX POWER, room 102)",nobody
@@ -303,7 +317,7 @@ test "the CSV's warning gives all the labels" with scenarios {
 
 test "there's no warning if nobody is absent" with scenarios {
   sheets: List<Text> = ["p1,962054,TOM BECKER,102", "key,______,ANSWER KEY,"]
-  expect_output("", ["962054,Tom Becker,102"], sheets, """
+  expect run_class("", ["962054,Tom Becker,102"], sheets) == success("""
     Sheets: 1 matched, 1 to inspect
     Students: 1 matched, 0 undecided, 0 likely absent, 0 absent
 
@@ -317,18 +331,6 @@ test "there's no warning if nobody is absent" with scenarios {
 }
 
 const decisions_header = "decision,sheet,number\n"
-
-fn run_decided(options: Str, students: [Text], sheets: [Text], decided: Str) -> CommandResult {
-  var result = CommandResult {}
-  with_tool(() => {
-    write_file("roster", "number,name,room\n{students.join("\n")}\n")
-    write_file("sheets", samples.scan_csv(sheets))
-    write_file("decisions", decided)
-    result = run_command("roster sheets --decisions decisions {options}")
-  })
-
-  result
-}
 
 const four_students: List<Text> = [
   "305179,Ann Lee,101",
@@ -346,7 +348,7 @@ const four_sheets: List<Text> = [
 
 test "deciding one sheet settles its rival" with scenarios {
   decided = "{decisions_header}set aside,p4,\nmatch,p2,846201\n"
-  output = """
+  expect run_class("", four_students, four_sheets, decided) == success("""
     Sheets: 3 matched, 0 to inspect, 1 set aside
     Students: 3 matched, 0 undecided, 0 likely absent, 1 absent
 
@@ -360,23 +362,19 @@ test "deciding one sheet settles its rival" with scenarios {
     CONFIDENT MATCHES
     p1  305179  Ann Lee    exact number; name ANN LEE fits; right room
     p3  846202  Di Haddad  number 84620_ (blank in column 6); no name; right room; also fits 846201 Cy Novak, who has sheet p2
-    """
-  expect run_decided("", four_students, four_sheets, decided)
-    == CommandResult { stdout: "{output}\n" }
+    """)
 }
 
 test "the CSV lists what was decided by hand" with scenarios {
   decided = "{decisions_header}set aside,p4,\nmatch,p2,846201\n"
-  output = """
+  expect run_class("--csv", four_students, four_sheets, decided) == success("""
     status,sheet,number,name,reasons,candidates
     "matched","p1","305179","Ann Lee","exact number; name ANN LEE fits; right room",""
     matched,p2,846201,Cy Novak,decided by hand,
     "matched","p3","846202","Di Haddad","number 84620_ (blank in column 6); no name; right room; also fits 846201 Cy Novak, who has sheet p2",""
     set aside,p4,,,decided by hand,
     absent,,583967,Tom Becker,,
-    """
-  expect run_decided("--csv", four_students, four_sheets, decided)
-    == CommandResult { stdout: "{output}\n" }
+    """)
 }
 
 test "an absence by hand settles a sheet, and has no warning" with scenarios {
@@ -388,15 +386,14 @@ test "an absence by hand settles a sheet, and has no warning" with scenarios {
   ]
   sheets: List<Text> = ["p1,84620_,,102", "p2,962054,MAX POWER,102"]
   decided = "{decisions_header}absent,,846201\n"
-  output = """
+  expect run_class("--csv", students, sheets, decided) == success("""
     status,sheet,number,name,reasons,candidates
     "matched","p1","846202","Di Haddad","number 84620_ (blank in column 6); no name; right room; also fits 846201 Cy Novak, who appears absent",""
     "inspect","p2","","","another assignment is nearly as good (read: number 962054, name MAX POWER, room 102)","962054; nobody"
     absent,,846201,Cy Novak,decided by hand,
     absent,,583967,Tom Becker,unless one of these sheets is theirs: p2,
     undecided,,962054,Ravi Iyer,,p2
-    """
-  expect run_decided("--csv", students, sheets, decided) == CommandResult { stdout: "{output}\n" }
+    """)
 }
 
 test "a wrong match can be corrected" with scenarios {
@@ -407,13 +404,12 @@ test "a wrong match can be corrected" with scenarios {
   ]
   sheets: List<Text> = ["p1,583967,EVA KOWALSKI,101", "p2,______,DAVID LI,102"]
   decided = "{decisions_header}match,p1,417730\nmatch,p2,729438\n"
-  output = """
+  expect run_class("--csv", students, sheets, decided) == success("""
     status,sheet,number,name,reasons,candidates
     matched,p1,417730,Eva Kowalski,decided by hand (overrules a confident match),
     matched,p2,729438,Wei Li,decided by hand,
     absent,,583967,Piotr Kowalski,,
-    """
-  expect run_decided("--csv", students, sheets, decided) == CommandResult { stdout: "{output}\n" }
+    """)
 }
 
 test "each kind of decision can overrule a confident match" with scenarios {
@@ -430,7 +426,7 @@ test "each kind of decision can overrule a confident match" with scenarios {
     "p4,583967,TOM BECKER,101",
   ]
   decided = "{decisions_header}absent,,583967\nset aside,p3,\nmatch,p2,305179\n"
-  output = """
+  expect run_class("", students, sheets, decided) == success("""
     Sheets: 1 matched, 2 to inspect, 1 set aside
     Students: 1 matched, 0 undecided, 0 likely absent, 3 absent
 
@@ -450,8 +446,7 @@ test "each kind of decision can overrule a confident match" with scenarios {
     p2: 305179 Ann Lee (overrules a confident match)
     p3: set aside (overrules a confident match)
     583967 Tom Becker: absent (overrules a confident match)
-    """
-  expect run_decided("", students, sheets, decided) == CommandResult { stdout: "{output}\n" }
+    """)
 }
 
 test "the decisions may come from a spreadsheet" with scenarios {
@@ -464,7 +459,7 @@ test "the decisions may come from a spreadsheet" with scenarios {
   ]
   decided =
     "Sheet,Number,Note,Decision\np3, 301579 ,asked him,MATCH\n,,,\np2,,scanned twice,Set Aside\n"
-  output = """
+  expect run_class("", students, sheets, decided) == success("""
     Sheets: 2 matched, 1 to inspect, 1 set aside
     Students: 2 matched, 0 undecided, 1 likely absent, 0 absent
 
@@ -483,25 +478,20 @@ test "the decisions may come from a spreadsheet" with scenarios {
 
     CONFIDENT MATCHES
     p1  305179  Ann Lee  exact number; name ANN LEE fits; right room
-    """
-  expect run_decided("", students, sheets, decided) == CommandResult { stdout: "{output}\n" }
+    """)
 }
 
 test "a student who's decided twice is a mistake, and nothing is printed" with scenarios {
   decided = "{decisions_header}match,p2,846201\nabsent,,846201\n"
-  expect run_decided("", four_students, four_sheets, decided) == CommandResult {
-    exit_code: 1,
-    stderr: "exam-sheets: decisions: line 3: the number 846201 is listed twice\n",
-  }
+  expect run_class("", four_students, four_sheets, decided)
+    == refusal(1, "decisions: line 3: the number 846201 is listed twice")
 }
 
 test "a decision's number needs its leading zeros" with scenarios {
   students: List<Text> = ["305179,Ann Lee,101", "058816,Jose Pena,101"]
   sheets: List<Text> = ["p1,305179,ANN LEE,101", "p2,______,,101"]
-  expect run_decided("", students, sheets, "{decisions_header}match,p2,58816\n") == CommandResult {
-    exit_code: 1,
-    stderr: "exam-sheets: decisions: line 2: the number 58816 isn't on the roster\n",
-  }
+  expect run_class("", students, sheets, "{decisions_header}match,p2,58816\n")
+    == refusal(1, "decisions: line 2: the number 58816 isn't on the roster")
 }
 
 const margaret_and_classmates: List<Text> = [
@@ -513,14 +503,11 @@ const margaret_and_classmates: List<Text> = [
 
 fn run_with_notes(first: Str, second: Str) -> CommandResult {
   decided = "decision,sheet,number,note\nmatch,p3,846202,{first}\nmatch,p6,583967,{second}\n"
-  run_decided("", margaret_and_classmates, ["p3,84620_,,102", "p6,417730,M SMITH,101"], decided)
+  run_class("", margaret_and_classmates, ["p3,84620_,,102", "p6,417730,M SMITH,101"], decided)
 }
 
 fn stray_quote_in(file: Str, line: Size) -> CommandResult {
-  CommandResult {
-    exit_code: 1,
-    stderr: "exam-sheets: {file}: line {line}: a stray quote may be hiding rows in a cell of several lines\n",
-  }
+  refusal(1, "{file}: line {line}: a stray quote may be hiding rows in a cell of several lines")
 }
 
 test "two ditto marks don't cancel a decision" with scenarios {
@@ -540,7 +527,9 @@ test "two stray quotes don't hide a sheet or a student" with scenarios {
 }
 
 test "a note may have several lines or many commas" with scenarios {
-  output = """
+  two_lines = "\"Signed on the back,\nin pencil, by Di\""
+  many_commas = "\"Seat 4, row 2, left, by the door\""
+  expect run_with_notes(two_lines, many_commas) == success("""
     Sheets: 2 matched, 0 to inspect
     Students: 2 matched, 0 undecided, 0 likely absent, 2 absent
 
@@ -551,17 +540,12 @@ test "a note may have several lines or many commas" with scenarios {
     DECIDED BY HAND
     p3: 846202 Di Haddad
     p6: 583967 Tom Becker (overrules a confident match)
-    """
-  expect run_with_notes(
-    "\"Signed on the back,\nin pencil, by Di\"",
-    "\"Seat 4, row 2, left, by the door\"",
-  ) == CommandResult { stdout: "{output}\n" }
+    """)
 }
 
 test "decisions that can't be read exit with 2" with scenarios {
   with_tool(() => {
-    expect run_command("roster sheets --decisions x")
-      == CommandResult { exit_code: 2, stderr: "exam-sheets: x: no such file or folder\n" }
+    expect run_command("roster sheets --decisions x") == refusal(2, "x: no such file or folder")
     expect run_command("sheets roster --decisions x").exit_code == 2
     write_file("x", [u8(0xff)])
     expect run_command("roster sheets --decisions x").exit_code == 2
@@ -603,7 +587,7 @@ const two_rooms_sheets: List<Text> = [
 const visitor: List<Text> = ["p5,160584,ZYGMUNT WURZ,102"]
 
 test "--room reports on that room alone" with scenarios {
-  expect_output("--room 101", two_rooms, two_rooms_sheets, """
+  expect run_class("--room 101", two_rooms, two_rooms_sheets) == success("""
     Room 101
     Sheets: 2 matched, 0 to inspect
     Students: 2 matched, 0 undecided, 0 likely absent, 1 absent
@@ -618,7 +602,7 @@ test "--room reports on that room alone" with scenarios {
 }
 
 test "a room's report has its held sheets and its warning" with scenarios {
-  expect_output("--room 102", two_rooms, two_rooms_sheets + visitor, """
+  expect run_class("--room 102", two_rooms, two_rooms_sheets + visitor) == success("""
     Room 102
     Sheets: 1 matched, 2 to inspect
     Students: 1 matched, 2 undecided, 0 likely absent, 1 absent
@@ -653,31 +637,32 @@ test "a room's warnings begin with its own sheets" with scenarios {
     "a4,999999,MAX POWER,",
     "z10,999999,MAX POWER,0101",
   ]
-  expect_output("--room 101", ["305179,Ann Lee,101", "846202,Tom Becker,101"], sheets, """
-    Room 101
-    Sheets: 0 matched, 2 to inspect
-    Students: 0 matched, 0 undecided, 1 likely absent, 1 absent
+  expect run_class("--room 101", ["305179,Ann Lee,101", "846202,Tom Becker,101"], sheets)
+    == success("""
+      Room 101
+      Sheets: 0 matched, 2 to inspect
+      Students: 0 matched, 0 undecided, 1 likely absent, 1 absent
 
-    INSPECT BY HAND
-    z2: another assignment is nearly as good (read: number ______, name A L, room 101)
-      best       305179 Ann Lee        no clear number; name A L fits; right room
-      17 behind  nobody on the roster
+      INSPECT BY HAND
+      z2: another assignment is nearly as good (read: number ______, name A L, room 101)
+        best       305179 Ann Lee        no clear number; name A L fits; right room
+        17 behind  nobody on the roster
 
-    z10: fits no student who is free (read: number 999999, name MAX POWER, room 0101)
-      best  nobody on the roster
+      z10: fits no student who is free (read: number 999999, name MAX POWER, room 0101)
+        best  nobody on the roster
 
-    LIKELY ABSENT: A HELD SHEET COULD BE THEIRS, BUT NONE POINTS TO THEM
-    Unless one of these sheets is theirs: z10, z2, a1, a2, a3 and 1 more
-    305179  Ann Lee  see z2
+      LIKELY ABSENT: A HELD SHEET COULD BE THEIRS, BUT NONE POINTS TO THEM
+      Unless one of these sheets is theirs: z10, z2, a1, a2, a3 and 1 more
+      305179  Ann Lee  see z2
 
-    APPEAR TO BE ABSENT
-    Unless one of these sheets is theirs: z10, z2, a1, a2, a3 and 1 more
-    846202  Tom Becker
-    """)
+      APPEAR TO BE ABSENT
+      Unless one of these sheets is theirs: z10, z2, a1, a2, a3 and 1 more
+      846202  Tom Becker
+      """)
 }
 
 test "a room's CSV has the header and that room's rows" with scenarios {
-  expect_output("--room 102 --csv", two_rooms, two_rooms_sheets, """
+  expect run_class("--room 102 --csv", two_rooms, two_rooms_sheets) == success("""
     status,sheet,number,name,reasons,candidates
     "matched","p2","729438","Eve Tanaka","number _72943 (shifted right by 1); name TAN??A E fits; right room",""
     "inspect","p3","","","another assignment is nearly as good (read: number 84620_, room 102)","846201; 846202"
@@ -701,7 +686,7 @@ test "a room is found however it's spelled, and printed as it was typed" with sc
     "p3,962054,RAVI IYER,B20",
     "p4,305179,ANN LEE,B 2",
   ]
-  expect_output("--room 'b 2'", students, sheets, """
+  expect run_class("--room 'b 2'", students, sheets) == success("""
     Room b 2
     Sheets: 2 matched, 0 to inspect
     Students: 2 matched, 0 undecided, 0 likely absent, 0 absent
@@ -715,71 +700,60 @@ test "a room is found however it's spelled, and printed as it was typed" with sc
 test "a decision about another room is no mistake, and isn't listed" with scenarios {
   decided = decisions_header
     + "absent,,417730\nmatch,p3,846202\nset aside,p5,\nmatch,p4,301579\nabsent,,583967\n"
-  output = """
-    Room 102
-    Sheets: 2 matched, 0 to inspect, 1 set aside
-    Students: 2 matched, 0 undecided, 0 likely absent, 2 absent
+  expect run_class("--room 102 --margin 30", two_rooms, two_rooms_sheets + visitor, decided)
+    == success("""
+      Room 102
+      Sheets: 2 matched, 0 to inspect, 1 set aside
+      Students: 2 matched, 0 undecided, 0 likely absent, 2 absent
 
-    APPEAR TO BE ABSENT
-    846201  Cy Novak
+      APPEAR TO BE ABSENT
+      846201  Cy Novak
 
-    DECIDED BY HAND
-    p3: 846202 Di Haddad
-    p5: set aside
-    583967 Tom Becker: absent
+      DECIDED BY HAND
+      p3: 846202 Di Haddad
+      p5: set aside
+      583967 Tom Becker: absent
 
-    CONFIDENT MATCHES
-    p2  729438  Eve Tanaka  number _72943 (shifted right by 1); name TAN??A E fits; right room
-    """
-  expect run_decided("--room 102 --margin 30", two_rooms, two_rooms_sheets + visitor, decided)
-    == CommandResult { stdout: "{output}\n" }
+      CONFIDENT MATCHES
+      p2  729438  Eve Tanaka  number _72943 (shifted right by 1); name TAN??A E fits; right room
+      """)
 }
 
 test "a room may have a student and no sheet" with scenarios {
-  expect_output("--room 204", two_rooms + ["962054,Ravi Iyer,204"], two_rooms_sheets, """
-    Room 204
-    Sheets: 0 matched, 0 to inspect
-    Students: 0 matched, 0 undecided, 0 likely absent, 1 absent
+  expect run_class("--room 204", two_rooms + ["962054,Ravi Iyer,204"], two_rooms_sheets)
+    == success("""
+      Room 204
+      Sheets: 0 matched, 0 to inspect
+      Students: 0 matched, 0 undecided, 0 likely absent, 1 absent
 
-    APPEAR TO BE ABSENT
-    962054  Ravi Iyer
-    """)
+      APPEAR TO BE ABSENT
+      962054  Ravi Iyer
+      """)
 }
 
 test "a room with no sheet and no student is named, and nothing is printed" with scenarios {
-  expect run_class("--room 103 {each("", "--csv")}", two_rooms, two_rooms_sheets) == CommandResult {
-    exit_code: 2,
-    stderr: "exam-sheets: room \"103\" has no sheet and no student\n",
-  }
+  expect run_class("--room 103 {each("", "--csv")}", two_rooms, two_rooms_sheets)
+    == refusal(2, "room \"103\" has no sheet and no student")
 }
 
 test "a room that's blank or has a ? can't be asked for" with scenarios {
   room = each("", " ", "1?1")
   students: List<Text> = ["305179,Ann Lee,{room}", "301579,Bo Okafor,0"]
-  expect run_class("--room '{room}'", students, ["p1,305179,ANN LEE,{room}"]) == CommandResult {
-    exit_code: 2,
-    stderr: "exam-sheets: room \"{room}\" has no sheet and no student\n",
-  }
+  expect run_class("--room '{room}'", students, ["p1,305179,ANN LEE,{room}"])
+    == refusal(2, "room \"{room}\" has no sheet and no student")
 }
 
 test "a mistake in a file is refused, whichever room is asked for" with scenarios {
   option = "--room {each("101", "103")}"
   expect run_class(option, two_rooms + ["729438,Eve Tanaka,102"], two_rooms_sheets)
-    == CommandResult {
-      exit_code: 1,
-      stderr: "exam-sheets: roster: line 9: the number 729438 is listed twice\n",
-    }
+    == refusal(1, "roster: line 9: the number 729438 is listed twice")
 
-  expect run_class(option, two_rooms, two_rooms_sheets + ["p3,______,,102"]) == CommandResult {
-    exit_code: 1,
-    stderr: "exam-sheets: sheets: line 6: the sheet p3 is listed twice\n",
-  }
+  expect run_class(option, two_rooms, two_rooms_sheets + ["p3,______,,102"])
+    == refusal(1, "sheets: line 6: the sheet p3 is listed twice")
 
   decided = "{decisions_header}match,p3,846201\nabsent,,846201\n"
-  expect run_decided(option, two_rooms, two_rooms_sheets, decided) == CommandResult {
-    exit_code: 1,
-    stderr: "exam-sheets: decisions: line 3: the number 846201 is listed twice\n",
-  }
+  expect run_class(option, two_rooms, two_rooms_sheets, decided)
+    == refusal(1, "decisions: line 3: the number 846201 is listed twice")
 }
 
 test "the help shows --room" with scenarios {
@@ -791,7 +765,7 @@ test "a second file of decisions is refused, so that the first isn't lost" with 
     write_file("a.csv", "{decisions_header}absent,,417730\n")
     write_file("b.csv", "{decisions_header}match,p3,846202\n")
     expect run_command("roster sheets --decisions a.csv --decisions b.csv")
-      == CommandResult { exit_code: 2, stderr: given_twice("--decisions") }
+      == given_twice("--decisions")
   })
 }
 
@@ -801,8 +775,7 @@ test "no option may be given twice, even with the same value" with scenarios {
   with_tool(() => {
     write_file("decisions", example_decisions)
     expect run_command("{option} roster sheets").exit_code == 0
-    expect run_command("{option} roster sheets {again}")
-      == CommandResult { exit_code: 2, stderr: given_twice(option.cut(' ').0) }
+    expect run_command("{option} roster sheets {again}") == given_twice(option.cut(' ').0)
   })
 }
 
@@ -813,7 +786,7 @@ test "a file or a room that's called --csv isn't that option again" with scenari
   })
 }
 
-fn given_twice(option: Str) -> Text { "exam-sheets: {option} was given twice (see --help)\n" }
+fn given_twice(option: Str) -> CommandResult { refusal(2, "{option} was given twice (see --help)") }
 
 test "with no sheets, everyone is absent" with scenarios {
   with_tool(() => {
@@ -826,17 +799,12 @@ test "with no sheets, everyone is absent" with scenarios {
 
 test "a file that's missing or wrong is named, and nothing is printed" with scenarios {
   with_tool(() => {
-    expect run_command("roster x")
-      == CommandResult { exit_code: 2, stderr: "exam-sheets: x: no such file or folder\n" }
-    expect run_command("sheets roster") == CommandResult {
-      exit_code: 1,
-      stderr: "exam-sheets: sheets: line 1: there's no column called number\n",
-    }
+    expect run_command("roster x") == refusal(2, "x: no such file or folder")
+    expect run_command("sheets roster")
+      == refusal(1, "sheets: line 1: there's no column called number")
 
-    expect run_command("roster roster") == CommandResult {
-      exit_code: 1,
-      stderr: "exam-sheets: roster: line 1: there's no column called sheet\n",
-    }
+    expect run_command("roster roster")
+      == refusal(1, "roster: line 1: there's no column called sheet")
   })
 }
 
@@ -896,38 +864,29 @@ test "no file's order changes a row, whatever is decided" (sheets: List<Written>
   })
 }
 
-test "damaged decisions give a report or a message" (position: u16, new_byte: u8?) with scenarios {
-  var damaged = copy example_decisions.bytes
-  index = Int(position) % damaged.size
-  if new_byte is some(byte) { damaged[index] = byte } else { damaged.truncate(index) }
-  with_tool(() => {
-    write_file("decisions", damaged)
-    result = run_command("roster sheets --decisions decisions")
-    if damaged.utf8() is none {
-      expect result.exit_code == 2
-    } else {
-      expect (result.exit_code == 0 and result.stdout.starts_with("Sheets: "))
-        or (result.exit_code == 1
-          and result.stdout == ""
-          and result.stderr.contains("decisions: line "))
-    }
-  })
-}
-
 // Changes one byte of a valid file, or cuts the file off there.
-test "a damaged file gives a report or a message" (is_roster: Bool, position: u16, new_byte: u8?)
-    with scenarios {
-  var damaged = copy (if is_roster { example_roster } else { example_sheets }).bytes
+test "a damaged file gives a report or a message" (position: u16, new_byte: u8?) with scenarios {
+  (name, text, options) = each(
+    ("roster", example_roster, ""),
+    ("sheets", example_sheets, ""),
+    ("decisions", example_decisions, "--decisions decisions"),
+  )
+  var damaged = copy text.bytes
   index = Int(position) % damaged.size
   if new_byte is some(byte) { damaged[index] = byte } else { damaged.truncate(index) }
+
+  // The scan may be blamed for not fitting a damaged roster.
+  blamed = if name == "roster" { "" } else { name }
   with_tool(() => {
-    write_file(if is_roster { "roster" } else { "sheets" }, damaged)
-    result = run_command("roster sheets")
+    write_file("./{name}", damaged)
+    result = run_command("roster sheets {options}")
     if damaged.utf8() is none {
       expect result.exit_code == 2
+    } else if result.exit_code == 0 {
+      expect result.stdout.starts_with("Sheets: ")
     } else {
-      expect (result.exit_code == 0 and result.stdout.starts_with("Sheets: "))
-        or (result.exit_code == 1 and result.stderr.contains(": line "))
+      expect result.exit_code == 1 and result.stdout == ""
+      expect result.stderr.contains("{blamed}: line ")
     }
   })
 }
