@@ -1,18 +1,16 @@
-// These tests run the real main on a simulated machine.
+// These tests run the real main on a simulated machine. They cover the example, the help and what
+// reaches the terminal. Those in command/ use the same helpers, and have a file for each topic.
 import csv
 import server/scenarios { CommandResult, run_command, start_command, write_file }
-import ./brute_force
-import ./samples { Written }
+import ./samples
 
 pub const example_roster: Str = embed "../example/roster.csv"
-
 pub const example_sheets: Str = embed "../example/sheets.csv"
-
 const example_report: Str = embed "../example/report.txt"
-
 pub const example_decisions: Str = embed "../example/decisions.csv"
-
 const example_decided_report: Str = embed "../example/decided_report.txt"
+
+pub const decisions_header = "decision,sheet,number\n"
 
 pub fn with_tool(scene: fn()) {
   scenarios.run(
@@ -66,6 +64,22 @@ test "the example's decisions finish its report" with scenarios {
   })
 }
 
+test "the default margin is the one in README.md" with scenarios {
+  with_tool(() => {
+    expect run_command("--help").stdout.contains("(25 by default)")
+  })
+}
+
+test "the help shows --decisions" with scenarios {
+  with_tool(() => {
+    expect run_command("--help").stdout.contains("--decisions FILE")
+  })
+}
+
+test "the help shows --room" with scenarios {
+  with_tool(() => { expect run_command("--help").stdout.contains("--room ROOM") })
+}
+
 test "--csv prints CSV" with scenarios {
   with_tool(() => {
     rows = csv.rows(run_command("roster sheets --csv").stdout, ',')
@@ -95,95 +109,6 @@ test "--csv adds a ' only to a label that could be a formula" with scenarios {
     """)
 }
 
-test "a wider margin holds more sheets, and a narrower one fewer" with scenarios {
-  with_tool(() => {
-    expect run_command("roster sheets --margin 0").stdout.starts_with("Sheets: 6 matched, 1 to")
-    expect run_command("roster sheets --margin 65535").stdout.starts_with("Sheets: 0 matched, 7 to")
-    expect run_command("roster sheets --margin=-1").exit_code == 2
-  })
-}
-
-test "the default margin is the one in README.md" with scenarios {
-  with_tool(() => {
-    expect run_command("--help").stdout.contains("(25 by default)")
-  })
-}
-
-test "a sheet with one student's name and a relative's number is held for both" with scenarios {
-  students: List<Text> = [
-    "583967,Piotr Kowalski,101",
-    "417730,Anna Kowalski,101",
-    "962054,Tom Becker,102",
-  ]
-  expect run_class("", students, ["p1,583967,ANNA KOWALSKI,101"]) == success("""
-    Sheets: 0 matched, 1 to inspect
-    Students: 0 matched, 2 undecided, 0 likely absent, 1 absent
-
-    INSPECT BY HAND
-    p1: another assignment is nearly as good (read: number 583967, name ANNA KOWALSKI, room 101)
-      best       583967 Piotr Kowalski  exact number; name ANNA KOWALSKI fits poorly; right room
-      22 behind  417730 Anna Kowalski   number 583967 conflicts; name ANNA KOWALSKI fits; right room
-
-    UNDECIDED: A HELD SHEET POINTS TO THEM
-    583967  Piotr Kowalski  see p1
-    417730  Anna Kowalski   see p1
-
-    APPEAR TO BE ABSENT
-    962054  Tom Becker
-    """)
-}
-
-const one_swap_apart: List<Text> = [
-  "305179,Ann Lee,101",
-  "301579,Bo Okafor,101",
-  "962054,Tom Becker,102",
-]
-
-test "a nameless sheet is held if a swap would make it a missing classmate's" with scenarios {
-  expect run_class("--csv", one_swap_apart, ["p1,301579,,101"]) == success("""
-    status,sheet,number,name,reasons,candidates
-    "inspect","p1","","","another assignment is nearly as good (read: number 301579, room 101)","301579; 305179"
-    undecided,,305179,Ann Lee,,p1
-    undecided,,301579,Bo Okafor,,p1
-    absent,,962054,Tom Becker,,
-    """)
-}
-
-test "a margin of 20 doesn't allow for that swap" with scenarios {
-  expect run_class("--margin 20", one_swap_apart, ["p1,301579,,101"]) == success("""
-    Sheets: 1 matched, 0 to inspect
-    Students: 1 matched, 0 undecided, 0 likely absent, 2 absent
-
-    APPEAR TO BE ABSENT
-    305179  Ann Lee
-    962054  Tom Becker
-
-    CONFIDENT MATCHES
-    p1  301579  Bo Okafor  exact number; no name; right room
-    """)
-}
-
-pub const decisions_header = "decision,sheet,number\n"
-
-test "the help shows --decisions" with scenarios {
-  with_tool(() => {
-    expect run_command("--help").stdout.contains("--decisions FILE")
-  })
-}
-
-test "the help shows --room" with scenarios {
-  with_tool(() => { expect run_command("--help").stdout.contains("--room ROOM") })
-}
-
-test "with no sheets, everyone is absent" with scenarios {
-  with_tool(() => {
-    write_file("sheets", samples.scan_csv([]))
-    expect run_command("roster sheets").stdout.starts_with(
-      "Sheets: 0 matched, 0 to inspect\nStudents: 0 matched, 0 undecided, 0 likely absent, 9 absent\n"
-    )
-  })
-}
-
 test "control characters in the files don't reach the terminal" with scenarios {
   with_tool(() => {
     write_file("sheets", samples.scan_csv([
@@ -192,51 +117,6 @@ test "control characters in the files don't reach the terminal" with scenarios {
     ]))
     result = run_command("roster sheets")
     expect result.stdout.starts_with("Sheets: 1 matched, 1 to") and not result.stdout.has('\u{1b}')
-  })
-}
-
-// A scanner may sort its file by score, so the order mustn't break a tie either.
-test "neither the scores nor the order of the files changes any row" (sheets: List<(Written, u8)>)
-    with scenarios {
-  plain = samples.scan_csv(List.filled_by(sheets.size, at => "p{at},{sheets[at].0.text}"))
-  lines = plain.lines()
-  by_score = List.filled_by(sheets.size, at => (sheets[at].1, lines[at + 1])).sorted().reversed()
-  scored = "score,{lines[0]}\n" + by_score.map(((score, line)) => "{score},{line}\n").join("")
-  students = samples.roster_csv.lines()
-  with_tool(() => {
-    write_file("roster", samples.roster_csv)
-    write_file("sheets", plain)
-    write_file("reversed", "{students[0]}\n{students[1..].reversed().join("\n")}")
-    write_file("scored", scored)
-    without_scores = run_command("roster sheets --csv")
-    with_scores = run_command("reversed scored --csv")
-    expect without_scores.exit_code == 0
-    expect with_scores.stdout.lines().sorted() == without_scores.stdout.lines().sorted()
-  })
-}
-
-test "no file's order changes a row, whatever is decided" (sheets: List<Written>, seed: u32)
-    with scenarios {
-  students = roster.parse(samples.roster_csv).students
-  rows = brute_force.random_rows(sheets.size, 5, seed)
-  decided = decisions_header + rows.map(row => samples.decision_line(row, students)).join("\n")
-  scanned = samples.scan_csv(List.filled_by(sheets.size, at => "p{at},{sheets[at].text}"))
-  with_tool(() => {
-    for (name, text) in [
-      ("roster", samples.roster_csv),
-      ("sheets", scanned),
-      ("decisions", decided),
-    ] {
-      lines = text.lines()
-      write_file("./{name}", text)
-      write_file("./{name}2", "{lines[0]}\n{lines[1..].reversed().join("\n")}")
-    }
-
-    plain = run_command("roster sheets --decisions decisions --csv")
-    expect plain.exit_code == 0
-    expect run_command("roster sheets --decisions decisions2 --csv") == plain
-    expect run_command("roster2 sheets2 --decisions decisions --csv").stdout.lines().sorted()
-      == plain.stdout.lines().sorted()
   })
 }
 
