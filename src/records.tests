@@ -1,7 +1,4 @@
-fn problem_in(text: Str) -> Text {
-  _ = parse(text) catch problem { return "{problem.line}: {problem.message}" }
-  "none"
-}
+import ./samples { problem_in }
 
 const stray_quote = "a stray quote may be hiding rows in a cell of several lines"
 
@@ -28,17 +25,18 @@ test "a cell is refused just if it has a line break and as many commas as the he
   is_refused = line_break != "" and commas.size >= 3
 
   // A comma within a heading doesn't separate two cells.
-  expect problem_in("a,b,c,\"d,e\"\n1,2,3,\"\n\"\n\n1,\"\n\",3,\"{cell}\"\n")
+  expect problem_in(parse, "a,b,c,\"d,e\"\n1,2,3,\"\n\"\n\n1,\"\n\",3,\"{cell}\"\n")
     == if is_refused { "5: {stray_quote}" } else { "none" }
-  expect problem_in("\n,,\na,b,c,\"{cell}\"\n1,2,3,4\n")
+  expect problem_in(parse, "\n,,\na,b,c,\"{cell}\"\n1,2,3,4\n")
     == if is_refused { "3: {stray_quote}" } else { "none" }
 }
 
 test "a stray quote is named even if it leaves its row with too few cells" {
-  expect problem_in("a,b,c\n\"1,2,3\n4,5,6\"\n") == "2: {stray_quote}"
+  expect problem_in(parse, "a,b,c\n\"1,2,3\n4,5,6\"\n") == "2: {stray_quote}"
 }
 
 test "of a short row and a stray quote, the one that comes first is named" {
-  expect problem_in("a,b\n1\n2,\"\n3,\"\n") == "2: expected 2 cells, as in the header, but found 1"
-  expect problem_in("a,b\n2,\"\n3,\"\n1\n") == "2: {stray_quote}"
+  expect problem_in(parse, "a,b\n1\n2,\"\n3,\"\n")
+    == "2: expected 2 cells, as in the header, but found 1"
+  expect problem_in(parse, "a,b\n2,\"\n3,\"\n1\n") == "2: {stray_quote}"
 }

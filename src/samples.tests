@@ -4,6 +4,7 @@ import ./bubbles { Column, Darkness, Digit }
 import ./contenders { Margin }
 import ./decisions
 import ./matching { Findings }
+import ./records { Problem }
 import ./roster { Roster, Student }
 import ./rulings { Rulings }
 import ./scan { Scan }
@@ -36,6 +37,12 @@ pub fn scan_csv(lines: [Text]) -> Text {
   }
 
   text
+}
+
+// The line and the message with which the text is refused.
+pub fn problem_in<T>(parse: fn(Str) -> T fails Problem, text: Str) -> Text {
+  _ = parse(text) catch problem { return "{problem.line}: {problem.message}" }
+  "none"
 }
 
 // Ann's and Bo's numbers are one swap apart, and Cy's and Di's differ in one digit.
