@@ -1,6 +1,7 @@
 // A slow model for small classes, which tries every assignment.
 import random
 import ./assignment { Owner, Weights }
+import ./contenders { Contender, Margin }
 import ./rulings { Rulings }
 
 pub type SmallCount = Int where 0 <= it <= 5
@@ -48,6 +49,35 @@ pub fn greatest_total(weights: Weights) -> Int { greatest_among(weights, all_ass
 pub fn greatest_among(weights: Weights, assignments: [List<Owner>]) -> Int {
   assignments.map(owners => total_of(weights, owners)).max()
     else panic("every open sheet can go to nobody")
+}
+
+// For a sheet and an owner, how far behind the best assignment it is to pair them.
+pub type Gaps = Map<(Int, Owner), Int>
+
+// Has just the pairs that one of these assignments makes within the margin.
+pub fn least_behind(weights: Weights, assignments: [List<Owner>], margin: Margin) -> Gaps {
+  greatest = greatest_among(weights, assignments)
+  var gaps: Gaps = Map()
+  for owners in assignments {
+    behind = greatest - total_of(weights, owners)
+    if behind > margin { continue }
+    for sheet, owner in owners {
+      edit least = gaps.get_or_insert((sheet, owner), behind)
+      least = min(least, behind)
+    }
+  }
+
+  gaps
+}
+
+// The program's answer, in the same form.
+pub fn gaps_of(by_sheet: [List<Contender>]) -> Gaps {
+  var gaps: Gaps = Map()
+  for sheet, found in by_sheet {
+    for contender in found { gaps[(sheet, contender.owner)] = contender.behind }
+  }
+
+  gaps
 }
 
 // A row of the instructor's decisions: a match if it has both, and else a sheet that's set aside or

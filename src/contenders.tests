@@ -30,24 +30,9 @@ test "the contenders are just those that trying every assignment finds" (
   seed: u32,
 ) {
   weights = brute_force.random_weights(sheets, students, seed)
-  greatest = brute_force.greatest_total(weights)
-  var least_behind = Map<(Int, Owner), Int>()
-  for owners in brute_force.all_assignments(weights) {
-    behind = greatest - brute_force.total_of(weights, owners)
-    for sheet, owner in owners {
-      edit least = least_behind.get_or_insert((sheet, owner), behind)
-      least = min(least, behind)
-    }
-  }
-
+  rivals = brute_force.all_assignments(weights)
   for margin in [Margin(0), 1, 3, 8, 100] {
-    var found = Map<(Int, Owner), Int>()
-    for sheet, contenders in standings(weights, margin).contenders {
-      for contender in contenders { found[(sheet, contender.owner)] = contender.behind }
-    }
-
-    var expected = copy least_behind
-    expected.retain((_, behind) => behind <= margin)
-    expect found == expected
+    expect brute_force.gaps_of(standings(weights, margin).contenders)
+      == brute_force.least_behind(weights, rivals, margin)
   }
 }

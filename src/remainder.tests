@@ -30,25 +30,9 @@ test "the contenders are just those that trying every obedient assignment finds"
   weights = brute_force.random_weights(sheets, students, seed)
   rows = brute_force.random_rows(sheets, students, ruling_seed)
   rivals = brute_force.obeying(weights, rows)
-  greatest = brute_force.greatest_among(weights, rivals)
-  var least_behind = Map<(Int, Owner), Int>()
-  for owners in rivals {
-    behind = greatest - brute_force.total_of(weights, owners)
-    for sheet, owner in owners {
-      edit least = least_behind.get_or_insert((sheet, owner), behind)
-      least = min(least, behind)
-    }
-  }
-
   rulings = brute_force.rulings_for(weights, rows)
   for margin in [Margin(0), 1, 3, 8, 100, 65535] {
-    var found = Map<(Int, Owner), Int>()
-    for sheet, listed in contenders_by_sheet(weights, rulings, margin) {
-      for contender in listed { found[(sheet, contender.owner)] = contender.behind }
-    }
-
-    var expected = copy least_behind
-    expected.retain((_, behind) => behind <= margin)
-    expect found == expected
+    expect brute_force.gaps_of(contenders_by_sheet(weights, rulings, margin))
+      == brute_force.least_behind(weights, rivals, margin)
   }
 }
