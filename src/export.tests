@@ -1,7 +1,6 @@
 import ./brute_force
 import ./roster
 import ./samples { Seat, Written }
-import ./scan
 
 fn exported(lines: [Text]) -> List<List<Text>> { csv.rows(render(samples.findings(lines)), ',') }
 
@@ -65,16 +64,16 @@ test "a spreadsheet can't run a label as a formula" {
 test "labels that a spreadsheet would trip over stay apart" {
   labels: List<Text> = ["=A1", "'=A1", "a\"b", "a,b", "a\nb"]
   quoted = labels.map(label => "\"{label.replace("\"", "\"\"")}\",,4 4 4 4 4 4 4 4 4 4\n")
-  sheets = scan.parse("sheet,name,digit1\n" + quoted.join(""), 1)
-  rows = csv.rows(render(samples.unaided(roster.parse("number,name\n1,Al"), sheets, 20)), ',')
+  sheets = "sheet,name,digit1\n" + quoted.join("")
+  rows = csv.rows(render(samples.from_files("number,name\n1,Al", sheets)), ',')
   expect rows[1..6].map(row => csv.unescape_formula(row[1])) == labels
 }
 
 // Each label as a plain CSV reader finds it in the output.
 fn printed(labels: [Text]) -> List<Text> {
   quoted = labels.map(label => "\"{label.replace("\"", "\"\"")}\",,4 4 4 4 4 4 4 4 4 4\n")
-  sheets = scan.parse("sheet,name,digit1\n" + quoted.join(""), 1)
-  rows = csv.rows(render(samples.unaided(roster.parse("number,name\n1,Al"), sheets, 20)), ',')
+  sheets = "sheet,name,digit1\n" + quoted.join("")
+  rows = csv.rows(render(samples.from_files("number,name\n1,Al", sheets)), ',')
   rows[1..labels.size + 1].map(row => row[1])
 }
 
@@ -102,8 +101,8 @@ table Harmless | text: Str {
 test "a cell with no formula's sign is printed as it is" (first: Harmless, rest: List<Harmless>) {
   text = "{each("", "'")}{first.text}{rest.map(piece => piece.text).join("")}"
   quoted = "\"{text.replace("\"", "\"\"")}\""
-  sheets = scan.parse("sheet,name,digit1\n{quoted},,4 4 4 4 4 4 4 4 4 4", 1)
-  findings = samples.unaided(roster.parse("number,name\n1,{quoted}"), sheets, 20)
+  sheets = "sheet,name,digit1\n{quoted},,4 4 4 4 4 4 4 4 4 4"
+  findings = samples.from_files("number,name\n1,{quoted}", sheets)
   [_, sheet, student] = csv.rows(render(findings), ',') else panic("each has a row")
   expect [sheet[1], student[3], student[5]] == [text, text, text]
 }
@@ -127,9 +126,9 @@ test "a leading ' gets another just if what follows would, and no two labels com
 }
 
 test "all the candidates are listed, however many" {
-  class_list = roster.parse("number,name\n" + List.filled_by(7, at => "10000{at},Al\n").join(""))
-  sheets = scan.parse(samples.scan_csv(List.filled_by(6, at => "p{at},______,,")), 6)
-  rows = csv.rows(render(samples.unaided(class_list, sheets, 20)), ',')
+  class_list = "number,name\n" + List.filled_by(7, at => "10000{at},Al\n").join("")
+  sheets = samples.scan_csv(List.filled_by(6, at => "p{at},______,,"))
+  rows = csv.rows(render(samples.from_files(class_list, sheets)), ',')
   expect rows[1][5] == "100000; 100001; 100002; 100003; 100004; 100005; 100006; nobody"
   expect rows[7].join("|")
     == "likely absent||100000|Al|unless one of these sheets is theirs: p0, p1, p2, p3, p4, p5|p0; p1; p2; p3; p4; p5"

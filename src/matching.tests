@@ -1,12 +1,10 @@
 import random
-import ./roster
-import ./samples
-import ./scan
+import ./samples { least_safe_margin }
 
 // For each sheet, its student's given name, or else its contenders in the roster's order. These
 // outcomes are promised from a margin of 20, so that's tried as well as the default.
 fn outcome(lines: [Text], decisions: [Text] = []) -> List<Text> {
-  findings = samples.decided(lines, decisions, each(20, default_margin))
+  findings = samples.decided(lines, decisions, each(least_safe_margin, default_margin))
   given_names = findings.roster.students.map(student => Text(student.name.cut(' ').0))
   findings.decision.verdicts.map(verdict => match verdict {
     :matched(student) => given_names[student]
@@ -82,12 +80,13 @@ test "an empty sheet isn't given to the last student whom the decisions leave" {
 
 test "an unrelated number isn't matched by its last digits, where the class shares the first" {
   numbers = List.filled_by(400, at => "270{at.zero_pad(3)}")
-  class_list = roster.parse("number,name\n" + numbers.map(number => "{number},\n").join(""))
+  class_list = "number,name\n" + numbers.map(number => "{number},\n").join("")
   var lines = numbers.map(number => "p{number},{number},,")
   lines[123] = "stranger,555123,,"
   lines[256] = "careless,260256,,"
-  sheets = scan.parse(samples.scan_csv(lines), 6)
-  decided = samples.unaided(class_list, sheets, each(20, default_margin)).decision.verdicts
+  sheets = samples.scan_csv(lines)
+  margin = each(least_safe_margin, default_margin)
+  decided = samples.from_files(class_list, sheets, margin).decision.verdicts
   expect decided[123] is :held(_)
 
   // One wrong digit among the shared ones is still mended.
@@ -96,9 +95,9 @@ test "an unrelated number isn't matched by its last digits, where the class shar
 
 // Only the first student sat the exam, and their sheet bears the second one's number.
 fn expect_held_for_both(students: [Text], line: Str) {
-  class_list = roster.parse("number,name,room\n{students.join("\n")}")
-  sheets = scan.parse(samples.scan_csv([line]), 6)
-  decision = samples.unaided(class_list, sheets, default_margin).decision
+  class_list = "number,name,room\n{students.join("\n")}"
+  sheets = samples.scan_csv([line])
+  decision = samples.from_files(class_list, sheets).decision
   expect decision.verdicts[0] is :held(_) and decision.absent == []
 }
 

@@ -1,6 +1,4 @@
-import ./roster
-import ./samples
-import ./scan
+import ./samples { least_safe_margin }
 
 fn compared_with_eve(line: Str) -> Text { compare(samples.findings([line]), 0, 4) }
 
@@ -15,7 +13,7 @@ test "the number, the name and the room each get a reason" {
 
 test "an empty grid with a smudge isn't described column by column" {
   smudged = samples.scan_csv(["p1,_____8,,"]).replace("90", "30")
-  findings = samples.unaided(roster.parse(samples.roster_csv), scan.parse(smudged, 6), 20)
+  findings = samples.from_files(samples.roster_csv, smudged)
   expect compare(findings, 0, 4) == "no clear number; no name"
 }
 
@@ -42,7 +40,7 @@ test "a match that rests on another sheet says so" {
 test "a number in light pencil is given as the reason for its match" {
   darkness = each(20..=50)
   faint = samples.scan_csv(["p1,729438,,{each("", "102")}"]).replace("90", "{darkness}")
-  findings = samples.unaided(roster.parse(samples.roster_csv), scan.parse(faint, 6), 20)
+  findings = samples.from_files(samples.roster_csv, faint, least_safe_margin)
   if findings.decision.verdicts[0] == :matched(4) {
     expect not for_match(findings, 0, 4).contains("no clear number")
   } else {
@@ -55,9 +53,9 @@ test "a number in light pencil is given as the reason for its match" {
 }
 
 test "a student with no name on the roster is described by their number" {
-  class_list = roster.parse("number,name\n305179,Ann Lee\n301579,\n")
-  sheets = scan.parse(samples.scan_csv(["p1,301579,ANN LEE,", "p2,301579,BO OKAFOR,"]), 6)
-  findings = samples.unaided(class_list, sheets, 20)
+  class_list = "number,name\n305179,Ann Lee\n301579,\n"
+  sheets = samples.scan_csv(["p1,301579,ANN LEE,", "p2,301579,BO OKAFOR,"])
+  findings = samples.from_files(class_list, sheets)
   expect for_match(findings, 1, 1) == "exact number; name BO OKAFOR, but the roster has none"
   expect passed_over(findings, 0)[0] == "bears the number of student 301579, who has sheet p2"
 }
@@ -76,9 +74,9 @@ test "a student whom a held sheet may belong to isn't said to be absent" {
 
 test "of two students who fit equally, the lower number is named, in whatever order they're listed" {
   students = each("100001,Al\n100002,Bo", "100002,Bo\n100001,Al")
-  class_list = roster.parse("number,name\n{students}\n100003,Cy")
-  sheets = scan.parse(samples.scan_csv(["p1,10000_,,", "p2,100001,AL,", "p3,100002,BO,"]), 6)
-  expect passed_over(samples.unaided(class_list, sheets, 20), 0)
+  class_list = "number,name\n{students}\n100003,Cy"
+  sheets = samples.scan_csv(["p1,10000_,,", "p2,100001,AL,", "p3,100002,BO,"])
+  expect passed_over(samples.from_files(class_list, sheets), 0)
     == ["also fits 100001 Al, who has sheet p2"]
 }
 
@@ -90,11 +88,9 @@ test "an empty sheet isn't said to fit anyone" {
 test "the faintest marks that can match a sheet are described" {
   darkness = each(19..=60)
   faint = samples.scan_csv(["p1,_____8,,102"]).replace("90", "{darkness}")
-  class_list = roster.parse(
-    "number,name,room\n729438,Eve,102\n"
-      + List.filled_by(90, at => "1{at.to_radix(8, 4)}0,Al,101\n").join("")
-  )
-  findings = samples.unaided(class_list, scan.parse(faint, 6), 20)
+  class_list = "number,name,room\n729438,Eve,102\n"
+    + List.filled_by(90, at => "1{at.to_radix(8, 4)}0,Al,101\n").join("")
+  findings = samples.from_files(class_list, faint, least_safe_margin)
   is_matched = findings.decision.verdicts[0] == :matched(0)
   expect is_matched == not compare(findings, 0, 0).contains("no clear number")
 }
@@ -102,7 +98,7 @@ test "the faintest marks that can match a sheet are described" {
 test "a column with all ten filled doesn't choose between two students" {
   blank = "4 4 4 4 4 4 4 4 4 4"
   struck_out = samples.scan_csv(["p1,84620_,,102"]).replace(blank, "62 100 66 55 68 70 64 61 69 67")
-  findings = samples.unaided(roster.parse(samples.roster_csv), scan.parse(struck_out, 6), 20)
+  findings = samples.from_files(samples.roster_csv, struck_out, least_safe_margin)
   expect findings.decision.verdicts[0] is :held(_)
   expect compare(findings, 0, 2) == "number 84620_ (blank in column 6); no name; right room"
 }

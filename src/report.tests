@@ -2,7 +2,6 @@ import ./brute_force
 import ./matching
 import ./roster
 import ./samples { Seat, Written }
-import ./scan
 import ./verdicts { Verdict }
 
 test "a sheet that fits nobody is held, and says whose number it bears" {
@@ -13,9 +12,9 @@ test "a sheet that fits nobody is held, and says whose number it bears" {
 }
 
 test "long lists of contenders and of sheets are cut short" {
-  class_list = roster.parse("number,name\n" + List.filled_by(8, at => "10000{at},Al\n").join(""))
-  sheets = scan.parse(samples.scan_csv(List.filled_by(7, at => "p{at},______,,")), 6)
-  text = render(samples.unaided(class_list, sheets, 20))
+  class_list = "number,name\n" + List.filled_by(8, at => "10000{at},Al\n").join("")
+  sheets = samples.scan_csv(List.filled_by(7, at => "p{at},______,,"))
+  text = render(samples.from_files(class_list, sheets))
   expect text.contains("  best  100004 Al  no clear number; no name\n  and 4 more\n")
   expect text.contains("100007  Al  see p0, p1, p2, p3, p4 and 2 more\n")
 }
@@ -157,9 +156,9 @@ test "the warning's labels are sorted as they were written, and then made harmle
 
 test "a sheet is in the warning even if nobody is among the candidates that aren't printed" {
   students = List.filled_by(6, at => "10000{at},Al,101\n").join("")
-  class_list = roster.parse("number,name,room\n{students}729438,Eve Tanaka,102")
-  sheets = scan.parse(samples.scan_csv(["p1,______,AL,101"]), 6)
-  text = render(samples.unaided(class_list, sheets, matching.default_margin))
+  class_list = "number,name,room\n{students}729438,Eve Tanaka,102"
+  sheets = samples.scan_csv(["p1,______,AL,101"])
+  text = render(samples.from_files(class_list, sheets))
   expect not text.contains("nobody on the roster")
   expect text.ends_with("\nUnless one of these sheets is theirs: p1\n729438  Eve Tanaka\n")
 }

@@ -5,9 +5,9 @@ import ./contenders { Margin }
 import ./decisions
 import ./matching { Findings }
 import ./records { Problem }
-import ./roster { Roster, Student }
+import ./roster { Student }
 import ./rulings { Rulings }
-import ./scan { Scan }
+import ./scan
 
 pub fn digits(number: Str) -> List<Digit> { number.bytes.map(byte => Digit(byte - '0')) }
 
@@ -82,12 +82,22 @@ pub fn seated(sheets: [(Written, Seat)]) -> List<Text> {
   })
 }
 
+// The promises about conflicts, empty sheets and faint marks hold from this margin up, so it's the
+// hardest test of them. A test that doesn't depend on the margin leaves it at the default.
+pub const least_safe_margin: Margin = 20
+
 pub fn findings(lines: [Text], margin: Margin = matching.default_margin) -> Findings {
-  unaided(roster.parse(roster_csv), scan.parse(scan_csv(lines), 6), margin)
+  from_files(roster_csv, scan_csv(lines), margin)
 }
 
-// With nothing decided by hand.
-pub fn unaided(class_list: Roster, sheets: Scan, margin: Margin) -> Findings {
+// Matches the texts of a roster and a scan, with nothing decided by hand.
+pub fn from_files(
+  roster_text: Str,
+  scan_text: Str,
+  margin: Margin = matching.default_margin,
+) -> Findings {
+  class_list = roster.parse(roster_text)
+  sheets = scan.parse(scan_text, class_list.width)
   rulings = Rulings(sheets.sheets.size, class_list.students.size)
   matching.match_sheets(class_list, sheets, rulings, margin)
 }
