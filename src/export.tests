@@ -57,24 +57,23 @@ test "what's overruled is judged without the whole file, and at the same margin"
   expect reasons_of("p1", ["p1,301579,,101"], ["match,p1,305179"], 20) == overrules
 }
 
-test "a spreadsheet can't run a label as a formula" {
-  expect exported(["=A1,305179,,"])[1][1] == "'=A1"
-}
+fn quoted(cell: Str) -> Text { "\"{cell.replace("\"", "\"\"")}\"" }
 
-test "labels that a spreadsheet would trip over stay apart" {
-  labels: List<Text> = ["=A1", "'=A1", "a\"b", "a,b", "a\nb"]
-  quoted = labels.map(label => "\"{label.replace("\"", "\"\"")}\",,4 4 4 4 4 4 4 4 4 4\n")
-  sheets = "sheet,name,digit1\n" + quoted.join("")
-  rows = csv.rows(render(samples.from_files("number,name\n1,Al", sheets)), ',')
-  expect rows[1..6].map(row => csv.unescape_formula(row[1])) == labels
+// Blank sheets with these labels, for a class whose one student has this name.
+fn exported_blanks(labels: [Text], name: Str = "Al") -> List<List<Text>> {
+  sheets = labels.map(label => "{quoted(label)},,4 4 4 4 4 4 4 4 4 4\n").join("")
+  findings = samples.from_files("number,name\n1,{quoted(name)}", "sheet,name,digit1\n{sheets}")
+  csv.rows(render(findings), ',')
 }
 
 // Each label as a plain CSV reader finds it in the output.
 fn printed(labels: [Text]) -> List<Text> {
-  quoted = labels.map(label => "\"{label.replace("\"", "\"\"")}\",,4 4 4 4 4 4 4 4 4 4\n")
-  sheets = "sheet,name,digit1\n" + quoted.join("")
-  rows = csv.rows(render(samples.from_files("number,name\n1,Al", sheets)), ',')
-  rows[1..labels.size + 1].map(row => row[1])
+  exported_blanks(labels)[1..labels.size + 1].map(row => row[1])
+}
+
+test "labels that a spreadsheet would trip over stay apart" {
+  labels: List<Text> = ["=A1", "'=A1", "a\"b", "a,b", "a\nb"]
+  expect printed(labels).map(cell => csv.unescape_formula(cell)) == labels
 }
 
 test "a ' before a signed number is enough, and a formula later in the cell still gets its own" {
@@ -100,10 +99,7 @@ table Harmless | text: Str {
 
 test "a cell with no formula's sign is printed as it is" (first: Harmless, rest: List<Harmless>) {
   text = "{each("", "'")}{first.text}{rest.map(piece => piece.text).join("")}"
-  quoted = "\"{text.replace("\"", "\"\"")}\""
-  sheets = "sheet,name,digit1\n{quoted},,4 4 4 4 4 4 4 4 4 4"
-  findings = samples.from_files("number,name\n1,{quoted}", sheets)
-  [_, sheet, student] = csv.rows(render(findings), ',') else panic("each has a row")
+  [_, sheet, student] = exported_blanks([text], name: text) else panic("each has a row")
   expect [sheet[1], student[3], student[5]] == [text, text, text]
 }
 
