@@ -109,6 +109,28 @@ test "--csv adds a ' only to a label that could be a formula" with scenarios {
     """)
 }
 
+test "--csv leaves a signed number alone, and marks a formula within a label" with scenarios {
+  students: List<Text> = [
+    "305179,Ann Lee,101",
+    "417730,Bo Okafor,101",
+    "846201,Cy Novak,102",
+    "729438,Eve Tanaka,102",
+  ]
+  sheets: List<Text> = [
+    "-1,305179,ANN LEE,101",
+    "'-1,417730,BO OKAFOR,101",
+    "'-x,846201,CY NOVAK,102",
+    "\"a,=b\",729438,EVE TANAKA,102",
+  ]
+  expect run_class("--csv", students, sheets) == success("""
+    status,sheet,number,name,reasons,candidates
+    "matched","-1","305179","Ann Lee","exact number; name ANN LEE fits; right room",""
+    "matched","'-1","417730","Bo Okafor","exact number; name BO OKAFOR fits; right room",""
+    "matched","''-x","846201","Cy Novak","exact number; name CY NOVAK fits; right room",""
+    "matched","a,'=b","729438","Eve Tanaka","exact number; name EVE TANAKA fits; right room",""
+    """)
+}
+
 test "control characters in the files don't reach the terminal" with scenarios {
   with_tool(() => {
     write_file("sheets", samples.scan_csv([

@@ -31,7 +31,9 @@ pub fn columns(marks: Str) -> List<Column> { readings(marks).map(column => Colum
 pub fn scan_csv(lines: [Text]) -> Text {
   var text = "sheet,name,room,digit1,digit2,digit3,digit4,digit5,digit6\n"
   for line in lines {
-    [label, marks, name, room] = line.split(',').list() else panic("a line has four parts")
+    parts = line.split(',').list()
+    [marks, name, room] = parts.last_items(3) else panic("a line has four parts")
+    label = parts[..parts.size - 3].join(",")  // A quoted label may have commas.
     cells = readings(marks).map(column => column[..].map(darkness => "{darkness}").join(" "))
     text.add("{label},{name},{room},{cells.join(",")}\n")
   }

@@ -13,6 +13,75 @@ test "a wider margin holds more sheets, and a narrower one fewer" with scenarios
   })
 }
 
+test "each kind of slip is mended, and named in the reasons" with scenarios {
+  students = """
+    number,name,room
+    058816,Jose Pena,101
+    417730,Margaret Smith,101
+    729438,Eve Tanaka,102
+    846201,Cy Novak,102
+    305179,Ann Lee,101
+    """
+  blank = "4 4 4 4 4 4 4 4 4 4"
+  lines = samples.scan_csv([
+    "p1,58816_,JOSE PENA,101",
+    "p2,4*7730,M SM?TH,102",
+    "p3,729488,EVE TANAKA,102",
+    "p4,84_201,CY NOVAK,102",
+    "p5,30517_,ANN LEE,101",
+  ])
+    .lines()
+    .map(line => Text(line))
+  struck_out = lines[4].replace(blank, "62 100 66 55 68 70 64 61 69 67")
+  faint = lines[5].replace(blank, "4 4 4 4 4 4 4 4 4 33")
+  with_tool(() => {
+    write_file("roster", students)
+    write_file("sheets", (lines[..4] + [struck_out, faint]).join("\n"))
+    expect run_command("roster sheets") == success("""
+      Sheets: 5 matched, 0 to inspect
+      Students: 5 matched, 0 undecided, 0 likely absent, 0 absent
+
+      CONFIDENT MATCHES
+      p1  058816  Jose Pena       number 58816_ (shifted left by 1); name JOSE PENA fits; right room
+      p2  417730  Margaret Smith  number 4*7730 (double mark in column 2); name M SM?TH fits; room 102 instead of 101
+      p3  729438  Eve Tanaka      number 729488 (wrong digit in column 5); name EVE TANAKA fits; right room
+      p4  846201  Cy Novak        number 84_201 (blank in column 3); name CY NOVAK fits; right room
+      p5  305179  Ann Lee         number 30517_ (faint mark in column 6); name ANN LEE fits; right room
+      """)
+  })
+}
+
+test "tied candidates are in the order of their numbers, and students in the roster's"
+    with scenarios {
+  blank = "0 0 0 0 0 0 0 0 0 0"
+  with_tool(() => {
+    write_file("roster", "number,name,room\n96,Fi,\n21,Al,\n43,Cy,\n32,Bo,\n65,Ed,\n54,Di,\n")
+    write_file("sheets", "sheet,name,room,digit1,digit2\np1,,,{blank},{blank}\n")
+    expect run_command("roster sheets") == success("""
+      Sheets: 0 matched, 1 to inspect
+      Students: 0 matched, 0 undecided, 6 likely absent, 0 absent
+
+      INSPECT BY HAND
+      p1: another assignment is nearly as good (read: number __)
+        best  21 Al  no clear number; no name
+        best  32 Bo  no clear number; no name
+        best  43 Cy  no clear number; no name
+        best  54 Di  no clear number; no name
+        best  65 Ed  no clear number; no name
+        and 2 more
+
+      LIKELY ABSENT: A HELD SHEET COULD BE THEIRS, BUT NONE POINTS TO THEM
+      Unless one of these sheets is theirs: p1
+      96  Fi  see p1
+      21  Al  see p1
+      43  Cy  see p1
+      32  Bo  see p1
+      65  Ed  see p1
+      54  Di  see p1
+      """)
+  })
+}
+
 test "a sheet with one student's name and a relative's number is held for both" with scenarios {
   students: List<Text> = [
     "583967,Piotr Kowalski,101",
@@ -74,6 +143,14 @@ test "with no sheets, everyone is absent" with scenarios {
       "Sheets: 0 matched, 0 to inspect\nStudents: 0 matched, 0 undecided, 0 likely absent, 9 absent\n"
     )
   })
+}
+
+test "the CSV lists the absent in the roster's order" with scenarios {
+  expect run_class("--csv", ["846201,Cy Novak,102", "305179,Ann Lee,101"], []) == success("""
+    status,sheet,number,name,reasons,candidates
+    absent,,846201,Cy Novak,,
+    absent,,305179,Ann Lee,,
+    """)
 }
 
 // A scanner may sort its file by score, so the order mustn't break a tie either.

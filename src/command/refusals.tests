@@ -40,6 +40,18 @@ test "a decision's number needs its leading zeros" with scenarios {
     == refusal(1, "decisions: line 2: the number 58816 isn't on the roster")
 }
 
+test "a short row is named before an earlier mistake in the roster, but not in the decisions"
+    with scenarios {
+  students: List<Text> = ["305179,Ann Lee,101", "305179,Bo Okafor,101", "846201,Cy Novak"]
+  sheets: List<Text> = ["p1,305179,ANN LEE,101"]
+  expect run_class("", students, sheets)
+    == refusal(1, "roster: line 4: expected 3 cells, as in the header, but found 2")
+
+  decided = "{decisions_header}set aside,p9,\nabsent,417730\n"
+  expect run_class("", ["305179,Ann Lee,101", "417730,Bo Okafor,101"], sheets, decided)
+    == refusal(1, "decisions: line 2: the sheet p9 isn't in the scan")
+}
+
 // Changes one byte of a valid file, or cuts the file off there.
 test "a damaged file gives a report or a message" (position: u16, new_byte: u8?) with scenarios {
   (name, text, options) = each(
@@ -134,6 +146,7 @@ test "no option may be given twice, even with the same value" with scenarios {
     write_file("decisions", example_decisions)
     expect run_command("{option} roster sheets").exit_code == 0
     expect run_command("{option} roster sheets {again}") == given_twice(option.cut(' ').0)
+    expect run_command("roster sheets {option} {again}") == given_twice(option.cut(' ').0)
   })
 }
 

@@ -121,6 +121,37 @@ test "a decision about another room is no mistake, and isn't listed" with scenar
       """)
 }
 
+test "a room lists its visitors, and its student's sheet from another room" with scenarios {
+  students: List<Text> = [
+    "305179,Ann Lee,101",
+    "417730,Bo Okafor,101",
+    "846201,Cy Novak,102",
+    "729438,Eve Tanaka,102",
+  ]
+  sheets: List<Text> = [
+    "p1,305179,ANN LEE,102",
+    "p2,729438,EVE TANAKA,102",
+    "p3,______,,102",
+    "p4,______,,101",
+    "p5,417730,BO OKAFOR,102",
+  ]
+  decided = "{decisions_header}match,p4,846201\nset aside,p3,\n"
+  expect run_class("--room 102", students, sheets, decided) == success("""
+    Room 102
+    Sheets: 3 matched, 0 to inspect, 1 set aside
+    Students: 2 matched, 0 undecided, 0 likely absent, 0 absent
+
+    DECIDED BY HAND
+    p3: set aside
+    p4: 846201 Cy Novak
+
+    CONFIDENT MATCHES
+    p1  305179  Ann Lee     exact number; name ANN LEE fits; room 102 instead of 101
+    p2  729438  Eve Tanaka  exact number; name EVE TANAKA fits; right room
+    p5  417730  Bo Okafor   exact number; name BO OKAFOR fits; room 102 instead of 101
+    """)
+}
+
 test "a room may have a student and no sheet" with scenarios {
   expect run_class("--room 204", two_rooms + ["962054,Ravi Iyer,204"], two_rooms_sheets)
     == success("""
