@@ -1,6 +1,6 @@
 // Where each student stands, once the sheets are decided.
 import ./assignment { Owner }
-import ./contenders { Margin, includes }
+import ./candidates { Margin, includes }
 import ./listings { are_unexplained, is_in_scope }
 import ./matching { Findings, match_sheets }
 import ./remainder { is_nearly_best }
@@ -73,7 +73,7 @@ pub fn unexplained_labels(findings: Findings, scope: Scope) -> List<Text> {
         == Int(at < sheet and verdicts[at] is :held(found) and includes(found, none))
     }
 
-    if verdict is :held(found) and found.any(contender => contender.owner is none) {
+    if verdict is :held(found) and found.any(candidate => candidate.owner is none) {
       paper = findings.scan.sheets[sheet]
       if scope.covers(paper.room) { own.push(paper.label) } else { others.push(paper.label) }
     }

@@ -1,7 +1,7 @@
 // A slow model for small classes, which tries every assignment.
 import random
 import ./assignment { Owner, Weights }
-import ./contenders { Contender, Margin }
+import ./candidates { Candidate, Margin }
 import ./rulings { Rulings }
 
 pub type SmallCount = Int where 0 <= it <= 5
@@ -71,10 +71,10 @@ pub fn least_behind(weights: Weights, assignments: [List<Owner>], margin: Margin
 }
 
 // The program's answer, in the same form.
-pub fn gaps_of(by_sheet: [List<Contender>]) -> Gaps {
+pub fn gaps_of(by_sheet: [List<Candidate>]) -> Gaps {
   var gaps: Gaps = Map()
   for sheet, found in by_sheet {
-    for contender in found { gaps[(sheet, contender.owner)] = contender.behind }
+    for candidate in found { gaps[(sheet, candidate.owner)] = candidate.behind }
   }
 
   gaps

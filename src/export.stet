@@ -120,13 +120,13 @@ fn sheet_rows(findings: Findings, scope: Scope) -> List<List<Text>> {
         why = reasons.for_match(findings, sheet, student)
         rows.push(["matched", label, students[student].number, students[student].name, why, ""])
       }
-      :held(contenders) => {
-        why = reasons.for_holding(findings, sheet, contenders)
-        candidates = reasons.ranked(findings, contenders).map(contender => {
-          if contender.owner is some(student) { Text(students[student].number) } else { "nobody" }
+      :held(candidates) => {
+        why = reasons.for_holding(findings, sheet, candidates)
+        numbers = reasons.ranked(findings, candidates).map(candidate => {
+          if candidate.owner is some(student) { Text(students[student].number) } else { "nobody" }
         })
 
-        rows.push(["inspect", label, "", "", why, candidates.join("; ")])
+        rows.push(["inspect", label, "", "", why, numbers.join("; ")])
       }
       :by_hand(some(student)) => {
         why = by_hand(findings, sheet, student)

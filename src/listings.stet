@@ -1,5 +1,5 @@
 // Terms for the claims about what the report and the CSV list.
-import ./contenders { includes }
+import ./candidates { includes }
 import ./matching { Findings }
 import ./scope { Scope }
 

@@ -5,7 +5,7 @@
 import cli
 import io
 import system
-import ./contenders { Margin }
+import ./candidates { Margin }
 import ./decisions
 import ./export
 import ./matching

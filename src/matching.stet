@@ -1,6 +1,6 @@
 // Takes a roster, a scan and the instructor's rulings to a decision.
 import ./assignment { Owner, Weights }
-import ./contenders { Margin }
+import ./candidates { Margin }
 import ./evidence { Class, Evidence, contradicts }
 import ./remainder { is_nearly_best }
 import ./roster { Roster }

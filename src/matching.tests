@@ -1,7 +1,7 @@
 import random
 import ./samples { least_safe_margin }
 
-// For each sheet, its student's given name, or else its contenders in the roster's order. These
+// For each sheet, its student's given name, or else its candidates in the roster's order. These
 // outcomes are promised from a margin of 20, so that's tried as well as the default.
 fn outcome(lines: [Text], decisions: [Text] = []) -> List<Text> {
   findings = samples.decided(lines, decisions, each(least_safe_margin, default_margin))

@@ -1,7 +1,7 @@
 // A scanner may sort its file by score, so the order of the sheets mustn't break a tie. The solver
 // does break ties by order, but only what all nearly as good assignments agree on is decided.
 import ./assignment { Owner, Weights, total }
-import ./contenders { Margin, includes }
+import ./candidates { Margin, includes }
 import ./matching { Findings, match_sheets }
 import ./remainder { is_nearly_best, may_go_to }
 import ./roster { Roster }
@@ -62,7 +62,7 @@ pub proof fn twins_are_held(
   }
 }
 
-// The same students are absent, and each sheet has the same match or the same contenders.
+// The same students are absent, and each sheet has the same match or the same candidates.
 spec fn agree(first: Decision, second: Decision, student_count: Size, a: Size, b: Size) -> Bool {
   second.verdicts.size == first.verdicts.size
     and max(a, b) < first.verdicts.size

@@ -1,5 +1,5 @@
 // Puts the evidence into words for the instructor.
-import ./contenders { Contender }
+import ./candidates { Candidate }
 import ./evidence { contradicts }
 import ./matching { Findings }
 import ./names
@@ -19,9 +19,9 @@ pub fn for_match(findings: Findings, sheet: Size, student: Size) -> Text {
   ([compare(findings, sheet, student)] + passed_over(findings, sheet)).join("; ")
 }
 
-pub fn for_holding(findings: Findings, sheet: Size, contenders: [Contender]) -> Text {
+pub fn for_holding(findings: Findings, sheet: Size, candidates: [Candidate]) -> Text {
   written = findings.scan.sheets[sheet]
-  cause = if contenders.size > 1 {
+  cause = if candidates.size > 1 {
     "another assignment is nearly as good"
   } else {
     "fits no student who is free"
@@ -39,15 +39,15 @@ pub fn overruling(findings: Findings, sheet: Size?, student: Size?) -> Text {
 }
 
 // The likeliest come first, and ties are in the order of their numbers.
-pub fn ranked(findings: Findings, contenders: [Contender]) -> List<Contender> {
-  contenders.sorted_by(contender => {
-    number = if contender.owner is some(student) {
+pub fn ranked(findings: Findings, candidates: [Candidate]) -> List<Candidate> {
+  candidates.sorted_by(candidate => {
+    number = if candidate.owner is some(student) {
       findings.roster.students[student].number[..]
     } else {
       ""
     }
 
-    (contender.behind, number)
+    (candidate.behind, number)
   })
 }
 

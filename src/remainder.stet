@@ -1,11 +1,11 @@
-// Finds each sheet's contenders among just the assignments that obey the rulings.
+// Finds each sheet's candidates among just the assignments that obey the rulings.
 //
 // The decided sheets earn the same in all of those, so what's left is a contest between the open
 // sheets for the free students.
 part proofs/remainder
 
 import ./assignment { Owner, Weights, earned, is_assignment, is_unbeaten, total }
-import ./contenders { Contender, Margin, includes, invents_none, is_nearly_as_good, misses_none }
+import ./candidates { Candidate, Margin, includes, invents_none, is_nearly_as_good, misses_none }
 import ./rulings { Rulings, obeys }
 
 // What a pair earns once its sheet or its student is decided. It only has to be no more than going
@@ -39,26 +39,26 @@ pub spec fn may_go_to(
   }
 }
 
-// A decided sheet's only contender is the owner that it was given.
-pub fn contenders_by_sheet(
+// A decided sheet's only candidate is the owner that it was given.
+pub fn candidates_by_sheet(
   weights: Weights,
   rulings: Rulings,
   margin: Margin,
-) -> List<List<Contender>> {
+) -> List<List<Candidate>> {
   proved require rulings.fits(weights.rows.size, weights.student_count)
   claim result.size == weights.rows.size
   claim any best: [Owner] { is_nearly_best(weights, rulings, best, 0) }
   claim every sheet, found in result {
-    found.all_distinct(contender => contender.owner) and every owner: Owner {
+    found.all_distinct(candidate => candidate.owner) and every owner: Owner {
       includes(found, owner) == may_go_to(weights, rulings, margin, sheet, owner)
     }
   }
 
   open = open_weights(weights, rulings)
-  standings = contenders.standings(open, margin)
+  standings = candidates.standings(open, margin)
   proof completed_is_nearly_best(open, weights, rulings, standings.best, standings.best, 0)
   List.filled_by(weights.rows.size, sheet => {
-    found = standings.contenders[sheet]
+    found = standings.candidates[sheet]
     left = permitted(found, rulings, sheet)
     prove every owner: Owner {
       includes(left, owner) == may_go_to(weights, rulings, margin, sheet, owner)
@@ -71,16 +71,16 @@ pub fn contenders_by_sheet(
 }
 
 // A margin can be wide enough to let a barred pair through, so those are dropped here.
-fn permitted(found: [Contender], rulings: Rulings, sheet: Size) -> List<Contender> {
-  proved require found.all_distinct(contender => contender.owner)
-  claim result.all_distinct(contender => contender.owner)
+fn permitted(found: [Candidate], rulings: Rulings, sheet: Size) -> List<Candidate> {
+  proved require found.all_distinct(candidate => candidate.owner)
+  claim result.all_distinct(candidate => candidate.owner)
   claim every owner: Owner {
     includes(result, owner) == is_left(found, rulings, sheet, owner)
   }
 
   match rulings.sheets[sheet] {
-    :given(owner) => [Contender { owner, behind: 0 }]
-    :open => found.filter(contender => rulings.is_free(contender.owner))
+    :given(owner) => [Candidate { owner, behind: 0 }]
+    :open => found.filter(candidate => rulings.is_free(candidate.owner))
   }
 }
 

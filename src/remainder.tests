@@ -1,8 +1,8 @@
 import ./brute_force { Row, SmallCount }
 
 fn owners_left(weights: Weights, rows: [Row], margin: Margin) -> List<List<Owner>> {
-  contenders_by_sheet(weights, brute_force.rulings_for(weights, rows), margin)
-    .map(found => found.map(contender => contender.owner))
+  candidates_by_sheet(weights, brute_force.rulings_for(weights, rows), margin)
+    .map(found => found.map(candidate => candidate.owner))
 }
 
 test "settling one sheet settles its rival" {
@@ -21,7 +21,7 @@ test "no margin is wide enough to undo a ruling" {
   expect owners_left(weights, rows, 65535) == [[1], [none], [none, 0]]
 }
 
-test "the contenders are just those that trying every obedient assignment finds" (
+test "the candidates are just those that trying every obedient assignment finds" (
   sheets: SmallCount,
   students: SmallCount,
   seed: u32,
@@ -32,7 +32,7 @@ test "the contenders are just those that trying every obedient assignment finds"
   rivals = brute_force.obeying(weights, rows)
   rulings = brute_force.rulings_for(weights, rows)
   for margin in [Margin(0), 1, 3, 8, 100, 65535] {
-    expect brute_force.gaps_of(contenders_by_sheet(weights, rulings, margin))
+    expect brute_force.gaps_of(candidates_by_sheet(weights, rulings, margin))
       == brute_force.least_behind(weights, rivals, margin)
   }
 }

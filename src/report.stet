@@ -2,7 +2,7 @@
 import printf
 import unicode
 import ./attendance { Status }
-import ./contenders { Contender }
+import ./candidates { Candidate }
 import ./listings {
   are_unexplained, is_given, is_held, is_match, is_matched_sheet, is_matched_student,
   is_ruled_absent, is_student, lists_sheet, lists_student, times_listed,
@@ -31,8 +31,8 @@ data Contents {
   matched_students: Size,
 }
 
-// A held sheet, with a table of its contenders.
-data Entry { label: Text, cause: Text, contenders: Text }
+// A held sheet, with a table of its candidates.
+data Entry { label: Text, cause: Text, candidates: Text }
 
 pub fn render(findings: Findings, scope: Scope = :whole_class) -> Text {
   body = lay_out(contents(findings, scope))
@@ -170,7 +170,7 @@ fn lay_out(listed: Contents) -> Text {
   set_aside = given.count(row => row[1].is_empty())
   set_aside_words = if set_aside == 0 { "" } else { ", {set_aside} set aside" }
   entries = held.map(entry => {
-    "{printf.replace_control_chars("{entry.label}: {entry.cause}")}\n{entry.contenders}"
+    "{printf.replace_control_chars("{entry.label}: {entry.cause}")}\n{entry.candidates}"
   })
 
   [
@@ -376,24 +376,24 @@ fn held_entries(findings: Findings, scope: Scope) -> List<Entry> {
         == Int(at < sheet and verdicts[at] is :held(_) and lists_sheet(findings, scope, at))
     }
 
-    :held(contenders) = verdict else continue
+    :held(candidates) = verdict else continue
     if not scope.shows_sheet(findings, sheet) { continue }
     entries.push(Entry {
       label: findings.scan.sheets[sheet].label,
-      cause: reasons.for_holding(findings, sheet, contenders),
-      contenders: contender_table(findings, sheet, contenders),
+      cause: reasons.for_holding(findings, sheet, candidates),
+      candidates: candidate_table(findings, sheet, candidates),
     })
   }
 
   entries
 }
 
-fn contender_table(findings: Findings, sheet: Size, contenders: [Contender]) -> Text {
-  rows = reasons.ranked(findings, contenders)
+fn candidate_table(findings: Findings, sheet: Size, candidates: [Candidate]) -> Text {
+  rows = reasons.ranked(findings, candidates)
     .first_items(most_listed)
-    .map(contender => contender_row(findings, sheet, contender))
-  more = if contenders.size > most_listed {
-    "  and {contenders.size - most_listed} more\n"
+    .map(candidate => candidate_row(findings, sheet, candidate))
+  more = if candidates.size > most_listed {
+    "  and {candidates.size - most_listed} more\n"
   } else {
     ""
   }
@@ -402,9 +402,9 @@ fn contender_table(findings: Findings, sheet: Size, contenders: [Contender]) -> 
 }
 
 // The empty first cell indents the row.
-fn contender_row(findings: Findings, sheet: Size, contender: Contender) -> List<Text> {
-  standing = if contender.behind == 0 { "best" } else { "{contender.behind} behind" }
-  student = contender.owner else return ["", standing, "nobody on the roster"]
+fn candidate_row(findings: Findings, sheet: Size, candidate: Candidate) -> List<Text> {
+  standing = if candidate.behind == 0 { "best" } else { "{candidate.behind} behind" }
+  student = candidate.owner else return ["", standing, "nobody on the roster"]
   [
     "",
     standing,

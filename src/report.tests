@@ -11,7 +11,7 @@ test "a sheet that fits nobody is held, and says whose number it bears" {
     """)
 }
 
-test "long lists of contenders and of sheets are cut short" {
+test "long lists of candidates and of sheets are cut short" {
   class_list = "number,name\n" + List.filled_by(8, at => "10000{at},Al\n").join("")
   sheets = samples.scan_csv(List.filled_by(7, at => "p{at},______,,"))
   text = render(samples.from_files(class_list, sheets))
@@ -128,7 +128,7 @@ test "every section of absences begins with a warning that covers every unexplai
   findings = samples.findings(lines, each(matching.default_margin, margin))
   var labels = List<Text>()
   for sheet, verdict in findings.decision.verdicts {
-    if verdict is :held(found) and found.any(contender => contender.owner is none) {
+    if verdict is :held(found) and found.any(candidate => candidate.owner is none) {
       labels.push(findings.scan.sheets[sheet].label)
     }
   }

@@ -1,7 +1,7 @@
 // Builds test data from short descriptions.
 import ./brute_force { Row }
 import ./bubbles { Column, Darkness, Digit }
-import ./contenders { Margin }
+import ./candidates { Margin }
 import ./decisions
 import ./matching { Findings }
 import ./records { Problem }

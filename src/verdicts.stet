@@ -2,12 +2,12 @@
 part proofs/verdicts
 
 import ./assignment { Owner, Weights }
-import ./contenders { Contender, Margin, includes }
+import ./candidates { Candidate, Margin, includes }
 import ./remainder { is_nearly_best, may_go_to }
 import ./rulings { Rulings }
 
 // `matched` is the program's own match. A sheet that's set aside goes to nobody, by hand.
-pub type Verdict = matched(student: Size) | held(List<Contender>) | by_hand(Owner)
+pub type Verdict = matched(student: Size) | held(List<Candidate>) | by_hand(Owner)
 
 // The student who has the sheet, whoever decided it.
 pub fn Verdict.owner(self) -> Owner {
@@ -22,7 +22,7 @@ pub fn Verdict.owner(self) -> Owner {
 pub fn Verdict.leaves_room_for(self, student: Size) -> Bool {
   match self {
     :matched(owner) => owner == student
-    :held(found) => found.any(contender => contender.owner == student)
+    :held(found) => found.any(candidate => candidate.owner == student)
     :by_hand(owner) => owner == student
   }
 }
@@ -89,7 +89,7 @@ pub spec fn must_go_to(
 }
 
 // All that the nearly as good assignments agree on is decided, and nothing else is. A held sheet's
-// contenders are just the owners that they give it.
+// candidates are just the owners that they give it.
 pub spec fn Decision.is_exact(self, weights: Weights, rulings: Rulings, margin: Margin) -> Bool {
   @verdicts.size == weights.rows.size
     and (every sheet, verdict in @verdicts { verdict.is_exact(weights, rulings, margin, sheet) })
@@ -138,13 +138,13 @@ pub fn decide(weights: Weights, rulings: Rulings, margin: Margin) -> Decision {
     if verdict is :matched(student) { weights.rows[sheet][student] > margin }
   }
 
-  by_sheet = remainder.contenders_by_sheet(weights, rulings, margin)
+  by_sheet = remainder.candidates_by_sheet(weights, rulings, margin)
   verdicts = List.filled_by(weights.rows.size, sheet => match rulings.sheets[sheet] {
     :given(owner) => Verdict.by_hand(owner)
     :open => verdict_for(by_sheet[sheet])
   })
 
-  decision = Decision { verdicts, absent: uncontested(by_sheet, weights.student_count) }
+  decision = Decision { verdicts, absent: never_candidates(by_sheet, weights.student_count) }
   prove every sheet, verdict in decision.verdicts {
     verdict.is_exact(weights, rulings, margin, sheet)
   } by {
@@ -158,13 +158,13 @@ pub fn decide(weights: Weights, rulings: Rulings, margin: Margin) -> Decision {
   decision
 }
 
-fn verdict_for(found: [Contender]) -> Verdict {
+fn verdict_for(found: [Candidate]) -> Verdict {
   claim follows_from(result, found)
 
   if found is [only] and only.owner is some(student) { :matched(student) } else { :held(found) }
 }
 
-spec fn follows_from(verdict: Verdict, found: [Contender]) -> Bool {
+spec fn follows_from(verdict: Verdict, found: [Candidate]) -> Bool {
   match verdict {
     :matched(student) => found.size == 1 and found[0].owner == student
     :held(listed) => listed == found and (found.size != 1 or found[0].owner is none)
@@ -172,8 +172,8 @@ spec fn follows_from(verdict: Verdict, found: [Contender]) -> Bool {
   }
 }
 
-// The students who are a contender for no sheet.
-fn uncontested(by_sheet: [List<Contender>], student_count: Size) -> List<Size> {
+// The students who are a candidate for no sheet.
+fn never_candidates(by_sheet: [List<Candidate>], student_count: Size) -> List<Size> {
   claim every student in result { student < student_count }
   claim every student in 0..student_count {
     result.has(student) == every found in by_sheet { not includes(found, student) }
@@ -181,7 +181,7 @@ fn uncontested(by_sheet: [List<Contender>], student_count: Size) -> List<Size> {
 
   var students = List<Size>()
   for student in 0..student_count {
-    if by_sheet.all(found => found.all(contender => contender.owner != student)) {
+    if by_sheet.all(found => found.all(candidate => candidate.owner != student)) {
       students.push(student)
     }
   }

@@ -7,19 +7,19 @@ fn unaided(weights: Weights, margin: Margin) -> Decision {
 test "a sheet is held at the margin, and matched just beyond it" {
   expect unaided(Weights([[60, 39]], 2), 20) == Decision { verdicts: [:matched(0)], absent: [1] }
   expect unaided(Weights([[60, 40]], 2), 20) == Decision {
-    verdicts: [:held([Contender { owner: 0, behind: 0 }, Contender { owner: 1, behind: 20 }])],
+    verdicts: [:held([Candidate { owner: 0, behind: 0 }, Candidate { owner: 1, behind: 20 }])],
     absent: [],
   }
 }
 
 test "two sheets that claim one student equally are both held" {
-  either: Verdict = :held([Contender { owner: none, behind: 0 }, Contender { owner: 0, behind: 0 }])
+  either: Verdict = :held([Candidate { owner: none, behind: 0 }, Candidate { owner: 0, behind: 0 }])
   expect unaided(Weights([[60], [60]], 1), 0).verdicts == [either, either]
 }
 
 test "a sheet that fits nobody is held" {
   expect unaided(Weights([[-40]], 1), 20)
-    == Decision { verdicts: [:held([Contender { owner: none, behind: 0 }])], absent: [0] }
+    == Decision { verdicts: [:held([Candidate { owner: none, behind: 0 }])], absent: [0] }
 }
 
 test "just what all nearly as good assignments agree on is decided" (

@@ -1,4 +1,4 @@
-// Why the contest between the open sheets has the same contenders as the obedient assignments. Each
+// Why the contest between the open sheets has the same candidates as the obedient assignments. Each
 // of its assignments can be completed to an obedient one, and each obedient one stripped back to
 // one of its. The totals differ by what the decided sheets earn, and by any barred pairs that are
 // dropped.
@@ -140,7 +140,7 @@ proof fn stripped_is_nearly_as_good(
 }
 
 // This owner is left, of those that the contest between the open sheets found.
-spec fn is_left(found: [Contender], rulings: Rulings, sheet: Size, owner: Owner) -> Bool {
+spec fn is_left(found: [Candidate], rulings: Rulings, sheet: Size, owner: Owner) -> Bool {
   rulings.permits(sheet, owner) and (rulings.sheets[sheet] is :given(_) or includes(found, owner))
 }
 
@@ -150,7 +150,7 @@ proof fn left_is_exact(
   rulings: Rulings,
   best: [Owner],
   margin: Margin,
-  found: [Contender],
+  found: [Candidate],
   sheet: Size,
   owner: Owner,
 ) {

@@ -3,7 +3,7 @@ part of verdicts
 
 proof fn verdict_is_exact(
   verdict: Verdict,
-  found: [Contender],
+  found: [Candidate],
   weights: Weights,
   rulings: Rulings,
   sheet: Size,
@@ -11,16 +11,16 @@ proof fn verdict_is_exact(
 ) {
   require any best: [Owner] { is_nearly_best(weights, rulings, best, 0) }
   require sheet < weights.rows.size, sheet < rulings.sheets.size, rulings.sheets[sheet] is :open
-  require follows_from(verdict, found), found.all_distinct(contender => contender.owner)
+  require follows_from(verdict, found), found.all_distinct(candidate => candidate.owner)
   require every owner: Owner {
     includes(found, owner) == may_go_to(weights, rulings, margin, sheet, owner)
   }
 
   claim verdict.is_exact(weights, rulings, margin, sheet)
 
-  prove every contender in found { may_go_to(weights, rulings, margin, sheet, contender.owner) }
+  prove every candidate in found { may_go_to(weights, rulings, margin, sheet, candidate.owner) }
 
-  // Every rival picks one of the contenders, so if there's just one, they all agree.
+  // Every rival picks one of the candidates, so if there's just one, they all agree.
   prove every rival: [Owner] {
     if is_nearly_best(weights, rulings, rival, margin) { includes(found, rival[sheet]) }
   }

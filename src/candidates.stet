@@ -9,10 +9,10 @@ import ./prices
 pub type Margin = u16
 
 // `behind` is what the whole class loses, at the least, if the sheet goes to this owner.
-pub data Contender { owner: Owner, behind: Int }
+pub data Candidate { owner: Owner, behind: Int }
 
-// Where there are ties, `best` depends on the order of the input. The contenders don't.
-pub data Standings { best: List<Owner>, contenders: List<List<Contender>> }
+// Where there are ties, `best` depends on the order of the input. The candidates don't.
+pub data Standings { best: List<Owner>, candidates: List<List<Candidate>> }
 
 pub spec fn is_nearly_as_good(
   weights: Weights,
@@ -23,27 +23,27 @@ pub spec fn is_nearly_as_good(
   is_assignment(weights, rival) and total(weights.rows, rival) >= total(weights.rows, best) - margin
 }
 
-pub spec fn includes(contenders: [Contender], owner: Owner) -> Bool {
-  any contender in contenders { contender.owner == owner }
+pub spec fn includes(candidates: [Candidate], owner: Owner) -> Bool {
+  any candidate in candidates { candidate.owner == owner }
 }
 
 pub fn standings(weights: Weights, margin: Margin) -> Standings {
-  claim is_assignment(weights, result.best) and result.contenders.size == weights.rows.size
+  claim is_assignment(weights, result.best) and result.candidates.size == weights.rows.size
   claim is_unbeaten(weights, total(weights.rows, result.best))
   claim every sheet in 0..weights.rows.size {
-    misses_none(result.contenders[sheet], weights, result.best, sheet, margin)
+    misses_none(result.candidates[sheet], weights, result.best, sheet, margin)
   }
 
   claim every sheet in 0..weights.rows.size {
-    invents_none(result.contenders[sheet], weights, result.best, sheet, margin)
+    invents_none(result.candidates[sheet], weights, result.best, sheet, margin)
   }
 
   best = best_assignment(weights)
   clearing = confirm_best(weights, best)
   best_total = clearing.ceiling
-  var contenders = List<List<Contender>>()
+  var candidates = List<List<Candidate>>()
   for sheet in 0..weights.rows.size {
-    invariant contenders.size == sheet
+    invariant candidates.size == sheet
 
     // The clearing prices settle most sheets, and the rest get prices of their own.
     var found = not_ruled_out(clearing, weights, best, best_total, sheet, margin)
@@ -56,10 +56,10 @@ pub fn standings(weights: Weights, margin: Margin) -> Standings {
     }
 
     prove invents_none(found, weights, best, sheet, margin)
-    contenders.push(found)
+    candidates.push(found)
   }
 
-  Standings { best, contenders }
+  Standings { best, candidates }
 }
 
 // The solver is a library's, and promises nothing about its total. An assignment that reaches a
@@ -75,9 +75,9 @@ fn confirm_best(weights: Weights, best: [Owner]) -> Market {
   clearing
 }
 
-// Whoever gets this sheet in a nearly as good assignment is among the contenders.
+// Whoever gets this sheet in a nearly as good assignment is among the candidates.
 pub spec fn misses_none(
-  contenders: [Contender],
+  candidates: [Candidate],
   weights: Weights,
   best: [Owner],
   sheet: Size,
@@ -85,22 +85,22 @@ pub spec fn misses_none(
 ) -> Bool {
   every rival: [Owner] {
     if is_nearly_as_good(weights, rival, best, margin) and sheet < rival.size {
-      includes(contenders, rival[sheet])
+      includes(candidates, rival[sheet])
     }
   }
 }
 
-// Each contender is listed once, and gets this sheet in a nearly as good assignment.
+// Each candidate is listed once, and gets this sheet in a nearly as good assignment.
 pub spec fn invents_none(
-  contenders: [Contender],
+  candidates: [Candidate],
   weights: Weights,
   best: [Owner],
   sheet: Size,
   margin: Margin,
 ) -> Bool {
-  contenders.all_distinct(contender => contender.owner) and every contender in contenders {
-    contender.behind <= margin
-      and is_reached(weights, sheet, contender.owner, total(weights.rows, best) - contender.behind)
+  candidates.all_distinct(candidate => candidate.owner) and every candidate in candidates {
+    candidate.behind <= margin
+      and is_reached(weights, sheet, candidate.owner, total(weights.rows, best) - candidate.behind)
   }
 }
 
@@ -111,26 +111,26 @@ fn not_ruled_out(
   best_total: Int,
   sheet: Size,
   margin: Margin,
-) -> List<Contender> {
+) -> List<Candidate> {
   proved require market.covers(weights) and sheet < weights.rows.size
   proved require best_total == total(weights.rows, best)
   claim misses_none(result, weights, best, sheet, margin)
-  claim result.all_distinct(contender => contender.owner)
-  claim every contender in result {
-    weights.knows(contender.owner)
-      and contender.behind == best_total - market.bound(weights, sheet, contender.owner)
-      and contender.behind <= margin
+  claim result.all_distinct(candidate => candidate.owner)
+  claim every candidate in result {
+    weights.knows(candidate.owner)
+      and candidate.behind == best_total - market.bound(weights, sheet, candidate.owner)
+      and candidate.behind <= margin
   }
 
-  var found = List<Contender>()
+  var found = List<Candidate>()
   behind_with_nobody = best_total - market.ceiling_with(weights, sheet, none)
   if behind_with_nobody <= margin {
-    found.push(Contender { owner: none, behind: behind_with_nobody })
+    found.push(Candidate { owner: none, behind: behind_with_nobody })
   }
 
   for student in 0..weights.student_count {
-    invariant every contender in found {
-      if contender.owner is some(earlier) { earlier < student }
+    invariant every candidate in found {
+      if candidate.owner is some(earlier) { earlier < student }
     }
 
     invariant every rival: [Owner] {
@@ -140,7 +140,7 @@ fn not_ruled_out(
     }
 
     behind = best_total - market.ceiling_with(weights, sheet, student)
-    if behind <= margin { found.push(Contender { owner: student, behind }) }
+    if behind <= margin { found.push(Candidate { owner: student, behind }) }
   }
 
   found
