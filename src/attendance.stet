@@ -1,4 +1,4 @@
-// Where each student stands, once the sheets are decided.
+// Where each student stands, once each sheet has its verdict.
 import ./assignment { Owner }
 import ./candidates { Margin, includes }
 import ./listings { are_unexplained, is_in_scope }
@@ -24,22 +24,22 @@ const clue_points = 10
 // called absent, so they're told apart from those whom a held sheet really points to.
 pub fn status(findings: Findings, student: Size) -> Status {
   require student < findings.roster.students.size
-  claim (result is :absent | :absent_by_hand) == findings.decision.absent.has(student)
+  claim (result is :absent | :absent_by_hand) == findings.outcome.absent.has(student)
   claim (result == :absent_by_hand) == findings.rulings.is_absent(student)
-  claim (result == :matched) == findings.decision.has_sheet(student)
+  claim (result == :matched) == findings.outcome.has_sheet(student)
   claim if result == :undecided or result == :likely_absent {
-    (result == :undecided) == any sheet, verdict in findings.decision.verdicts {
+    (result == :undecided) == any sheet, verdict in findings.outcome.verdicts {
       verdict.leaves_room_for(student)
         and (findings.evidence[sheet][student].number >= 10
           or findings.evidence[sheet][student].name >= 10)
     }
   }
 
-  if findings.decision.absent.has(student) {
+  if findings.outcome.absent.has(student) {
     return if findings.rulings.is_decided[student] { :absent_by_hand } else { :absent }
   }
 
-  if findings.decision.has_sheet(student) { return :matched }
+  if findings.outcome.has_sheet(student) { return :matched }
   is_pointed_to = possible_sheets(findings, student).any(sheet => {
     found = findings.evidence[sheet][student]
     max(found.number, found.name) >= clue_points
@@ -63,7 +63,7 @@ pub fn possible_labels(findings: Findings, student: Size) -> List<Text> {
 pub fn unexplained_labels(findings: Findings, scope: Scope) -> List<Text> {
   claim are_unexplained(findings, scope, result)
 
-  verdicts = findings.decision.verdicts
+  verdicts = findings.outcome.verdicts
   var own = List<Text>(), others = List<Text>()
   for sheet, verdict in verdicts {
     invariant every label in own { is_in_scope(findings, scope, label) }
@@ -99,19 +99,19 @@ pub proof fn no_sheet_is_overlooked(
     every at, sheet in scan.sheets {
       labels.has(sheet.label)
         or rulings.sheets[at] == :given(none)
-        or (rival[at] is some(student) and not findings.decision.absent.has(student))
+        or (rival[at] is some(student) and not findings.outcome.absent.has(student))
     }
   }
 }
 
 fn possible_sheets(findings: Findings, student: Size) -> List<Size> {
-  claim every sheet in result { sheet < findings.decision.verdicts.size }
-  claim every sheet, verdict in findings.decision.verdicts {
+  claim every sheet in result { sheet < findings.outcome.verdicts.size }
+  claim every sheet, verdict in findings.outcome.verdicts {
     result.has(sheet) == verdict.leaves_room_for(student)
   }
 
   var sheets = List<Size>()
-  for sheet, verdict in findings.decision.verdicts {
+  for sheet, verdict in findings.outcome.verdicts {
     if verdict.leaves_room_for(student) { sheets.push(sheet) }
   }
 

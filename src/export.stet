@@ -63,8 +63,8 @@ spec fn is_true(findings: Findings, row: [Text]) -> Bool {
   label == "" and any at, student in findings.roster.students {
     number == student.number
       and name == student.name
-      and not findings.decision.has_sheet(at)
-      and (status == "absent") == findings.decision.absent.has(at)
+      and not findings.outcome.has_sheet(at)
+      and (status == "absent") == findings.outcome.absent.has(at)
       and if findings.rulings.is_absent(at) {
         is_by_hand and is_ruled_absent(findings, number, is_flagged)
       } else if status == "undecided" {
@@ -95,12 +95,12 @@ fn sheet_rows(findings: Findings, scope: Scope) -> List<List<Text>> {
 
   claim every at, student in findings.roster.students {
     times_listed(result, 2, student.number)
-      == Int(findings.decision.has_sheet(at) and lists_student(findings, scope, at))
+      == Int(findings.outcome.has_sheet(at) and lists_student(findings, scope, at))
   }
 
   students = findings.roster.students
   var rows = List<List<Text>>()
-  for sheet, verdict in findings.decision.verdicts {
+  for sheet, verdict in findings.outcome.verdicts {
     invariant every row in rows { is_true(findings, row) }
     invariant every at, each in findings.scan.sheets {
       times_listed(rows, 1, each.label) == Int(at < sheet and lists_sheet(findings, scope, at))
@@ -108,7 +108,7 @@ fn sheet_rows(findings: Findings, scope: Scope) -> List<List<Text>> {
 
     invariant every at, student in students {
       times_listed(rows, 2, student.number) == Int(
-        findings.decision.verdicts[..sheet].any(each => each.owner() == at)
+        findings.outcome.verdicts[..sheet].any(each => each.owner() == at)
           and lists_student(findings, scope, at)
       )
     }
@@ -144,7 +144,7 @@ fn student_rows(findings: Findings, scope: Scope) -> List<List<Text>> {
   claim every sheet in findings.scan.sheets { times_listed(result, 1, sheet.label) == 0 }
   claim every at, student in findings.roster.students {
     times_listed(result, 2, student.number)
-      == Int(not findings.decision.has_sheet(at) and scope.covers(student.room))
+      == Int(not findings.outcome.has_sheet(at) and scope.covers(student.room))
   }
 
   warning = absence_warning(findings)
@@ -152,7 +152,7 @@ fn student_rows(findings: Findings, scope: Scope) -> List<List<Text>> {
   for at, student in findings.roster.students {
     invariant every other, each in findings.roster.students {
       times_listed(rows, 2, each.number)
-        == Int(other < at and not findings.decision.has_sheet(other) and scope.covers(each.room))
+        == Int(other < at and not findings.outcome.has_sheet(other) and scope.covers(each.room))
     }
 
     if not scope.covers(student.room) { continue }

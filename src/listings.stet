@@ -13,7 +13,7 @@ pub spec fn lists_sheet(findings: Findings, scope: Scope, sheet: Int) -> Bool {
   0 <= sheet < findings.scan.sheets.size
     and (scope.covers(findings.scan.sheets[sheet].room)
       or any at, student in findings.roster.students {
-        findings.decision.verdicts[sheet].owner() == at and scope.covers(student.room)
+        findings.outcome.verdicts[sheet].owner() == at and scope.covers(student.room)
       })
 }
 
@@ -22,7 +22,7 @@ pub spec fn lists_student(findings: Findings, scope: Scope, student: Int) -> Boo
   0 <= student < findings.roster.students.size
     and (scope.covers(findings.roster.students[student].room)
       or any at, sheet in findings.scan.sheets {
-        findings.decision.verdicts[at].owner() == student and scope.covers(sheet.room)
+        findings.outcome.verdicts[at].owner() == student and scope.covers(sheet.room)
       })
 }
 
@@ -30,20 +30,20 @@ pub spec fn lists_student(findings: Findings, scope: Scope, student: Int) -> Boo
 pub spec fn is_matched_sheet(findings: Findings, scope: Scope, sheet: Int) -> Bool {
   0 <= sheet < findings.scan.sheets.size
     and scope.covers(findings.scan.sheets[sheet].room)
-    and findings.decision.verdicts[sheet].owner() is not none
+    and findings.outcome.verdicts[sheet].owner() is not none
 }
 
 // The student is in the scope themselves, and has a sheet, by hand or not.
 pub spec fn is_matched_student(findings: Findings, scope: Scope, student: Int) -> Bool {
   0 <= student < findings.roster.students.size
     and scope.covers(findings.roster.students[student].room)
-    and findings.decision.has_sheet(student)
+    and findings.outcome.has_sheet(student)
 }
 
 // These cells are the label of a sheet, and the number and name of the student whom the
 // program matched it to.
 pub spec fn is_match(findings: Findings, label: Str, number: Str, name: Str) -> Bool {
-  any sheet, verdict in findings.decision.verdicts {
+  any sheet, verdict in findings.outcome.verdicts {
     verdict is :matched(student)
       and label == findings.scan.sheets[sheet].label
       and number == findings.roster.students[student].number
@@ -82,7 +82,7 @@ pub spec fn is_ruled_absent(findings: Findings, number: Str, is_flagged: Bool) -
 }
 
 pub spec fn is_held(findings: Findings, label: Str) -> Bool {
-  any sheet, verdict in findings.decision.verdicts {
+  any sheet, verdict in findings.outcome.verdicts {
     verdict is :held(_) and label == findings.scan.sheets[sheet].label
   }
 }
@@ -94,7 +94,7 @@ pub spec fn are_unexplained(findings: Findings, scope: Scope, labels: [Text]) ->
     every earlier in labels[..at] { may_precede(findings, scope, earlier, label) }
   })
     and (every label in labels { is_held(findings, label) })
-    and every sheet, verdict in findings.decision.verdicts {
+    and every sheet, verdict in findings.outcome.verdicts {
       labels.count(label => label == findings.scan.sheets[sheet].label)
         == Int(verdict is :held(found) and includes(found, none))
     }

@@ -1,4 +1,4 @@
-// Takes a roster, a scan and the instructor's rulings to a decision.
+// Takes a roster, a scan and the instructor's rulings to an outcome.
 import ./assignment { Owner, Weights }
 import ./candidates { Margin }
 import ./evidence { Class, Evidence, contradicts }
@@ -6,7 +6,7 @@ import ./remainder { is_nearly_best }
 import ./roster { Roster }
 import ./rulings { Rulings }
 import ./scan { Scan }
-import ./verdicts { Decision }
+import ./verdicts { Outcome }
 
 // This stands for odds of about 300 to 1, and is just enough to allow for two swapped digits.
 pub const default_margin: Margin = 25
@@ -24,14 +24,14 @@ pub type Findings {
   pub readonly class: Class,
   pub readonly evidence: List<List<Evidence>>,
   pub readonly weights: Weights,
-  pub readonly decision: Decision,
+  pub readonly outcome: Outcome,
   pub readonly unaided: List<Owner>,
 }
   claim @weights.rows.size == @scan.sheets.size and @weights.student_count == @roster.students.size
-  claim @decision.is_consistent(@scan.sheets.size, @roster.students.size)
-  claim @rulings.fits(@scan.sheets.size, @roster.students.size) and @decision.follows(@rulings)
+  claim @outcome.is_consistent(@scan.sheets.size, @roster.students.size)
+  claim @rulings.fits(@scan.sheets.size, @roster.students.size) and @outcome.follows(@rulings)
 
-  // The decision is made on the same evidence that the reasons describe.
+  // The outcome rests on the same evidence that the reasons describe.
   claim are_sums(@weights, @evidence)
 
 pub spec fn are_sums(weights: Weights, evidence: [List<Evidence>]) -> Bool {
@@ -63,13 +63,13 @@ pub fn match_sheets(roster: Roster, scan: Scan, rulings: Rulings, margin: Margin
   claim every at, sheet in scan.sheets { result.evidence[at] == result.class.weigh(sheet) }
 
   // Each sheet has just one verdict.
-  claim result.decision.verdicts.size == scan.sheets.size
+  claim result.outcome.verdicts.size == scan.sheets.size
 
   // No student number is on two matches.
-  claim every sheet, verdict in result.decision.verdicts {
+  claim every sheet, verdict in result.outcome.verdicts {
     every other in 0..sheet {
       if verdict.owner() is some(student)
-          and result.decision.verdicts[other].owner() is some(rival) {
+          and result.outcome.verdicts[other].owner() is some(rival) {
         roster.students[student].number != roster.students[rival].number
       }
     }
@@ -77,27 +77,27 @@ pub fn match_sheets(roster: Roster, scan: Scan, rulings: Rulings, margin: Margin
 
   // Every nearly as good assignment agrees with the matches and the absences.
   claim every rival: [Owner] {
-    if is_nearly_best(result.weights, rulings, rival, margin) { result.decision.allows(rival) }
+    if is_nearly_best(result.weights, rulings, rival, margin) { result.outcome.allows(rival) }
   }
 
-  // And all that they agree on is decided.
-  claim result.decision.is_exact(result.weights, rulings, margin)
+  // And all that they agree on is settled.
+  claim result.outcome.is_exact(result.weights, rulings, margin)
 
-  // What the rulings may overrule is decided on the same points, at the same margin.
+  // What the rulings may overrule is judged on the same points, at the same margin.
   claim if Rulings(scan.sheets.size, roster.students.size) returns blank
-      and verdicts.decide(result.weights, blank, margin) returns without {
+      and verdicts.judge(result.weights, blank, margin) returns without {
     result.unaided == without.owners()
   }
 
   // The program matches no sheet on its room alone, unless the margin was narrowed.
-  claim every sheet, verdict in result.decision.verdicts {
+  claim every sheet, verdict in result.outcome.verdicts {
     if margin >= 20 and verdict is :matched(student) {
       result.evidence[sheet][student].name > 0 or result.evidence[sheet][student].number > 0
     }
   }
 
   // Nor does it give anyone a sheet whose name or number contradicts theirs.
-  claim every sheet, verdict in result.decision.verdicts {
+  claim every sheet, verdict in result.outcome.verdicts {
     if margin >= 20 and verdict is :matched(student) {
       not contradicts(result.evidence[sheet][student].name)
         and not contradicts(result.evidence[sheet][student].number)
@@ -107,15 +107,15 @@ pub fn match_sheets(roster: Roster, scan: Scan, rulings: Rulings, margin: Margin
   class = Class(roster)
   found = scan.sheets.map(sheet => class.weigh(sheet))
   weights = Weights(found.map(row => row.map(each => each.weight())), roster.students.size)
-  decision = verdicts.decide(weights, rulings, margin)
+  outcome = verdicts.judge(weights, rulings, margin)
   blank = Rulings(scan.sheets.size, roster.students.size)
   unaided = if rulings == blank {
-    decision.owners()
+    outcome.owners()
   } else {
-    verdicts.decide(weights, blank, margin).owners()
+    verdicts.judge(weights, blank, margin).owners()
   }
 
-  Findings { roster, scan, rulings, margin, class, evidence: found, weights, decision, unaided }
+  Findings { roster, scan, rulings, margin, class, evidence: found, weights, outcome, unaided }
 }
 
 // A ruling overrules just if, with no rulings and at the same margin, its sheet or its student
@@ -132,7 +132,7 @@ pub proof fn overruling_is_exact(
   claim if match_sheets(roster, scan, rulings, margin) returns aided
       and Rulings(scan.sheets.size, roster.students.size) returns blank
       and match_sheets(roster, scan, blank, margin) returns without {
-    aided.overrules(sheet, student) == any at, verdict in without.decision.verdicts {
+    aided.overrules(sheet, student) == any at, verdict in without.outcome.verdicts {
       verdict is :matched(owner)
         and ((sheet == at and student != owner) or (student == owner and sheet != at))
     }

@@ -6,7 +6,7 @@ import ./samples { least_safe_margin }
 fn outcome(lines: [Text], decisions: [Text] = []) -> List<Text> {
   findings = samples.decided(lines, decisions, each(least_safe_margin, default_margin))
   given_names = findings.roster.students.map(student => Text(student.name.cut(' ').0))
-  findings.decision.verdicts.map(verdict => match verdict {
+  findings.outcome.verdicts.map(verdict => match verdict {
     :matched(student) => given_names[student]
     :held(found) => {
       owners =
@@ -86,19 +86,19 @@ test "an unrelated number isn't matched by its last digits, where the class shar
   lines[256] = "careless,260256,,"
   sheets = samples.scan_csv(lines)
   margin = each(least_safe_margin, default_margin)
-  decided = samples.from_files(class_list, sheets, margin).decision.verdicts
-  expect decided[123] is :held(_)
+  found = samples.from_files(class_list, sheets, margin).outcome.verdicts
+  expect found[123] is :held(_)
 
   // One wrong digit among the shared ones is still mended.
-  expect decided[256] == :matched(256)
+  expect found[256] == :matched(256)
 }
 
 // Only the first student sat the exam, and their sheet bears the second one's number.
 fn expect_held_for_both(students: [Text], line: Str) {
   class_list = "number,name,room\n{students.join("\n")}"
   sheets = samples.scan_csv([line])
-  decision = samples.from_files(class_list, sheets).decision
-  expect decision.verdicts[0] is :held(_) and decision.absent == []
+  Outcome { verdicts, absent } = samples.from_files(class_list, sheets).outcome
+  expect verdicts[0] is :held(_) and absent == []
 }
 
 test "swapping two digits never makes a student absent, whoever in their room it spells" (

@@ -1,5 +1,5 @@
 // A scanner may sort its file by score, so the order of the sheets mustn't break a tie. The solver
-// does break ties by order, but only what all nearly as good assignments agree on is decided.
+// does break ties by order, but only what all nearly as good assignments agree on is settled.
 import ./assignment { Owner, Weights, total }
 import ./candidates { Margin, includes }
 import ./matching { Findings, match_sheets }
@@ -7,7 +7,7 @@ import ./remainder { is_nearly_best, may_go_to }
 import ./roster { Roster }
 import ./rulings { Rulings, obeys }
 import ./scan { Scan }
-import ./verdicts { Decision, must_go_to }
+import ./verdicts { Outcome, must_go_to }
 
 // Any order can be reached by swapping two sheets at a time. Their rulings go with them.
 pub proof fn order_is_ignored(
@@ -24,14 +24,14 @@ pub proof fn order_is_ignored(
   require rulings.fits(scan.sheets.size, roster.students.size)
   claim if match_sheets(roster, scan, rulings, margin) returns first
       and match_sheets(roster, other, moved, margin) returns second {
-    agree(first.decision, second.decision, roster.students.size, a, b)
+    agree(first.outcome, second.outcome, roster.students.size, a, b)
   }
 
   if match_sheets(roster, scan, rulings, margin) returns first
       and match_sheets(roster, other, moved, margin) returns second {
     rows_follow_evidence(first, second, a, b)
-    decisions_agree(
-      first.weights, second.weights, rulings, moved, first.decision, second.decision, margin, a, b,
+    outcomes_agree(
+      first.weights, second.weights, rulings, moved, first.outcome, second.outcome, margin, a, b,
     )
   }
 }
@@ -50,20 +50,20 @@ pub proof fn twins_are_held(
   require scan.sheets[a].name == scan.sheets[b].name, scan.sheets[a].room == scan.sheets[b].room
   require scan.sheets[a].columns == scan.sheets[b].columns
   claim if match_sheets(roster, scan, rulings, margin) returns found {
-    found.decision.verdicts[a] is :held(_) and found.decision.verdicts[b] is :held(_)
+    found.outcome.verdicts[a] is :held(_) and found.outcome.verdicts[b] is :held(_)
   }
 
   if match_sheets(roster, scan, rulings, margin) returns found {
     // Swapping the two changes nothing. So if one were matched, the other would have its student.
     prove found.evidence[a] == found.evidence[b]
-    decisions_agree(
-      found.weights, found.weights, rulings, rulings, found.decision, found.decision, margin, a, b,
+    outcomes_agree(
+      found.weights, found.weights, rulings, rulings, found.outcome, found.outcome, margin, a, b,
     )
   }
 }
 
 // The same students are absent, and each sheet has the same match or the same candidates.
-spec fn agree(first: Decision, second: Decision, student_count: Size, a: Size, b: Size) -> Bool {
+spec fn agree(first: Outcome, second: Outcome, student_count: Size, a: Size, b: Size) -> Bool {
   second.verdicts.size == first.verdicts.size
     and max(a, b) < first.verdicts.size
     and (every student in 0..student_count {
@@ -103,13 +103,13 @@ proof fn rows_follow_evidence(first: Findings, second: Findings, a: Size, b: Siz
   claim is_swap(second.weights.rows, first.weights.rows, a, b)
 }
 
-proof fn decisions_agree(
+proof fn outcomes_agree(
   weights: Weights,
   other: Weights,
   rulings: Rulings,
   moved: Rulings,
-  first: Decision,
-  second: Decision,
+  first: Outcome,
+  second: Outcome,
   margin: Margin,
   a: Size,
   b: Size,
@@ -139,8 +139,8 @@ proof fn absence_carries_over(
   other: Weights,
   rulings: Rulings,
   moved: Rulings,
-  first: Decision,
-  second: Decision,
+  first: Outcome,
+  second: Outcome,
   margin: Margin,
   a: Size,
   b: Size,

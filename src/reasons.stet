@@ -114,7 +114,7 @@ fn name_words(name: Str, student: Student, points: evidence.Points) -> Text {
 // weren't: the one whose number it bears, and the one who fits it best among the rest.
 fn passed_over(findings: Findings, sheet: Size) -> List<Text> {
   students = findings.roster.students
-  verdict = findings.decision.verdicts[sheet]
+  verdict = findings.outcome.verdicts[sheet]
   number = bubbled(findings.scan.sheets[sheet])
   var notes = List<Text>(), others = List<Size>()
   for at, student in students {
@@ -139,11 +139,11 @@ fn passed_over(findings: Findings, sheet: Size) -> List<Text> {
 }
 
 fn whereabouts(findings: Findings, student: Size) -> Text {
-  if findings.decision.verdicts.find_where(verdict => verdict.owner() == student) is some(sheet) {
+  if findings.outcome.verdicts.find_where(verdict => verdict.owner() == student) is some(sheet) {
     return ", who has sheet {findings.scan.sheets[sheet].label}"
   }
 
-  if findings.decision.absent.has(student) {
+  if findings.outcome.absent.has(student) {
     ", who appears absent"
   } else {
     ", who may have another sheet"

@@ -41,7 +41,7 @@ test "a number in light pencil is given as the reason for its match" {
   darkness = each(20..=50)
   faint = samples.scan_csv(["p1,729438,,{each("", "102")}"]).replace("90", "{darkness}")
   findings = samples.from_files(samples.roster_csv, faint, least_safe_margin)
-  if findings.decision.verdicts[0] == :matched(4) {
+  if findings.outcome.verdicts[0] == :matched(4) {
     expect not for_match(findings, 0, 4).contains("no clear number")
   } else {
     expect darkness < 30
@@ -91,7 +91,7 @@ test "the faintest marks that can match a sheet are described" {
   class_list = "number,name,room\n729438,Eve,102\n"
     + List.filled_by(90, at => "1{at.to_radix(8, 4)}0,Al,101\n").join("")
   findings = samples.from_files(class_list, faint, least_safe_margin)
-  is_matched = findings.decision.verdicts[0] == :matched(0)
+  is_matched = findings.outcome.verdicts[0] == :matched(0)
   expect is_matched == not compare(findings, 0, 0).contains("no clear number")
 }
 
@@ -99,6 +99,6 @@ test "a column with all ten filled doesn't choose between two students" {
   blank = "4 4 4 4 4 4 4 4 4 4"
   struck_out = samples.scan_csv(["p1,84620_,,102"]).replace(blank, "62 100 66 55 68 70 64 61 69 67")
   findings = samples.from_files(samples.roster_csv, struck_out, least_safe_margin)
-  expect findings.decision.verdicts[0] is :held(_)
+  expect findings.outcome.verdicts[0] is :held(_)
   expect compare(findings, 0, 2) == "number 84620_ (blank in column 6); no name; right room"
 }

@@ -59,12 +59,12 @@ fn contents(findings: Findings, scope: Scope) -> Contents {
       == Int(lists_student(findings, scope, at))
   }
 
-  // The matches, the held sheets and the absences are those that were decided.
+  // The matches, the held sheets and the absences are those of the outcome.
   claim every row in result.matched { row.size >= 3 and is_match(findings, row[0], row[1], row[2]) }
   claim every entry in result.held { is_held(findings, entry.label) }
   claim every at, student in findings.roster.students {
     times_listed(result.absent, 0, student.number) == Int(
-      findings.decision.absent.has(at)
+      findings.outcome.absent.has(at)
         and not findings.rulings.is_absent(at)
         and scope.covers(student.room)
     )
@@ -132,9 +132,7 @@ fn count_matched_sheets(findings: Findings, scope: Scope) -> Size {
   for at, sheet in findings.scan.sheets {
     invariant count == range_list(0, at).count(each => is_matched_sheet(findings, scope, each))
 
-    if findings.decision.verdicts[at].owner() is not none and scope.covers(sheet.room) {
-      count += 1
-    }
+    if findings.outcome.verdicts[at].owner() is not none and scope.covers(sheet.room) { count += 1 }
   }
 
   count
@@ -148,7 +146,7 @@ fn count_matched_students(findings: Findings, scope: Scope) -> Size {
   for at, student in findings.roster.students {
     invariant count == range_list(0, at).count(each => is_matched_student(findings, scope, each))
 
-    if findings.decision.has_sheet(at) and scope.covers(student.room) { count += 1 }
+    if findings.outcome.has_sheet(at) and scope.covers(student.room) { count += 1 }
   }
 
   count
@@ -261,21 +259,21 @@ fn student_rows(
 
 fn match_rows(findings: Findings, scope: Scope) -> List<List<Text>> {
   claim result.size == range_list(0, findings.scan.sheets.size).count(at => {
-    findings.decision.verdicts[at] is :matched(_) and lists_sheet(findings, scope, at)
+    findings.outcome.verdicts[at] is :matched(_) and lists_sheet(findings, scope, at)
   })
 
   claim every row in result { row.size >= 3 and is_match(findings, row[0], row[1], row[2]) }
   claim every at, sheet in findings.scan.sheets {
     times_listed(result, 0, sheet.label)
-      == Int(findings.decision.verdicts[at] is :matched(_) and lists_sheet(findings, scope, at))
+      == Int(findings.outcome.verdicts[at] is :matched(_) and lists_sheet(findings, scope, at))
   }
 
   claim every at, student in findings.roster.students {
     times_listed(result, 1, student.number)
-      == Int(findings.decision.verdicts.has(:matched(at)) and lists_student(findings, scope, at))
+      == Int(findings.outcome.verdicts.has(:matched(at)) and lists_student(findings, scope, at))
   }
 
-  verdicts = findings.decision.verdicts
+  verdicts = findings.outcome.verdicts
   var rows = List<List<Text>>()
   for sheet, verdict in verdicts {
     invariant rows.size == range_list(0, sheet).count(at => {
@@ -304,7 +302,7 @@ fn match_rows(findings: Findings, scope: Scope) -> List<List<Text>> {
 
 fn given_rows(findings: Findings, scope: Scope) -> List<List<Text>> {
   claim result.size == range_list(0, findings.scan.sheets.size).count(at => {
-    findings.decision.verdicts[at] is :by_hand(_) and lists_sheet(findings, scope, at)
+    findings.outcome.verdicts[at] is :by_hand(_) and lists_sheet(findings, scope, at)
   })
 
   claim every row in result {
@@ -313,15 +311,15 @@ fn given_rows(findings: Findings, scope: Scope) -> List<List<Text>> {
 
   claim every at, sheet in findings.scan.sheets {
     times_listed(result, 0, sheet.label)
-      == Int(findings.decision.verdicts[at] is :by_hand(_) and lists_sheet(findings, scope, at))
+      == Int(findings.outcome.verdicts[at] is :by_hand(_) and lists_sheet(findings, scope, at))
   }
 
   claim every at, student in findings.roster.students {
     times_listed(result, 1, student.number)
-      == Int(findings.decision.verdicts.has(:by_hand(at)) and lists_student(findings, scope, at))
+      == Int(findings.outcome.verdicts.has(:by_hand(at)) and lists_student(findings, scope, at))
   }
 
-  verdicts = findings.decision.verdicts
+  verdicts = findings.outcome.verdicts
   students = findings.roster.students
   var rows = List<List<Text>>()
   for sheet, verdict in verdicts {
@@ -355,16 +353,16 @@ fn given_rows(findings: Findings, scope: Scope) -> List<List<Text>> {
 
 fn held_entries(findings: Findings, scope: Scope) -> List<Entry> {
   claim result.size == range_list(0, findings.scan.sheets.size).count(at => {
-    findings.decision.verdicts[at] is :held(_) and lists_sheet(findings, scope, at)
+    findings.outcome.verdicts[at] is :held(_) and lists_sheet(findings, scope, at)
   })
 
   claim every entry in result { is_held(findings, entry.label) }
   claim every at, sheet in findings.scan.sheets {
     result.count(entry => entry.label == sheet.label)
-      == Int(findings.decision.verdicts[at] is :held(_) and lists_sheet(findings, scope, at))
+      == Int(findings.outcome.verdicts[at] is :held(_) and lists_sheet(findings, scope, at))
   }
 
-  verdicts = findings.decision.verdicts
+  verdicts = findings.outcome.verdicts
   var entries = List<Entry>()
   for sheet, verdict in verdicts {
     invariant entries.size == range_list(0, sheet).count(at => {

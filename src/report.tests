@@ -54,15 +54,15 @@ fn flag_for(row: brute_force.Row, without: [Verdict]) -> Text {
 }
 
 // The claims stop at the contents, so this covers laying them out.
-test "the printed report reads back as the decision" (sheets: List<Written>, seed: u32) {
+test "the printed report reads back as the outcome" (sheets: List<Written>, seed: u32) {
   class_list = roster.parse(samples.roster_csv).students
   students = class_list.map(student => "{student.number} {student.name}")
   rows = if each(false, true) { brute_force.random_rows(sheets.size, 5, seed) } else { [] }
   lines = List.filled_by(sheets.size, at => "p{at},{sheets[at].text}")
   findings = samples.decided(lines, rows.map(row => samples.decision_line(row, class_list)))
-  without = samples.findings(lines).decision.verdicts
+  without = samples.findings(lines).outcome.verdicts
   var matched = List<Text>(), held = List<Text>(), by_hand = List<Text>()
-  for sheet, verdict in findings.decision.verdicts {
+  for sheet, verdict in findings.outcome.verdicts {
     match verdict {
       :matched(student) => matched.push("p{sheet} {students[student]}")
       :held(_) => held.push("p{sheet}:")
@@ -127,7 +127,7 @@ test "every section of absences begins with a warning that covers every unexplai
   lines = List.filled_by(sheets.size, at => "p{sheets[at].0}.{at},{sheets[at].1.text}")
   findings = samples.findings(lines, each(matching.default_margin, margin))
   var labels = List<Text>()
-  for sheet, verdict in findings.decision.verdicts {
+  for sheet, verdict in findings.outcome.verdicts {
     if verdict is :held(found) and found.any(candidate => candidate.owner is none) {
       labels.push(findings.scan.sheets[sheet].label)
     }
@@ -135,7 +135,7 @@ test "every section of absences begins with a warning that covers every unexplai
 
   text = render(findings)
   headings = text.lines().filter(line => line.contains("ABSENT"))
-  expect headings.has("APPEAR TO BE ABSENT") == not findings.decision.absent.is_empty()
+  expect headings.has("APPEAR TO BE ABSENT") == not findings.outcome.absent.is_empty()
   if labels.is_empty() {
     expect not text.contains("Unless")
   } else {

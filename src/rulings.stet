@@ -1,5 +1,5 @@
-// What the instructor decided by hand. The code calls these rulings, to tell them from the decision
-// that the program comes to. They're kept by position, so the order they were made in is forgotten.
+// What the instructor decided by hand. The rulings are kept by position, so the order they were
+// made in is forgotten.
 import ./assignment { Owner, Weights, is_assignment }
 
 // A sheet that's set aside is given to nobody.

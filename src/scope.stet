@@ -1,4 +1,4 @@
-// Which sheets and students the output is about. The whole class is always decided first.
+// Which sheets and students the output is about. The whole class is always matched first.
 import unicode
 import ./evidence
 import ./matching { Findings }
@@ -36,6 +36,6 @@ pub fn Scope.shows_sheet(self, findings: Findings, sheet: Size) -> Bool {
   require sheet < findings.scan.sheets.size
 
   @covers(findings.scan.sheets[sheet].room)
-    or (findings.decision.verdicts[sheet].owner() is some(student)
+    or (findings.outcome.verdicts[sheet].owner() is some(student)
       and @covers(findings.roster.students[student].room))
 }

@@ -1,4 +1,4 @@
-// Decides which sheets are matched, which are held, and who was absent.
+// Judges which sheets are matched, which are held, and who was absent.
 part proofs/verdicts
 
 import ./assignment { Owner, Weights }
@@ -9,7 +9,7 @@ import ./rulings { Rulings }
 // `matched` is the program's own match. A sheet that's set aside goes to nobody, by hand.
 pub type Verdict = matched(student: Size) | held(List<Candidate>) | by_hand(Owner)
 
-// The student who has the sheet, whoever decided it.
+// The student who has the sheet, by hand or not.
 pub fn Verdict.owner(self) -> Owner {
   match self {
     :matched(student) => student
@@ -28,16 +28,16 @@ pub fn Verdict.leaves_room_for(self, student: Size) -> Bool {
 }
 
 // There's one verdict for each sheet. `absent` includes those who are absent by hand.
-pub data Decision { verdicts: List<Verdict>, absent: List<Size> }
+pub data Outcome { verdicts: List<Verdict>, absent: List<Size> }
 
-pub fn Decision.owners(self) -> List<Owner> { @verdicts.map(verdict => verdict.owner()) }
+pub fn Outcome.owners(self) -> List<Owner> { @verdicts.map(verdict => verdict.owner()) }
 
-pub fn Decision.has_sheet(self, student: Size) -> Bool {
+pub fn Outcome.has_sheet(self, student: Size) -> Bool {
   @verdicts.has(:matched(student)) or @verdicts.has(:by_hand(student))
 }
 
 // Each sheet has a verdict, no student has two sheets, and nobody who has one is absent.
-pub spec fn Decision.is_consistent(self, sheet_count: Int, student_count: Int) -> Bool {
+pub spec fn Outcome.is_consistent(self, sheet_count: Int, student_count: Int) -> Bool {
   @verdicts.size == sheet_count and every sheet, verdict in @verdicts {
     if verdict.owner() is some(student) {
       student < student_count
@@ -47,9 +47,9 @@ pub spec fn Decision.is_consistent(self, sheet_count: Int, student_count: Int) -
   }
 }
 
-// Every ruling stands, and is told apart from what the program decided. No other sheet is, or may
-// be, a decided student's.
-pub spec fn Decision.follows(self, rulings: Rulings) -> Bool {
+// Every ruling stands, and is told apart from the program's own verdicts. No other sheet is, or
+// may be, a decided student's.
+pub spec fn Outcome.follows(self, rulings: Rulings) -> Bool {
   @verdicts.size == rulings.sheets.size
     and (every sheet, verdict in @verdicts {
       match verdict {
@@ -65,7 +65,7 @@ pub spec fn Decision.follows(self, rulings: Rulings) -> Bool {
 }
 
 // This assignment agrees with every match, and gives no sheet to anyone who's listed as absent.
-pub spec fn Decision.allows(self, owners: [Owner]) -> Bool {
+pub spec fn Outcome.allows(self, owners: [Owner]) -> Bool {
   owners.size == @verdicts.size
     and (every sheet, verdict in @verdicts {
       verdict is :held(_) or owners[sheet] == verdict.owner()
@@ -88,9 +88,9 @@ pub spec fn must_go_to(
   }
 }
 
-// All that the nearly as good assignments agree on is decided, and nothing else is. A held sheet's
+// All that the nearly as good assignments agree on is settled, and nothing else is. A held sheet's
 // candidates are just the owners that they give it.
-pub spec fn Decision.is_exact(self, weights: Weights, rulings: Rulings, margin: Margin) -> Bool {
+pub spec fn Outcome.is_exact(self, weights: Weights, rulings: Rulings, margin: Margin) -> Bool {
   @verdicts.size == weights.rows.size
     and (every sheet, verdict in @verdicts { verdict.is_exact(weights, rulings, margin, sheet) })
     and every student in 0..weights.student_count {
@@ -120,12 +120,12 @@ pub spec fn Verdict.is_exact(
     }
 }
 
-pub fn decide(weights: Weights, rulings: Rulings, margin: Margin) -> Decision {
+pub fn judge(weights: Weights, rulings: Rulings, margin: Margin) -> Outcome {
   proved require rulings.fits(weights.rows.size, weights.student_count)
   claim result.is_consistent(weights.rows.size, weights.student_count)
   claim result.follows(rulings)
 
-  // Nothing is decided that a nearly as good assignment would have otherwise.
+  // Nothing is settled that a nearly as good assignment would have otherwise.
   claim every rival: [Owner] {
     if is_nearly_best(weights, rulings, rival, margin) { result.allows(rival) }
   }
@@ -144,8 +144,8 @@ pub fn decide(weights: Weights, rulings: Rulings, margin: Margin) -> Decision {
     :open => verdict_for(by_sheet[sheet])
   })
 
-  decision = Decision { verdicts, absent: never_candidates(by_sheet, weights.student_count) }
-  prove every sheet, verdict in decision.verdicts {
+  outcome = Outcome { verdicts, absent: never_candidates(by_sheet, weights.student_count) }
+  prove every sheet, verdict in outcome.verdicts {
     verdict.is_exact(weights, rulings, margin, sheet)
   } by {
     if rulings.sheets[sheet] is :open {
@@ -154,8 +154,8 @@ pub fn decide(weights: Weights, rulings: Rulings, margin: Margin) -> Decision {
   }
 
   // All the other claims follow from being exact.
-  proof exact_is_sound(decision, weights, rulings, margin)
-  decision
+  proof exact_is_sound(outcome, weights, rulings, margin)
+  outcome
 }
 
 fn verdict_for(found: [Candidate]) -> Verdict {

@@ -1,12 +1,12 @@
 import ./brute_force { SmallCount }
 
-fn unaided(weights: Weights, margin: Margin) -> Decision {
-  decide(weights, brute_force.rulings_for(weights, []), margin)
+fn unaided(weights: Weights, margin: Margin) -> Outcome {
+  judge(weights, brute_force.rulings_for(weights, []), margin)
 }
 
 test "a sheet is held at the margin, and matched just beyond it" {
-  expect unaided(Weights([[60, 39]], 2), 20) == Decision { verdicts: [:matched(0)], absent: [1] }
-  expect unaided(Weights([[60, 40]], 2), 20) == Decision {
+  expect unaided(Weights([[60, 39]], 2), 20) == Outcome { verdicts: [:matched(0)], absent: [1] }
+  expect unaided(Weights([[60, 40]], 2), 20) == Outcome {
     verdicts: [:held([Candidate { owner: 0, behind: 0 }, Candidate { owner: 1, behind: 20 }])],
     absent: [],
   }
@@ -19,10 +19,10 @@ test "two sheets that claim one student equally are both held" {
 
 test "a sheet that fits nobody is held" {
   expect unaided(Weights([[-40]], 1), 20)
-    == Decision { verdicts: [:held([Candidate { owner: none, behind: 0 }])], absent: [0] }
+    == Outcome { verdicts: [:held([Candidate { owner: none, behind: 0 }])], absent: [0] }
 }
 
-test "just what all nearly as good assignments agree on is decided" (
+test "just what all nearly as good assignments agree on is settled" (
   sheets: SmallCount,
   students: SmallCount,
   seed: u32,
@@ -34,12 +34,12 @@ test "just what all nearly as good assignments agree on is decided" (
   obedient = brute_force.obeying(weights, rows)
   least = brute_force.greatest_among(weights, obedient) - margin
   rivals = obedient.filter(owners => brute_force.total_of(weights, owners) >= least)
-  decision = decide(weights, brute_force.rulings_for(weights, rows), margin)
+  outcome = judge(weights, brute_force.rulings_for(weights, rows), margin)
   for student in 0..students {
-    expect decision.absent.has(student) == rivals.all(owners => not owners.has(student))
+    expect outcome.absent.has(student) == rivals.all(owners => not owners.has(student))
   }
 
-  for sheet, verdict in decision.verdicts {
+  for sheet, verdict in outcome.verdicts {
     if rows.first_where(row => row.sheet == sheet) is some(row) {
       expect verdict == :by_hand(row.student)
     } else if rivals[0][sheet] is some(student) and rivals.all(owners => owners[sheet] == student) {

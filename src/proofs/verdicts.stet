@@ -26,46 +26,46 @@ proof fn verdict_is_exact(
   }
 }
 
-spec fn is_exact_decision(
-  decision: Decision,
+spec fn is_exact_outcome(
+  outcome: Outcome,
   weights: Weights,
   rulings: Rulings,
   margin: Margin,
 ) -> Bool {
   rulings.fits(weights.rows.size, weights.student_count)
-    and decision.is_exact(weights, rulings, margin)
-    and every student in decision.absent { student < weights.student_count }
+    and outcome.is_exact(weights, rulings, margin)
+    and every student in outcome.absent { student < weights.student_count }
 }
 
-proof fn exact_is_sound(decision: Decision, weights: Weights, rulings: Rulings, margin: Margin) {
-  require is_exact_decision(decision, weights, rulings, margin)
+proof fn exact_is_sound(outcome: Outcome, weights: Weights, rulings: Rulings, margin: Margin) {
+  require is_exact_outcome(outcome, weights, rulings, margin)
   require any best: [Owner] { is_nearly_best(weights, rulings, best, 0) }
   claim every rival: [Owner] {
-    if is_nearly_best(weights, rulings, rival, margin) { decision.allows(rival) }
+    if is_nearly_best(weights, rulings, rival, margin) { outcome.allows(rival) }
   } by {
-    rival_is_allowed(decision, weights, rulings, margin, rival)
+    rival_is_allowed(outcome, weights, rulings, margin, rival)
   }
 
-  claim decision.is_consistent(weights.rows.size, weights.student_count)
-  claim decision.follows(rulings)
-  claim every sheet, verdict in decision.verdicts {
+  claim outcome.is_consistent(weights.rows.size, weights.student_count)
+  claim outcome.follows(rulings)
+  claim every sheet, verdict in outcome.verdicts {
     if verdict is :matched(student) { weights.rows[sheet][student] > margin }
   }
 
   // The best assignment is one of the rivals, and is one to one and obedient.
   prove every best: [Owner] {
     if is_nearly_best(weights, rulings, best, 0) {
-      decision.is_consistent(weights.rows.size, weights.student_count)
-        and decision.follows(rulings)
-        and every sheet, verdict in decision.verdicts {
+      outcome.is_consistent(weights.rows.size, weights.student_count)
+        and outcome.follows(rulings)
+        and every sheet, verdict in outcome.verdicts {
           if verdict is :matched(student) { weights.rows[sheet][student] > margin }
         }
     }
   } by {
-    rulings_are_followed(decision, weights, rulings, margin, best)
+    rulings_are_followed(outcome, weights, rulings, margin, best)
 
     // Giving the sheet to nobody is a rival too, and it's behind by just that sheet's points.
-    prove every sheet, verdict in decision.verdicts {
+    prove every sheet, verdict in outcome.verdicts {
       if verdict is :matched(student) { weights.rows[sheet][student] > margin }
     } by {
       assignment.moving_changes_total(weights, best, sheet, none)
@@ -75,36 +75,36 @@ proof fn exact_is_sound(decision: Decision, weights: Weights, rulings: Rulings, 
 }
 
 proof fn rival_is_allowed(
-  decision: Decision,
+  outcome: Outcome,
   weights: Weights,
   rulings: Rulings,
   margin: Margin,
   rival: [Owner],
 ) {
-  require is_exact_decision(decision, weights, rulings, margin)
+  require is_exact_outcome(outcome, weights, rulings, margin)
   require is_nearly_best(weights, rulings, rival, margin)
-  claim decision.allows(rival)
+  claim outcome.allows(rival)
 
-  prove every student in decision.absent {
+  prove every student in outcome.absent {
     every sheet, owner in rival { owner != student }
   } by {
-    prove decision.absent.has(student)
+    prove outcome.absent.has(student)
     prove not may_go_to(weights, rulings, margin, sheet, student)
   }
 }
 
 proof fn rulings_are_followed(
-  decision: Decision,
+  outcome: Outcome,
   weights: Weights,
   rulings: Rulings,
   margin: Margin,
   best: [Owner],
 ) {
-  require is_exact_decision(decision, weights, rulings, margin)
-  require is_nearly_best(weights, rulings, best, margin), decision.allows(best)
-  claim decision.follows(rulings)
+  require is_exact_outcome(outcome, weights, rulings, margin)
+  require is_nearly_best(weights, rulings, best, margin), outcome.allows(best)
+  claim outcome.follows(rulings)
 
-  prove every sheet, verdict in decision.verdicts {
+  prove every sheet, verdict in outcome.verdicts {
     every student in 0..weights.student_count {
       if verdict.leaves_room_for(student) { rulings.permits(sheet, student) }
     }
