@@ -1,11 +1,11 @@
 // Where each student stands, once each sheet has its verdict.
 import ./assignment { Owner }
 import ./candidates { Margin, includes }
+import ./decisions { Rulings }
 import ./listings { are_unexplained, is_in_scope }
 import ./matching { Findings, match_sheets }
 import ./remainder { is_nearly_best }
 import ./roster { Roster }
-import ./rulings { Rulings }
 import ./scan { Scan }
 import ./scope { Scope }
 

@@ -2,7 +2,7 @@
 import random
 import ./assignment { Owner, Weights }
 import ./candidates { Candidate, Margin }
-import ./rulings { Rulings }
+import ./decisions { Rulings }
 
 pub type SmallCount = Int where 0 <= it <= 5
 

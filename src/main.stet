@@ -6,13 +6,12 @@ import cli
 import io
 import system
 import ./candidates { Margin }
-import ./decisions
+import ./decisions { Rulings }
 import ./export
 import ./matching
 import ./records { Problem }
 import ./report
 import ./roster
-import ./rulings { Rulings }
 import ./scan
 import ./scope { Scope }
 

@@ -1,10 +1,10 @@
 // Takes a roster, a scan and the instructor's rulings to an outcome.
 import ./assignment { Owner, Weights }
 import ./candidates { Margin }
+import ./decisions { Rulings }
 import ./evidence { Class, Evidence, contradicts }
 import ./remainder { is_nearly_best }
 import ./roster { Roster }
-import ./rulings { Rulings }
 import ./scan { Scan }
 import ./verdicts { Outcome }
 

@@ -2,10 +2,10 @@
 // does break ties by order, but only what all nearly as good assignments agree on is settled.
 import ./assignment { Owner, Weights, total }
 import ./candidates { Margin, includes }
+import ./decisions { Rulings, obeys }
 import ./matching { Findings, match_sheets }
 import ./remainder { is_nearly_best, may_go_to }
 import ./roster { Roster }
-import ./rulings { Rulings, obeys }
 import ./scan { Scan }
 import ./verdicts { Outcome, must_go_to }
 

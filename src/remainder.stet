@@ -6,7 +6,7 @@ part proofs/remainder
 
 import ./assignment { Owner, Weights, earned, is_assignment, is_unbeaten, total }
 import ./candidates { Candidate, Margin, includes, invents_none, is_nearly_as_good, misses_none }
-import ./rulings { Rulings, obeys }
+import ./decisions { Rulings, obeys }
 
 // What a pair earns once its sheet or its student is decided. It only has to be no more than going
 // to nobody earns, but the lower it is, the sooner it's ruled out.

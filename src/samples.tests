@@ -2,11 +2,10 @@
 import ./brute_force { Row }
 import ./bubbles { Column, Darkness, Digit }
 import ./candidates { Margin }
-import ./decisions
+import ./decisions { Rulings }
 import ./matching { Findings }
 import ./records { Problem }
 import ./roster { Student }
-import ./rulings { Rulings }
 import ./scan
 
 pub fn digits(number: Str) -> List<Digit> { number.bytes.map(byte => Digit(byte - '0')) }

@@ -3,8 +3,8 @@ part proofs/verdicts
 
 import ./assignment { Owner, Weights }
 import ./candidates { Candidate, Margin, includes }
+import ./decisions { Rulings }
 import ./remainder { is_nearly_best, may_go_to }
-import ./rulings { Rulings }
 
 // `matched` is the program's own match. A sheet that's set aside goes to nobody, by hand.
 pub type Verdict = matched(student: Size) | held(List<Candidate>) | by_hand(Owner)
