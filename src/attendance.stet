@@ -1,7 +1,7 @@
 // Where each student stands, once each sheet has its verdict.
 import ./assignment { Owner }
 import ./candidates { Margin, includes }
-import ./decisions { Rulings }
+import ./decisions { Decisions }
 import ./listings { are_unexplained, is_in_scope }
 import ./matching { Findings, match_sheets }
 import ./remainder { is_nearly_best }
@@ -12,7 +12,7 @@ import ./scope { Scope }
 pub table Status | words: Str {
   matched        | "matched"
   absent         | "absent"
-  absent_by_hand | "absent"
+  decided_absent | "absent"
   likely_absent  | "likely absent"
   undecided      | "undecided"
 }
@@ -24,8 +24,8 @@ const clue_points = 10
 // called absent, so they're told apart from those whom a held sheet really points to.
 pub fn status(findings: Findings, student: Size) -> Status {
   require student < findings.roster.students.size
-  claim (result is :absent | :absent_by_hand) == findings.outcome.absent.has(student)
-  claim (result == :absent_by_hand) == findings.rulings.is_absent(student)
+  claim (result is :absent | :decided_absent) == findings.outcome.absent.has(student)
+  claim (result == :decided_absent) == findings.decisions.is_absent(student)
   claim (result == :matched) == findings.outcome.has_sheet(student)
   claim if result == :undecided or result == :likely_absent {
     (result == :undecided) == any sheet, verdict in findings.outcome.verdicts {
@@ -36,7 +36,7 @@ pub fn status(findings: Findings, student: Size) -> Status {
   }
 
   if findings.outcome.absent.has(student) {
-    return if findings.rulings.is_decided[student] { :absent_by_hand } else { :absent }
+    return if findings.decisions.is_decided[student] { :decided_absent } else { :absent }
   }
 
   if findings.outcome.has_sheet(student) { return :matched }
@@ -87,18 +87,18 @@ pub fn unexplained_labels(findings: Findings, scope: Scope) -> List<Text> {
 pub proof fn no_sheet_is_overlooked(
   roster: Roster,
   scan: Scan,
-  rulings: Rulings,
+  decisions: Decisions,
   margin: Margin,
   scope: Scope,
   rival: [Owner],
 ) {
-  require rulings.fits(scan.sheets.size, roster.students.size)
-  claim if match_sheets(roster, scan, rulings, margin) returns findings
+  require decisions.fits(scan.sheets.size, roster.students.size)
+  claim if match_sheets(roster, scan, decisions, margin) returns findings
       and unexplained_labels(findings, scope) returns labels
-      and is_nearly_best(findings.weights, rulings, rival, margin) {
+      and is_nearly_best(findings.weights, decisions, rival, margin) {
     every at, sheet in scan.sheets {
       labels.has(sheet.label)
-        or rulings.sheets[at] == :given(none)
+        or decisions.sheets[at] == :decided(none)
         or (rival[at] is some(student) and not findings.outcome.absent.has(student))
     }
   }

@@ -2,7 +2,7 @@
 import random
 import ./assignment { Owner, Weights }
 import ./candidates { Candidate, Margin }
-import ./decisions { Rulings }
+import ./decisions { Decisions }
 
 pub type SmallCount = Int where 0 <= it <= 5
 
@@ -102,10 +102,10 @@ pub fn random_rows(sheets: Size, students: Size, seed: u32) -> List<Row> {
   rows
 }
 
-pub fn rulings_for(weights: Weights, rows: [Row]) -> Rulings {
-  var rulings = Rulings(weights.rows.size, weights.student_count)
-  for row in rows { rulings.add(row.sheet, row.student) }
-  rulings
+pub fn decisions_for(weights: Weights, rows: [Row]) -> Decisions {
+  var decisions = Decisions(weights.rows.size, weights.student_count)
+  for row in rows { decisions.add(row.sheet, row.student) }
+  decisions
 }
 
 pub fn obeying(weights: Weights, rows: [Row]) -> List<List<Owner>> {

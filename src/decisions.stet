@@ -5,66 +5,67 @@ import ./roster { Roster }
 import ./scan { Scan }
 
 // A sheet that's set aside is given to nobody.
-pub type Ruling = open | given(Owner)
+pub type SheetDecision = open | decided(Owner)
 
 // `sheets` has an item for each sheet, and `is_decided` for each student. A decided student who was
 // given no sheet is absent. They're kept by position, so the order they were made in is forgotten.
-pub type Rulings { pub readonly sheets: List<Ruling>, pub readonly is_decided: List<Bool> }
+pub type Decisions { pub readonly sheets: List<SheetDecision>, pub readonly is_decided: List<Bool> }
   // Whoever is given a sheet is decided, and is given no other.
-  claim every sheet, ruling in @sheets {
-    if ruling is :given(some(student)) {
+  claim every sheet, decision in @sheets {
+    if decision is :decided(some(student)) {
       student < @is_decided.size
         and @is_decided[student]
-        and every other in 0..sheet { @sheets[other] != ruling }
+        and every other in 0..sheet { @sheets[other] != decision }
     }
   }
 
-pub spec fn Rulings.fits(self, sheet_count: Int, student_count: Int) -> Bool {
+pub spec fn Decisions.fits(self, sheet_count: Int, student_count: Int) -> Bool {
   @sheets.size == sheet_count and @is_decided.size == student_count
 }
 
-pub spec fn Rulings.is_blank(self) -> Bool {
-  (every ruling in @sheets { ruling is :open }) and not @is_decided.has(true)
+pub spec fn Decisions.is_blank(self) -> Bool {
+  (every decision in @sheets { decision is :open }) and not @is_decided.has(true)
 }
 
-pub spec fn Rulings.is_absent(self, student: Size) -> Bool {
-  student < @is_decided.size and @is_decided[student] and not @sheets.has(:given(student))
+pub spec fn Decisions.is_absent(self, student: Size) -> Bool {
+  student < @is_decided.size and @is_decided[student] and not @sheets.has(:decided(student))
 }
 
-pub fn Rulings.new(sheet_count: Size, student_count: Size) -> Rulings {
+pub fn Decisions.new(sheet_count: Size, student_count: Size) -> Decisions {
   claim result.fits(sheet_count, student_count) and result.is_blank()
 
-  Rulings {
-    sheets: List.filled(sheet_count, Ruling.open),
+  Decisions {
+    sheets: List.filled(sheet_count, SheetDecision.open),
     is_decided: List.filled(student_count, false),
   }
 }
 
 // Both make a match. A sheet by itself is set aside, and a student by themselves is absent.
-pub fn Rulings.add(edit self, sheet: Size?, student: Size?) {
+pub fn Decisions.add(edit self, sheet: Size?, student: Size?) {
   require if sheet is some(at) { @sheets[at] is :open }
   require @is_free(student)
 
   if student is some(at) { @is_decided[at] = true }
-  if sheet is some(at) { @sheets[at] = :given(student) }
+  if sheet is some(at) { @sheets[at] = :decided(student) }
 }
 
 // Whether an open sheet may go to this owner.
-pub fn Rulings.is_free(self, owner: Owner) -> Bool {
+pub fn Decisions.is_free(self, owner: Owner) -> Bool {
   if owner is some(student) { not @is_decided[student] } else { true }
 }
 
 // A decided sheet goes where it was given, and no other sheet goes to a decided student.
-pub spec fn Rulings.permits(self, sheet: Int, owner: Owner) -> Bool {
+pub spec fn Decisions.permits(self, sheet: Int, owner: Owner) -> Bool {
   0 <= sheet < @sheets.size and match @sheets[sheet] {
-    :given(chosen) => owner == chosen
+    :decided(chosen) => owner == chosen
     :open => if owner is some(student) { student < @is_decided.size and not @is_decided[student] }
   }
 }
 
-// This is an assignment, and it obeys every ruling.
-pub spec fn obeys(weights: Weights, rulings: Rulings, owners: [Owner]) -> Bool {
-  is_assignment(weights, owners) and every sheet, owner in owners { rulings.permits(sheet, owner) }
+// This is an assignment, and it obeys every decision.
+pub spec fn obeys(weights: Weights, decisions: Decisions, owners: [Owner]) -> Bool {
+  is_assignment(weights, owners)
+    and every sheet, owner in owners { decisions.permits(sheet, owner) }
 }
 
 table Kind  | word: Str   | has_sheet: Bool | has_number: Bool {
@@ -73,17 +74,18 @@ table Kind  | word: Str   | has_sheet: Bool | has_number: Bool {
   absent    | "absent"    | false           | true
 }
 
-// The rulings do what a row with these cells says.
-spec fn carries_out(rulings: Rulings, roster: Roster, scan: Scan, cells: [Text]) -> Bool {
+// The decisions do what a row with these cells says.
+spec fn carries_out(decisions: Decisions, roster: Roster, scan: Scan, cells: [Text]) -> Bool {
   [word, label, number] = cells else return false
   kind = word.lower_ascii()
   if kind == "absent" {
-    return label == ""
-      and any at, student in roster.students { student.number == number and rulings.is_absent(at) }
+    return label == "" and any at, student in roster.students {
+      student.number == number and decisions.is_absent(at)
+    }
   }
 
   any at, sheet in scan.sheets {
-    sheet.label == label and rulings.sheets[at] is :given(owner) and match owner {
+    sheet.label == label and decisions.sheets[at] is :decided(owner) and match owner {
       some(student) => kind == "match" and roster.students[student].number == number
       none => kind == "set aside" and number == ""
     }
@@ -91,22 +93,22 @@ spec fn carries_out(rulings: Rulings, roster: Roster, scan: Scan, cells: [Text])
 }
 
 // Every row is carried out, and no sheet or student is decided unless a row names them.
-spec fn are_from(rulings: Rulings, roster: Roster, scan: Scan, rows: [Record]) -> Bool {
-  rulings.fits(scan.sheets.size, roster.students.size)
+spec fn are_from(decisions: Decisions, roster: Roster, scan: Scan, rows: [Record]) -> Bool {
+  decisions.fits(scan.sheets.size, roster.students.size)
     and (every row in rows {
-      row.cells.size == 3 and carries_out(rulings, roster, scan, row.cells)
+      row.cells.size == 3 and carries_out(decisions, roster, scan, row.cells)
     })
     and (every at, sheet in scan.sheets {
-      rulings.sheets[at] is :open or any row in rows { row.cells[1] == sheet.label }
+      decisions.sheets[at] is :open or any row in rows { row.cells[1] == sheet.label }
     })
     and every at, student in roster.students {
-      not rulings.is_decided[at] or any row in rows { row.cells[2] == student.number }
+      not decisions.is_decided[at] or any row in rows { row.cells[2] == student.number }
     }
 }
 
 const columns: List<Text> = ["decision", "sheet", "number"]
 
-pub fn parse(text: Str, roster: Roster, scan: Scan) -> Rulings {
+pub fn parse(text: Str, roster: Roster, scan: Scan) -> Decisions {
   claim if succeeds { result.fits(scan.sheets.size, roster.students.size) }
   claim if succeeds {
     records.parse(text) returns file
@@ -115,18 +117,21 @@ pub fn parse(text: Str, roster: Roster, scan: Scan) -> Rulings {
   }
 
   (file, malformed) = records.parse_until_malformed(text)
-  var rulings = Rulings(scan.sheets.size, roster.students.size)
+  var decisions = Decisions(scan.sheets.size, roster.students.size)
   rows = file.select(columns, optional: [])
   for at, row in rows {
-    invariant are_from(rulings, roster, scan, rows[..at])
+    invariant are_from(decisions, roster, scan, rows[..at])
 
     [word, label, number] = row.cells else panic("three columns were selected")
     check_cells(row, word, label, number)
-    rulings.add(open_sheet(row, label, scan, rulings), free_student(row, number, roster, rulings))
+    decisions.add(
+      open_sheet(row, label, scan, decisions),
+      free_student(row, number, roster, decisions),
+    )
   }
 
   if malformed is some(problem) { fail problem }
-  rulings
+  decisions
 }
 
 // The row has just the cells that its decision calls for, so they say all that it means.
@@ -144,23 +149,26 @@ fn check_cells(row: Record, word: Str, label: Str, number: Str) {
   }
 }
 
-fn open_sheet(row: Record, label: Str, scan: Scan, rulings: Rulings) -> Size? {
+fn open_sheet(row: Record, label: Str, scan: Scan, decisions: Decisions) -> Size? {
   if label.is_empty() { return none }
   sheet = scan.sheets.find_where(each => each.label == label)
     else fail row.problem("the sheet {label} isn't in the scan")
-  if rulings.sheets[sheet] is :given(_) { fail row.problem("the sheet {label} is listed twice") }
+  if decisions.sheets[sheet] is :decided(_) {
+    fail row.problem("the sheet {label} is listed twice")
+  }
+
   sheet
 }
 
-fn free_student(row: Record, number: Str, roster: Roster, rulings: Rulings) -> Size? {
+fn free_student(row: Record, number: Str, roster: Roster, decisions: Decisions) -> Size? {
   if number.is_empty() { return none }
   student = roster.students.find_where(each => each.number == number)
     else fail row.problem("the number {number} isn't on the roster")
-  if rulings.is_decided[student] { fail row.problem("the number {number} is listed twice") }
+  if decisions.is_decided[student] { fail row.problem("the number {number} is listed twice") }
   student
 }
 
-// Two files with the same rows give the same rulings, in whatever order the rows are.
+// Two files with the same rows give the same decisions, in whatever order the rows are.
 pub proof fn order_is_ignored(text: Str, other_text: Str, roster: Roster, scan: Scan) {
   claim if records.parse(text) returns file
       and records.parse(other_text) returns other_file
@@ -168,9 +176,9 @@ pub proof fn order_is_ignored(text: Str, other_text: Str, roster: Roster, scan: 
       and other_file.select(columns, []) returns other_rows
       and are_among(rows, other_rows)
       and are_among(other_rows, rows)
-      and parse(text, roster, scan) returns rulings
-      and parse(other_text, roster, scan) returns other_rulings {
-    rulings == other_rulings
+      and parse(text, roster, scan) returns decisions
+      and parse(other_text, roster, scan) returns other_decisions {
+    decisions == other_decisions
   }
 }
 

@@ -2,15 +2,15 @@ import ./samples { problem_in }
 
 const header = "decision,sheet,number\n"
 
-fn read(text: Str) -> Rulings {
+fn read(text: Str) -> Decisions {
   sheets = scan.parse(samples.scan_csv(["p1,______,,", "p2,______,,", "p3,______,,"]), 6)
   parse(text, roster.parse(samples.roster_csv), sheets)
 }
 
 test "each kind of decision is read" {
-  rulings = read("{header}absent,,729438\nset aside,p3,\nmatch,p1,301579")
-  expect rulings.sheets == [:given(1), :open, :given(none)]
-  expect rulings.is_decided == [false, true, false, false, true]
+  decisions = read("{header}absent,,729438\nset aside,p3,\nmatch,p1,301579")
+  expect decisions.sheets == [:decided(1), :open, :decided(none)]
+  expect decisions.is_decided == [false, true, false, false, true]
 }
 
 test "a spreadsheet's export is read, whatever its case, column order and extra columns" {
@@ -19,7 +19,7 @@ test "a spreadsheet's export is read, whatever its case, column order and extra 
   ) == read("{header}match,p1,301579\nset aside,p3,")
 }
 
-test "a header by itself decides nothing" { expect read(header) == Rulings(3, 5) }
+test "a header by itself decides nothing" { expect read(header) == Decisions(3, 5) }
 
 test "each column is needed, once" {
   expect problem_in(read, "") == "1: the file is empty"

@@ -2,8 +2,8 @@
 import csv
 import ./attendance
 import ./listings {
-  are_unexplained, is_given, is_held, is_match, is_ruled_absent, lists_sheet, lists_student,
-  times_listed,
+  are_unexplained, is_decided_sheet, is_held, is_match, is_decided_absent, lists_sheet,
+  lists_student, times_listed,
 }
 import ./matching { Findings }
 import ./reasons
@@ -51,12 +51,12 @@ fn all_rows(findings: Findings, scope: Scope) -> List<List<Text>> {
 spec fn is_true(findings: Findings, row: [Text]) -> Bool {
   [status, label, number, name, why, candidates] = row else return false
   is_flagged = why == "decided by hand (overrules a confident match)"
-  is_by_hand = (is_flagged or why == "decided by hand") and candidates == ""
+  is_decided = (is_flagged or why == "decided by hand") and candidates == ""
   if status == "inspect" { return number == "" and is_held(findings, label) }
   if status == "matched" and is_match(findings, label, number, name) { return true }
   if status == "matched" or status == "set aside" {
-    return is_by_hand
-      and is_given(findings, label, number, name, is_flagged)
+    return is_decided
+      and is_decided_sheet(findings, label, number, name, is_flagged)
       and (status == "set aside") == (number == "")
   }
 
@@ -65,8 +65,8 @@ spec fn is_true(findings: Findings, row: [Text]) -> Bool {
       and name == student.name
       and not findings.outcome.has_sheet(at)
       and (status == "absent") == findings.outcome.absent.has(at)
-      and if findings.rulings.is_absent(at) {
-        is_by_hand and is_ruled_absent(findings, number, is_flagged)
+      and if findings.decisions.is_absent(at) {
+        is_decided and is_decided_absent(findings, number, is_flagged)
       } else if status == "undecided" {
         why == ""
       } else {
@@ -128,11 +128,12 @@ fn sheet_rows(findings: Findings, scope: Scope) -> List<List<Text>> {
 
         rows.push(["inspect", label, "", "", why, numbers.join("; ")])
       }
-      :by_hand(some(student)) => {
-        why = by_hand(findings, sheet, student)
+      :decided(some(student)) => {
+        why = decision_words(findings, sheet, student)
         rows.push(["matched", label, students[student].number, students[student].name, why, ""])
       }
-      :by_hand(none) => rows.push(["set aside", label, "", "", by_hand(findings, sheet, none), ""])
+      :decided(none) =>
+        rows.push(["set aside", label, "", "", decision_words(findings, sheet, none), ""])
     }
   }
 
@@ -160,7 +161,7 @@ fn student_rows(findings: Findings, scope: Scope) -> List<List<Text>> {
     if status == :matched { continue }
     why = match status {
       :absent | :likely_absent => warning
-      :absent_by_hand => by_hand(findings, none, at)
+      :decided_absent => decision_words(findings, none, at)
       else => ""
     }
 
@@ -171,7 +172,7 @@ fn student_rows(findings: Findings, scope: Scope) -> List<List<Text>> {
   rows
 }
 
-fn by_hand(findings: Findings, sheet: Size?, student: Size?) -> Text {
+fn decision_words(findings: Findings, sheet: Size?, student: Size?) -> Text {
   "decided by hand{reasons.overruling(findings, sheet, student)}"
 }
 

@@ -53,15 +53,15 @@ pub spec fn is_match(findings: Findings, label: Str, number: Str, name: Str) -> 
 
 // These cells are the label of a sheet that was decided by hand, and the number and name of the
 // student it was given to. Those are empty if it was set aside. It's flagged just if it overrules.
-pub spec fn is_given(
+pub spec fn is_decided_sheet(
   findings: Findings,
   label: Str,
   number: Str,
   name: Str,
   is_flagged: Bool,
 ) -> Bool {
-  any sheet, ruling in findings.rulings.sheets {
-    ruling is :given(owner)
+  any sheet, decision in findings.decisions.sheets {
+    decision is :decided(owner)
       and label == findings.scan.sheets[sheet].label
       and is_flagged == findings.overrules(sheet, owner)
       and match owner {
@@ -73,10 +73,10 @@ pub spec fn is_given(
 }
 
 // This is the number of a student who's absent by hand, which is flagged just if it overrules.
-pub spec fn is_ruled_absent(findings: Findings, number: Str, is_flagged: Bool) -> Bool {
+pub spec fn is_decided_absent(findings: Findings, number: Str, is_flagged: Bool) -> Bool {
   any at, student in findings.roster.students {
     number == student.number
-      and findings.rulings.is_absent(at)
+      and findings.decisions.is_absent(at)
       and is_flagged == findings.overrules(none, at)
   }
 }

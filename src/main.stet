@@ -6,7 +6,7 @@ import cli
 import io
 import system
 import ./candidates { Margin }
-import ./decisions { Rulings }
+import ./decisions { Decisions }
 import ./export
 import ./matching
 import ./records { Problem }
@@ -54,12 +54,12 @@ fn mistake_in(file: cli.File, problem: Problem) -> Failure {
 fn output_for(
   class_list: roster.Roster,
   scanned: scan.Scan,
-  rulings: Rulings,
+  decided: Decisions,
   options: Options,
 ) -> Text {
-  proved require rulings.fits(scanned.sheets.size, class_list.students.size)
+  proved require decided.fits(scanned.sheets.size, class_list.students.size)
 
-  findings = matching.match_sheets(class_list, scanned, rulings, options.margin)
+  findings = matching.match_sheets(class_list, scanned, decided, options.margin)
   scope = options.scope()
   if options.csv { export.render(findings, scope) } else { report.render(findings, scope) }
 }
@@ -77,11 +77,11 @@ fn run(options: Options) {
           and if options.decisions is some(file) {
             any read_text(decisions_file) returned decisions_text {
               decisions_file == file
-                and decisions.parse(decisions_text, class_list, scanned) returns rulings
-                and io.printed() == output_for(class_list, scanned, rulings, options)
+                and decisions.parse(decisions_text, class_list, scanned) returns decided
+                and io.printed() == output_for(class_list, scanned, decided, options)
             }
           } else {
-            blank = Rulings(scanned.sheets.size, class_list.students.size)
+            blank = Decisions(scanned.sheets.size, class_list.students.size)
             io.printed() == output_for(class_list, scanned, blank, options)
           }
       }
@@ -93,17 +93,17 @@ fn run(options: Options) {
   decisions_text = options.decisions.map(file => read_text(file))
   class_list = roster.parse(roster_text) catch e { fail mistake_in(options.roster, e) }
   scanned = scan.parse(sheets_text, class_list.width) catch e { fail mistake_in(options.sheets, e) }
-  rulings = if options.decisions is some(file) and decisions_text is some(text) {
+  decided = if options.decisions is some(file) and decisions_text is some(text) {
     decisions.parse(text, class_list, scanned) catch e { fail mistake_in(file, e) }
   } else {
-    Rulings(scanned.sheets.size, class_list.students.size)
+    Decisions(scanned.sheets.size, class_list.students.size)
   }
 
   if options.room is some(room) and options.scope().is_empty(class_list, scanned) {
     fail Failure { exit_code: 2, message: "room \"{room}\" has no sheet and no student" }
   }
 
-  output = output_for(class_list, scanned, rulings, options)
+  output = output_for(class_list, scanned, decided, options)
   io.with_stdout(add => add(output)) catch e {
     fail Failure { exit_code: 3, message: "the output is incomplete: {e.text()}" }
   }

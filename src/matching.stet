@@ -1,7 +1,7 @@
-// Takes a roster, a scan and the instructor's rulings to an outcome.
+// Takes a roster, a scan and the instructor's decisions to an outcome.
 import ./assignment { Owner, Weights }
 import ./candidates { Margin }
-import ./decisions { Rulings }
+import ./decisions { Decisions }
 import ./evidence { Class, Evidence, contradicts }
 import ./remainder { is_nearly_best }
 import ./roster { Roster }
@@ -19,7 +19,7 @@ claim default_margin >= 20
 pub type Findings {
   pub readonly roster: Roster,
   pub readonly scan: Scan,
-  pub readonly rulings: Rulings,
+  pub readonly decisions: Decisions,
   pub readonly margin: Margin,
   pub readonly class: Class,
   pub readonly evidence: List<List<Evidence>>,
@@ -29,7 +29,7 @@ pub type Findings {
 }
   claim @weights.rows.size == @scan.sheets.size and @weights.student_count == @roster.students.size
   claim @outcome.is_consistent(@scan.sheets.size, @roster.students.size)
-  claim @rulings.fits(@scan.sheets.size, @roster.students.size) and @outcome.follows(@rulings)
+  claim @decisions.fits(@scan.sheets.size, @roster.students.size) and @outcome.follows(@decisions)
 
   // The outcome rests on the same evidence that the reasons describe.
   claim are_sums(@weights, @evidence)
@@ -41,7 +41,7 @@ pub spec fn are_sums(weights: Weights, evidence: [List<Evidence>]) -> Bool {
   }
 }
 
-// Whether a ruling on this sheet, this student or both takes either from a confident match.
+// Whether a decision on this sheet, this student or both takes either from a confident match.
 pub fn Findings.overrules(self, sheet: Size?, student: Size?) -> Bool {
   claim result
     == any at, owner in @unaided { owner is not none and (sheet == at) != (student == owner) }
@@ -53,12 +53,12 @@ pub fn Findings.overrules(self, sheet: Size?, student: Size?) -> Bool {
   false
 }
 
-pub fn match_sheets(roster: Roster, scan: Scan, rulings: Rulings, margin: Margin) -> Findings {
-  proved require rulings.fits(scan.sheets.size, roster.students.size)
+pub fn match_sheets(roster: Roster, scan: Scan, decisions: Decisions, margin: Margin) -> Findings {
+  proved require decisions.fits(scan.sheets.size, roster.students.size)
   claim result.roster == roster and result.scan == scan
-  claim result.rulings == rulings and result.margin == margin
+  claim result.decisions == decisions and result.margin == margin
 
-  // Each sheet is weighed by itself, against this whole roster, whatever the rulings are.
+  // Each sheet is weighed by itself, against this whole roster, whatever the decisions are.
   claim identical(result.class, Class(roster))
   claim every at, sheet in scan.sheets { result.evidence[at] == result.class.weigh(sheet) }
 
@@ -77,14 +77,14 @@ pub fn match_sheets(roster: Roster, scan: Scan, rulings: Rulings, margin: Margin
 
   // Every nearly as good assignment agrees with the matches and the absences.
   claim every rival: [Owner] {
-    if is_nearly_best(result.weights, rulings, rival, margin) { result.outcome.allows(rival) }
+    if is_nearly_best(result.weights, decisions, rival, margin) { result.outcome.allows(rival) }
   }
 
   // And all that they agree on is settled.
-  claim result.outcome.is_exact(result.weights, rulings, margin)
+  claim result.outcome.is_exact(result.weights, decisions, margin)
 
-  // What the rulings may overrule is judged on the same points, at the same margin.
-  claim if Rulings(scan.sheets.size, roster.students.size) returns blank
+  // What the decisions may overrule is judged on the same points, at the same margin.
+  claim if Decisions(scan.sheets.size, roster.students.size) returns blank
       and verdicts.judge(result.weights, blank, margin) returns without {
     result.unaided == without.owners()
   }
@@ -107,30 +107,30 @@ pub fn match_sheets(roster: Roster, scan: Scan, rulings: Rulings, margin: Margin
   class = Class(roster)
   found = scan.sheets.map(sheet => class.weigh(sheet))
   weights = Weights(found.map(row => row.map(each => each.weight())), roster.students.size)
-  outcome = verdicts.judge(weights, rulings, margin)
-  blank = Rulings(scan.sheets.size, roster.students.size)
-  unaided = if rulings == blank {
+  outcome = verdicts.judge(weights, decisions, margin)
+  blank = Decisions(scan.sheets.size, roster.students.size)
+  unaided = if decisions == blank {
     outcome.owners()
   } else {
     verdicts.judge(weights, blank, margin).owners()
   }
 
-  Findings { roster, scan, rulings, margin, class, evidence: found, weights, outcome, unaided }
+  Findings { roster, scan, decisions, margin, class, evidence: found, weights, outcome, unaided }
 }
 
-// A ruling overrules just if, with no rulings and at the same margin, its sheet or its student
+// A decision overrules just if, with no decisions and at the same margin, its sheet or its student
 // would have some other confident match.
 pub proof fn overruling_is_exact(
   roster: Roster,
   scan: Scan,
-  rulings: Rulings,
+  decisions: Decisions,
   margin: Margin,
   sheet: Size?,
   student: Size?,
 ) {
-  require rulings.fits(scan.sheets.size, roster.students.size)
-  claim if match_sheets(roster, scan, rulings, margin) returns aided
-      and Rulings(scan.sheets.size, roster.students.size) returns blank
+  require decisions.fits(scan.sheets.size, roster.students.size)
+  claim if match_sheets(roster, scan, decisions, margin) returns aided
+      and Decisions(scan.sheets.size, roster.students.size) returns blank
       and match_sheets(roster, scan, blank, margin) returns without {
     aided.overrules(sheet, student) == any at, verdict in without.outcome.verdicts {
       verdict is :matched(owner)

@@ -13,8 +13,8 @@ fn outcome(lines: [Text], decisions: [Text] = []) -> List<Text> {
         found.map(each => if each.owner is some(student) { given_names[student] } else { "nobody" })
       "held: {owners.join(" ")}"
     }
-    :by_hand(some(student)) => "by hand: {given_names[student]}"
-    :by_hand(none) => "set aside"
+    :decided(some(student)) => "by hand: {given_names[student]}"
+    :decided(none) => "set aside"
   })
 }
 

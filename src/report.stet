@@ -4,8 +4,8 @@ import unicode
 import ./attendance { Status }
 import ./candidates { Candidate }
 import ./listings {
-  are_unexplained, is_given, is_held, is_match, is_matched_sheet, is_matched_student,
-  is_ruled_absent, is_student, lists_sheet, lists_student, times_listed,
+  are_unexplained, is_decided_sheet, is_held, is_match, is_matched_sheet, is_matched_student,
+  is_decided_absent, is_student, lists_sheet, lists_student, times_listed,
 }
 import ./matching { Findings }
 import ./reasons
@@ -20,9 +20,9 @@ data Contents {
   undecided: List<List<Text>>,
   likely_absent: List<List<Text>>,
   absent: List<List<Text>>,
-  unexplained: List<Text>,  // the labels for the warning above the absences
-  given: List<List<Text>>,  // the sheets decided by hand, with no number if they're set aside
-  absent_by_hand: List<List<Text>>,
+  unexplained: List<Text>,    // the labels for the warning above the absences
+  decided: List<List<Text>>,  // the sheets decided by hand, with no number if they're set aside
+  decided_absent: List<List<Text>>,
   matched: List<List<Text>>,
 
   // A match across two rooms is listed in both, but counts for its sheet in one and its student in
@@ -44,7 +44,7 @@ fn contents(findings: Findings, scope: Scope) -> Contents {
   // matches.
   claim every at, sheet in findings.scan.sheets {
     times_listed(result.matched, 0, sheet.label)
-        + times_listed(result.given, 0, sheet.label)
+        + times_listed(result.decided, 0, sheet.label)
         + result.held.count(entry => entry.label == sheet.label)
       == Int(lists_sheet(findings, scope, at))
   }
@@ -54,8 +54,8 @@ fn contents(findings: Findings, scope: Scope) -> Contents {
         + times_listed(result.undecided, 0, student.number)
         + times_listed(result.likely_absent, 0, student.number)
         + times_listed(result.absent, 0, student.number)
-        + times_listed(result.given, 1, student.number)
-        + times_listed(result.absent_by_hand, 0, student.number)
+        + times_listed(result.decided, 1, student.number)
+        + times_listed(result.decided_absent, 0, student.number)
       == Int(lists_student(findings, scope, at))
   }
 
@@ -65,28 +65,28 @@ fn contents(findings: Findings, scope: Scope) -> Contents {
   claim every at, student in findings.roster.students {
     times_listed(result.absent, 0, student.number) == Int(
       findings.outcome.absent.has(at)
-        and not findings.rulings.is_absent(at)
+        and not findings.decisions.is_absent(at)
         and scope.covers(student.room)
     )
   }
 
   // What was decided by hand is listed as such, and so nowhere else.
-  claim every row in result.given {
-    row.size == 4 and is_given(findings, row[0], row[1], row[2], row[3] != "")
+  claim every row in result.decided {
+    row.size == 4 and is_decided_sheet(findings, row[0], row[1], row[2], row[3] != "")
   }
 
   claim every at, sheet in findings.scan.sheets {
-    times_listed(result.given, 0, sheet.label)
-      == Int(findings.rulings.sheets[at] is :given(_) and lists_sheet(findings, scope, at))
+    times_listed(result.decided, 0, sheet.label)
+      == Int(findings.decisions.sheets[at] is :decided(_) and lists_sheet(findings, scope, at))
   }
 
   claim every at, student in findings.roster.students {
-    times_listed(result.absent_by_hand, 0, student.number)
-      == Int(findings.rulings.is_absent(at) and scope.covers(student.room))
+    times_listed(result.decided_absent, 0, student.number)
+      == Int(findings.decisions.is_absent(at) and scope.covers(student.room))
   }
 
-  claim every row in result.absent_by_hand {
-    row.size == 3 and is_ruled_absent(findings, row[0], row[2] != "")
+  claim every row in result.decided_absent {
+    row.size == 3 and is_decided_absent(findings, row[0], row[2] != "")
   }
 
   // The warning has the labels of just the unexplained sheets, whatever the scope. Its own come
@@ -94,12 +94,12 @@ fn contents(findings: Findings, scope: Scope) -> Contents {
   claim are_unexplained(findings, scope, result.unexplained)
 
   // There's nobody else, so the counts at the top add up.
-  claim result.matched.size + result.held.size + result.given.size
+  claim result.matched.size + result.held.size + result.decided.size
     == range_list(0, findings.scan.sheets.size).count(at => lists_sheet(findings, scope, at))
   claim every row in result.undecided
       + result.likely_absent
       + result.absent
-      + result.absent_by_hand {
+      + result.decided_absent {
     row.size >= 2 and is_student(findings, row[0], row[1])
   }
 
@@ -116,8 +116,8 @@ fn contents(findings: Findings, scope: Scope) -> Contents {
     likely_absent: student_rows(findings, scope, statuses, :likely_absent),
     absent: student_rows(findings, scope, statuses, :absent),
     unexplained: attendance.unexplained_labels(findings, scope),
-    given: given_rows(findings, scope),
-    absent_by_hand: student_rows(findings, scope, statuses, :absent_by_hand),
+    decided: decided_rows(findings, scope),
+    decided_absent: student_rows(findings, scope, statuses, :decided_absent),
     matched: match_rows(findings, scope),
     matched_sheets: count_matched_sheets(findings, scope),
     matched_students: count_matched_students(findings, scope),
@@ -159,13 +159,13 @@ fn lay_out(listed: Contents) -> Text {
     likely_absent,
     absent,
     unexplained,
-    given,
-    absent_by_hand,
+    decided,
+    decided_absent,
     matched,
     ..,
   } = listed
 
-  set_aside = given.count(row => row[1].is_empty())
+  set_aside = decided.count(row => row[1].is_empty())
   set_aside_words = if set_aside == 0 { "" } else { ", {set_aside} set aside" }
   entries = held.map(entry => {
     "{printf.replace_control_chars("{entry.label}: {entry.cause}")}\n{entry.candidates}"
@@ -174,7 +174,7 @@ fn lay_out(listed: Contents) -> Text {
   [
     "Sheets: {listed.matched_sheets} matched, {held.size} to inspect{set_aside_words}\n",
     "Students: {listed.matched_students} matched, {undecided.size} undecided, ",
-    "{likely_absent.size} likely absent, {absent.size + absent_by_hand.size} absent\n",
+    "{likely_absent.size} likely absent, {absent.size + decided_absent.size} absent\n",
     section("INSPECT BY HAND", entries.join("\n")),
     section("UNDECIDED: A HELD SHEET POINTS TO THEM", aligned(undecided)),
     section(
@@ -182,7 +182,7 @@ fn lay_out(listed: Contents) -> Text {
       absences(likely_absent, unexplained),
     ),
     section("APPEAR TO BE ABSENT", absences(absent, unexplained)),
-    section("DECIDED BY HAND", decided_lines(given, absent_by_hand)),
+    section("DECIDED BY HAND", decided_lines(decided, decided_absent)),
     section("CONFIDENT MATCHES", aligned(matched)),
   ].join("")
 }
@@ -197,8 +197,8 @@ fn absences(rows: [List<Text>], unexplained: [Text]) -> Text {
   "Unless one of these sheets is theirs: {labels}\n{aligned(rows)}"
 }
 
-fn decided_lines(given: [List<Text>], absent: [List<Text>]) -> Text {
-  sheets = given.map(row => {
+fn decided_lines(decided: [List<Text>], absent: [List<Text>]) -> Text {
+  sheets = decided.map(row => {
     [label, number, name, flag] = row else panic("a decided sheet has four cells")
     if number.is_empty() { "{label}: set aside{flag}" } else { "{label}: {number} {name}{flag}" }
   })
@@ -221,7 +221,7 @@ fn student_rows(
 ) -> List<List<Text>> {
   proved require statuses.size == findings.roster.students.size
   proved require every at, each in statuses {
-    (each == :absent_by_hand) == findings.rulings.is_absent(at)
+    (each == :decided_absent) == findings.decisions.is_absent(at)
   }
 
   claim every row in result { row.size >= 2 and is_student(findings, row[0], row[1]) }
@@ -230,9 +230,9 @@ fn student_rows(
       == Int(statuses[at] == status and scope.covers(student.room))
   }
 
-  claim if status == :absent_by_hand {
+  claim if status == :decided_absent {
     every row in result {
-      row.size == 3 and is_ruled_absent(findings, row[0], row[2] != "")
+      row.size == 3 and is_decided_absent(findings, row[0], row[2] != "")
     }
   }
 
@@ -247,7 +247,7 @@ fn student_rows(
     var row: List<Text> = [student.number, student.name]
     if status is :undecided | :likely_absent {
       row.push("see {abridge(attendance.possible_labels(findings, at))}")
-    } else if status == :absent_by_hand {
+    } else if status == :decided_absent {
       row.push(reasons.overruling(findings, none, at))
     }
 
@@ -300,23 +300,23 @@ fn match_rows(findings: Findings, scope: Scope) -> List<List<Text>> {
   rows
 }
 
-fn given_rows(findings: Findings, scope: Scope) -> List<List<Text>> {
+fn decided_rows(findings: Findings, scope: Scope) -> List<List<Text>> {
   claim result.size == range_list(0, findings.scan.sheets.size).count(at => {
-    findings.outcome.verdicts[at] is :by_hand(_) and lists_sheet(findings, scope, at)
+    findings.outcome.verdicts[at] is :decided(_) and lists_sheet(findings, scope, at)
   })
 
   claim every row in result {
-    row.size == 4 and is_given(findings, row[0], row[1], row[2], row[3] != "")
+    row.size == 4 and is_decided_sheet(findings, row[0], row[1], row[2], row[3] != "")
   }
 
   claim every at, sheet in findings.scan.sheets {
     times_listed(result, 0, sheet.label)
-      == Int(findings.outcome.verdicts[at] is :by_hand(_) and lists_sheet(findings, scope, at))
+      == Int(findings.outcome.verdicts[at] is :decided(_) and lists_sheet(findings, scope, at))
   }
 
   claim every at, student in findings.roster.students {
     times_listed(result, 1, student.number)
-      == Int(findings.outcome.verdicts.has(:by_hand(at)) and lists_student(findings, scope, at))
+      == Int(findings.outcome.verdicts.has(:decided(at)) and lists_student(findings, scope, at))
   }
 
   verdicts = findings.outcome.verdicts
@@ -324,20 +324,20 @@ fn given_rows(findings: Findings, scope: Scope) -> List<List<Text>> {
   var rows = List<List<Text>>()
   for sheet, verdict in verdicts {
     invariant rows.size == range_list(0, sheet).count(at => {
-      verdicts[at] is :by_hand(_) and lists_sheet(findings, scope, at)
+      verdicts[at] is :decided(_) and lists_sheet(findings, scope, at)
     })
 
     invariant every at, each in findings.scan.sheets {
       times_listed(rows, 0, each.label)
-        == Int(at < sheet and verdicts[at] is :by_hand(_) and lists_sheet(findings, scope, at))
+        == Int(at < sheet and verdicts[at] is :decided(_) and lists_sheet(findings, scope, at))
     }
 
     invariant every at, each in students {
       times_listed(rows, 1, each.number)
-        == Int(verdicts[..sheet].has(:by_hand(at)) and lists_student(findings, scope, at))
+        == Int(verdicts[..sheet].has(:decided(at)) and lists_student(findings, scope, at))
     }
 
-    :by_hand(owner) = verdict else continue
+    :decided(owner) = verdict else continue
     if not scope.shows_sheet(findings, sheet) { continue }
     label = findings.scan.sheets[sheet].label
     flag = reasons.overruling(findings, sheet, owner)

@@ -61,17 +61,17 @@ test "the printed report reads back as the outcome" (sheets: List<Written>, seed
   lines = List.filled_by(sheets.size, at => "p{at},{sheets[at].text}")
   findings = samples.decided(lines, rows.map(row => samples.decision_line(row, class_list)))
   without = samples.findings(lines).outcome.verdicts
-  var matched = List<Text>(), held = List<Text>(), by_hand = List<Text>()
+  var matched = List<Text>(), held = List<Text>(), decided = List<Text>()
   for sheet, verdict in findings.outcome.verdicts {
     match verdict {
       :matched(student) => matched.push("p{sheet} {students[student]}")
       :held(_) => held.push("p{sheet}:")
-      :by_hand(_) => {}
+      :decided(_) => {}
     }
 
     if rows.first_where(row => row.sheet == sheet) is some(row) {
       owner = if row.student is some(at) { students[at] } else { "set aside" }
-      by_hand.push("p{sheet}: {owner}{flag_for(row, without)}")
+      decided.push("p{sheet}: {owner}{flag_for(row, without)}")
     }
   }
 
@@ -79,7 +79,7 @@ test "the printed report reads back as the outcome" (sheets: List<Written>, seed
   for at, student in students {
     by_status[Int(attendance.status(findings, at))].push(student)
     if rows.first_where(row => row.sheet is none and row.student == at) is some(row) {
-      by_hand.push("{student}: absent{flag_for(row, without)}")
+      decided.push("{student}: absent{flag_for(row, without)}")
     }
   }
 
@@ -93,7 +93,7 @@ test "the printed report reads back as the outcome" (sheets: List<Written>, seed
   expect read_back(text, "UNDECIDED", 3) == undecided
   expect read_back(text, "LIKELY ABSENT", 3) == likely_absent
   expect read_back(text, "APPEAR TO BE ABSENT", 3) == absent
-  expect read_back(text, "DECIDED BY HAND", 8) == by_hand
+  expect read_back(text, "DECIDED BY HAND", 8) == decided
   expect text.contains("DECIDED BY HAND") == not rows.is_empty()
 
   matches = matched.size + rows.count(row => row.sheet is not none and row.student is not none)

@@ -2,7 +2,7 @@
 import ./brute_force { Row }
 import ./bubbles { Column, Darkness, Digit }
 import ./candidates { Margin }
-import ./decisions { Rulings }
+import ./decisions { Decisions }
 import ./matching { Findings }
 import ./records { Problem }
 import ./roster { Student }
@@ -99,16 +99,16 @@ pub fn from_files(
 ) -> Findings {
   class_list = roster.parse(roster_text)
   sheets = scan.parse(scan_text, class_list.width)
-  rulings = Rulings(sheets.sheets.size, class_list.students.size)
-  matching.match_sheets(class_list, sheets, rulings, margin)
+  decided = Decisions(sheets.sheets.size, class_list.students.size)
+  matching.match_sheets(class_list, sheets, decided, margin)
 }
 
 // Each row is "decision,sheet,number".
 pub fn decided(lines: [Text], rows: [Text], margin: Margin = matching.default_margin) -> Findings {
   class_list = roster.parse(roster_csv)
   sheets = scan.parse(scan_csv(lines), 6)
-  rulings = decisions.parse("decision,sheet,number\n{rows.join("\n")}", class_list, sheets)
-  matching.match_sheets(class_list, sheets, rulings, margin)
+  decided = decisions.parse("decision,sheet,number\n{rows.join("\n")}", class_list, sheets)
+  matching.match_sheets(class_list, sheets, decided, margin)
 }
 
 // The sheets are labeled p0, p1 and so on.

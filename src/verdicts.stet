@@ -3,18 +3,18 @@ part proofs/verdicts
 
 import ./assignment { Owner, Weights }
 import ./candidates { Candidate, Margin, includes }
-import ./decisions { Rulings }
+import ./decisions { Decisions }
 import ./remainder { is_nearly_best, may_go_to }
 
 // `matched` is the program's own match. A sheet that's set aside goes to nobody, by hand.
-pub type Verdict = matched(student: Size) | held(List<Candidate>) | by_hand(Owner)
+pub type Verdict = matched(student: Size) | held(List<Candidate>) | decided(Owner)
 
 // The student who has the sheet, by hand or not.
 pub fn Verdict.owner(self) -> Owner {
   match self {
     :matched(student) => student
     :held(_) => none
-    :by_hand(owner) => owner
+    :decided(owner) => owner
   }
 }
 
@@ -23,7 +23,7 @@ pub fn Verdict.leaves_room_for(self, student: Size) -> Bool {
   match self {
     :matched(owner) => owner == student
     :held(found) => found.any(candidate => candidate.owner == student)
-    :by_hand(owner) => owner == student
+    :decided(owner) => owner == student
   }
 }
 
@@ -33,7 +33,7 @@ pub data Outcome { verdicts: List<Verdict>, absent: List<Size> }
 pub fn Outcome.owners(self) -> List<Owner> { @verdicts.map(verdict => verdict.owner()) }
 
 pub fn Outcome.has_sheet(self, student: Size) -> Bool {
-  @verdicts.has(:matched(student)) or @verdicts.has(:by_hand(student))
+  @verdicts.has(:matched(student)) or @verdicts.has(:decided(student))
 }
 
 // Each sheet has a verdict, no student has two sheets, and nobody who has one is absent.
@@ -47,20 +47,21 @@ pub spec fn Outcome.is_consistent(self, sheet_count: Int, student_count: Int) ->
   }
 }
 
-// Every ruling stands, and is told apart from the program's own verdicts. No other sheet is, or
+// Every decision stands, and is told apart from the program's own verdicts. No other sheet is, or
 // may be, a decided student's.
-pub spec fn Outcome.follows(self, rulings: Rulings) -> Bool {
-  @verdicts.size == rulings.sheets.size
+pub spec fn Outcome.follows(self, decisions: Decisions) -> Bool {
+  @verdicts.size == decisions.sheets.size
     and (every sheet, verdict in @verdicts {
       match verdict {
-        :by_hand(owner) => rulings.sheets[sheet] == :given(owner)
-        else => rulings.sheets[sheet] is :open and every student, is_decided in rulings.is_decided {
-          not (is_decided and verdict.leaves_room_for(student))
-        }
+        :decided(owner) => decisions.sheets[sheet] == :decided(owner)
+        else => decisions.sheets[sheet] is :open
+          and every student, is_decided in decisions.is_decided {
+            not (is_decided and verdict.leaves_room_for(student))
+          }
       }
     })
-    and every student, is_decided in rulings.is_decided {
-      if is_decided { @absent.has(student) != @verdicts.has(:by_hand(student)) }
+    and every student, is_decided in decisions.is_decided {
+      if is_decided { @absent.has(student) != @verdicts.has(:decided(student)) }
     }
 }
 
@@ -76,13 +77,13 @@ pub spec fn Outcome.allows(self, owners: [Owner]) -> Bool {
 // All the nearly as good assignments give this sheet to this student.
 pub spec fn must_go_to(
   weights: Weights,
-  rulings: Rulings,
+  decisions: Decisions,
   margin: Margin,
   sheet: Size,
   student: Size,
 ) -> Bool {
   every rival: [Owner] {
-    if is_nearly_best(weights, rulings, rival, margin) {
+    if is_nearly_best(weights, decisions, rival, margin) {
       sheet < rival.size and rival[sheet] == student
     }
   }
@@ -90,12 +91,12 @@ pub spec fn must_go_to(
 
 // All that the nearly as good assignments agree on is settled, and nothing else is. A held sheet's
 // candidates are just the owners that they give it.
-pub spec fn Outcome.is_exact(self, weights: Weights, rulings: Rulings, margin: Margin) -> Bool {
+pub spec fn Outcome.is_exact(self, weights: Weights, decisions: Decisions, margin: Margin) -> Bool {
   @verdicts.size == weights.rows.size
-    and (every sheet, verdict in @verdicts { verdict.is_exact(weights, rulings, margin, sheet) })
+    and (every sheet, verdict in @verdicts { verdict.is_exact(weights, decisions, margin, sheet) })
     and every student in 0..weights.student_count {
       @absent.has(student) == every sheet in 0..@verdicts.size {
-        not may_go_to(weights, rulings, margin, sheet, student)
+        not may_go_to(weights, decisions, margin, sheet, student)
       }
     }
 }
@@ -103,58 +104,58 @@ pub spec fn Outcome.is_exact(self, weights: Weights, rulings: Rulings, margin: M
 pub spec fn Verdict.is_exact(
   self,
   weights: Weights,
-  rulings: Rulings,
+  decisions: Decisions,
   margin: Margin,
   sheet: Size,
 ) -> Bool {
-  if sheet >= rulings.sheets.size { return false }
-  if rulings.sheets[sheet] is :given(owner) { return self == :by_hand(owner) }
-  self is not :by_hand(_)
+  if sheet >= decisions.sheets.size { return false }
+  if decisions.sheets[sheet] is :decided(owner) { return self == :decided(owner) }
+  self is not :decided(_)
     and (every student: Size {
-      (self == :matched(student)) == must_go_to(weights, rulings, margin, sheet, student)
+      (self == :matched(student)) == must_go_to(weights, decisions, margin, sheet, student)
     })
     and if self is :held(found) {
       every owner: Owner {
-        includes(found, owner) == may_go_to(weights, rulings, margin, sheet, owner)
+        includes(found, owner) == may_go_to(weights, decisions, margin, sheet, owner)
       }
     }
 }
 
-pub fn judge(weights: Weights, rulings: Rulings, margin: Margin) -> Outcome {
-  proved require rulings.fits(weights.rows.size, weights.student_count)
+pub fn judge(weights: Weights, decisions: Decisions, margin: Margin) -> Outcome {
+  proved require decisions.fits(weights.rows.size, weights.student_count)
   claim result.is_consistent(weights.rows.size, weights.student_count)
-  claim result.follows(rulings)
+  claim result.follows(decisions)
 
   // Nothing is settled that a nearly as good assignment would have otherwise.
   claim every rival: [Owner] {
-    if is_nearly_best(weights, rulings, rival, margin) { result.allows(rival) }
+    if is_nearly_best(weights, decisions, rival, margin) { result.allows(rival) }
   }
 
   // No sheet is held needlessly, and no absence is overlooked.
-  claim result.is_exact(weights, rulings, margin)
+  claim result.is_exact(weights, decisions, margin)
 
   // A sheet is never matched only because the student is the last one left.
   claim every sheet, verdict in result.verdicts {
     if verdict is :matched(student) { weights.rows[sheet][student] > margin }
   }
 
-  by_sheet = remainder.candidates_by_sheet(weights, rulings, margin)
-  verdicts = List.filled_by(weights.rows.size, sheet => match rulings.sheets[sheet] {
-    :given(owner) => Verdict.by_hand(owner)
+  by_sheet = remainder.candidates_by_sheet(weights, decisions, margin)
+  verdicts = List.filled_by(weights.rows.size, sheet => match decisions.sheets[sheet] {
+    :decided(owner) => Verdict.decided(owner)
     :open => verdict_for(by_sheet[sheet])
   })
 
   outcome = Outcome { verdicts, absent: never_candidates(by_sheet, weights.student_count) }
   prove every sheet, verdict in outcome.verdicts {
-    verdict.is_exact(weights, rulings, margin, sheet)
+    verdict.is_exact(weights, decisions, margin, sheet)
   } by {
-    if rulings.sheets[sheet] is :open {
-      verdict_is_exact(verdict, by_sheet[sheet], weights, rulings, sheet, margin)
+    if decisions.sheets[sheet] is :open {
+      verdict_is_exact(verdict, by_sheet[sheet], weights, decisions, sheet, margin)
     }
   }
 
   // All the other claims follow from being exact.
-  proof exact_is_sound(outcome, weights, rulings, margin)
+  proof exact_is_sound(outcome, weights, decisions, margin)
   outcome
 }
 
@@ -168,7 +169,7 @@ spec fn follows_from(verdict: Verdict, found: [Candidate]) -> Bool {
   match verdict {
     :matched(student) => found.size == 1 and found[0].owner == student
     :held(listed) => listed == found and (found.size != 1 or found[0].owner is none)
-    :by_hand(_) => false
+    :decided(_) => false
   }
 }
 

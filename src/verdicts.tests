@@ -1,7 +1,7 @@
 import ./brute_force { SmallCount }
 
 fn unaided(weights: Weights, margin: Margin) -> Outcome {
-  judge(weights, brute_force.rulings_for(weights, []), margin)
+  judge(weights, brute_force.decisions_for(weights, []), margin)
 }
 
 test "a sheet is held at the margin, and matched just beyond it" {
@@ -26,22 +26,27 @@ test "just what all nearly as good assignments agree on is settled" (
   sheets: SmallCount,
   students: SmallCount,
   seed: u32,
-  ruling_seed: u32,
+  decision_seed: u32,
 ) {
   weights = brute_force.random_weights(sheets, students, seed)
-  rows = if each(false, true) { brute_force.random_rows(sheets, students, ruling_seed) } else { [] }
+  rows = if each(false, true) {
+    brute_force.random_rows(sheets, students, decision_seed)
+  } else {
+    []
+  }
+
   margin = Margin(seed % 6)
   obedient = brute_force.obeying(weights, rows)
   least = brute_force.greatest_among(weights, obedient) - margin
   rivals = obedient.filter(owners => brute_force.total_of(weights, owners) >= least)
-  outcome = judge(weights, brute_force.rulings_for(weights, rows), margin)
+  outcome = judge(weights, brute_force.decisions_for(weights, rows), margin)
   for student in 0..students {
     expect outcome.absent.has(student) == rivals.all(owners => not owners.has(student))
   }
 
   for sheet, verdict in outcome.verdicts {
     if rows.first_where(row => row.sheet == sheet) is some(row) {
-      expect verdict == :by_hand(row.student)
+      expect verdict == :decided(row.student)
     } else if rivals[0][sheet] is some(student) and rivals.all(owners => owners[sheet] == student) {
       expect verdict == :matched(student)
     } else {
