@@ -1,12 +1,14 @@
 // The findings as CSV, to join with the scores by sheet or with a gradebook by student number.
 import csv
 import ./attendance
+import ./candidates { Candidate }
 import ./listings {
   are_unexplained, is_decided_sheet, is_held, is_match, is_decided_absent, lists_sheet,
   lists_student, times_listed,
 }
 import ./matching { Findings }
 import ./reasons
+import ./rows { SheetRow, StudentRow }
 import ./scope { Scope }
 import ./spreadsheet
 
@@ -16,17 +18,17 @@ pub fn render(findings: Findings, scope: Scope = :whole_class) -> Text {
   // A CSV reader gets just these rows back, whatever is in their cells, but for ' marks.
   claim csv.is_written_table(
     result,
-    all_rows(findings, scope).map(row => spreadsheet.unmarked(row)),
+    all_lines(findings, scope).map(row => spreadsheet.unmarked(row)),
     ',',
     true,
   )
   claim spreadsheet.has_no_formula(result)
 
-  spreadsheet.write(all_rows(findings, scope))
+  spreadsheet.write(all_lines(findings, scope))
 }
 
-// There's a row for each sheet, and then one for each student without a match.
-fn all_rows(findings: Findings, scope: Scope) -> List<List<Text>> {
+// The cells of each line: the header, the sheets, and then the students who have no sheet.
+fn all_lines(findings: Findings, scope: Scope) -> List<List<Text>> {
   claim result.size > 0 and result[0] == header
   claim every row in result { row.size == header.size }
   claim every row in result[1..] { is_true(findings, row) }
@@ -41,10 +43,30 @@ fn all_rows(findings: Findings, scope: Scope) -> List<List<Text>> {
     times_listed(result[1..], 2, student.number) == Int(lists_student(findings, scope, at))
   }
 
-  var rows: List<List<Text>> = [header]
-  rows.append(sheet_rows(findings, scope))
-  rows.append(student_rows(findings, scope))
-  rows
+  warning = absence_warning(findings)
+  sheets = rows.of_sheets(findings, scope)
+  students = rows.of_students(findings, scope)
+  sheet_lines = sheets.map(row => sheet_cells(findings, row))
+  student_lines = students.map(row => student_cells(findings, row, warning))
+  prove every sheet in findings.scan.sheets {
+    times_listed(sheet_lines, 1, sheet.label) == sheets.count(row => row.has_label(sheet.label))
+  }
+
+  prove every sheet in findings.scan.sheets { times_listed(student_lines, 1, sheet.label) == 0 }
+  prove every student in findings.roster.students {
+    times_listed(sheet_lines, 2, student.number)
+      == sheets.count(row => row.has_number(student.number))
+  }
+
+  prove every student in findings.roster.students {
+    times_listed(student_lines, 2, student.number)
+      == students.count(row => row.student.number == student.number)
+  }
+
+  var lines: List<List<Text>> = [header]
+  lines.append(sheet_lines)
+  lines.append(student_lines)
+  lines
 }
 
 // Only a match has both a sheet and a number, so a join can't credit anyone with a held sheet.
@@ -87,94 +109,58 @@ spec fn is_warning(findings: Findings, cell: Str) -> Bool {
   }
 }
 
-fn sheet_rows(findings: Findings, scope: Scope) -> List<List<Text>> {
-  claim every row in result { is_true(findings, row) }
-  claim every at, sheet in findings.scan.sheets {
-    times_listed(result, 1, sheet.label) == Int(lists_sheet(findings, scope, at))
+fn sheet_cells(findings: Findings, row: SheetRow) -> List<Text> {
+  proved require row.is_true(findings)
+  claim is_true(findings, result)
+  claim every sheet in findings.scan.sheets {
+    (result[1] == sheet.label) == row.has_label(sheet.label)
   }
 
-  claim every at, student in findings.roster.students {
-    times_listed(result, 2, student.number)
-      == Int(findings.outcome.has_sheet(at) and lists_student(findings, scope, at))
+  claim every student in findings.roster.students {
+    (result[2] == student.number) == row.has_number(student.number)
   }
 
+  match row {
+    :matched(sheet) => {
+      student = sheet.student
+      ["matched", sheet.label, student.number, student.name, sheet.reasons, ""]
+    }
+    :held(sheet) => {
+      candidates = numbers_of(findings, sheet.candidates)
+      ["inspect", sheet.label, "", "", sheet.reasons, candidates]
+    }
+    :decided(sheet) => {
+      why = decision_words(sheet.overrules)
+      student = sheet.student else return ["set aside", sheet.label, "", "", why, ""]
+      ["matched", sheet.label, student.number, student.name, why, ""]
+    }
+  }
+}
+
+fn numbers_of(findings: Findings, candidates: [Candidate]) -> Text {
   students = findings.roster.students
-  var rows = List<List<Text>>()
-  for sheet, verdict in findings.outcome.verdicts {
-    invariant every row in rows { is_true(findings, row) }
-    invariant every at, each in findings.scan.sheets {
-      times_listed(rows, 1, each.label) == Int(at < sheet and lists_sheet(findings, scope, at))
-    }
+  numbers = candidates.map(candidate => {
+    if candidate.owner is some(student) { Text(students[student].number) } else { "nobody" }
+  })
 
-    invariant every at, student in students {
-      times_listed(rows, 2, student.number) == Int(
-        findings.outcome.verdicts[..sheet].any(each => each.owner() == at)
-          and lists_student(findings, scope, at)
-      )
-    }
-
-    if not scope.shows_sheet(findings, sheet) { continue }
-    label = findings.scan.sheets[sheet].label
-    match verdict {
-      :matched(student) => {
-        why = reasons.for_match(findings, sheet, student)
-        rows.push(["matched", label, students[student].number, students[student].name, why, ""])
-      }
-      :held(candidates) => {
-        why = reasons.for_holding(findings, sheet, candidates)
-        numbers = reasons.ranked(findings, candidates).map(candidate => {
-          if candidate.owner is some(student) { Text(students[student].number) } else { "nobody" }
-        })
-
-        rows.push(["inspect", label, "", "", why, numbers.join("; ")])
-      }
-      :decided(some(student)) => {
-        why = decision_words(findings, sheet, student)
-        rows.push(["matched", label, students[student].number, students[student].name, why, ""])
-      }
-      :decided(none) =>
-        rows.push(["set aside", label, "", "", decision_words(findings, sheet, none), ""])
-    }
-  }
-
-  rows
+  numbers.join("; ")
 }
 
-fn student_rows(findings: Findings, scope: Scope) -> List<List<Text>> {
-  claim every row in result { is_true(findings, row) }
-  claim every sheet in findings.scan.sheets { times_listed(result, 1, sheet.label) == 0 }
-  claim every at, student in findings.roster.students {
-    times_listed(result, 2, student.number)
-      == Int(not findings.outcome.has_sheet(at) and scope.covers(student.room))
+fn student_cells(findings: Findings, row: StudentRow, warning: Str) -> List<Text> {
+  proved require row.is_true(findings) and is_warning(findings, warning)
+  claim is_true(findings, result) and result[1] == "" and result[2] == row.student.number
+
+  why = match row.status {
+    :absent | :likely_absent => Text(warning)
+    :decided_absent => decision_words(row.overrules)
+    else => ""
   }
 
-  warning = absence_warning(findings)
-  var rows = List<List<Text>>()
-  for at, student in findings.roster.students {
-    invariant every other, each in findings.roster.students {
-      times_listed(rows, 2, each.number)
-        == Int(other < at and not findings.outcome.has_sheet(other) and scope.covers(each.room))
-    }
-
-    if not scope.covers(student.room) { continue }
-    status = attendance.status(findings, at)
-    if status == :matched { continue }
-    why = match status {
-      :absent | :likely_absent => warning
-      :decided_absent => decision_words(findings, none, at)
-      else => ""
-    }
-
-    candidates = attendance.possible_labels(findings, at).join("; ")
-    rows.push([status.words, "", student.number, student.name, why, candidates])
-  }
-
-  rows
+  candidates = attendance.possible_labels(findings, row.position).join("; ")
+  [row.status.words, "", row.student.number, row.student.name, why, candidates]
 }
 
-fn decision_words(findings: Findings, sheet: Size?, student: Size?) -> Text {
-  "decided by hand{reasons.overruling(findings, sheet, student)}"
-}
+fn decision_words(overrules: Bool) -> Text { "decided by hand{reasons.overruling(overrules)}" }
 
 fn absence_warning(findings: Findings) -> Text {
   claim is_warning(findings, result)

@@ -33,9 +33,11 @@ pub fn for_holding(findings: Findings, sheet: Size, candidates: [Candidate]) -> 
   (["{cause} (read: {readings.join(", ")})"] + passed_over(findings, sheet)).join("; ")
 }
 
-// What's added to a decision by hand on this sheet, this student or both.
-pub fn overruling(findings: Findings, sheet: Size?, student: Size?) -> Text {
-  if findings.overrules(sheet, student) { " (overrules a confident match)" } else { "" }
+// What's added to a decision by hand.
+pub fn overruling(overrules: Bool) -> Text {
+  claim (result != "") == overrules
+
+  if overrules { " (overrules a confident match)" } else { "" }
 }
 
 // The likeliest come first, and ties are in the order of their numbers.

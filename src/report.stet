@@ -248,7 +248,7 @@ fn student_rows(
     if status is :undecided | :likely_absent {
       row.push("see {abridge(attendance.possible_labels(findings, at))}")
     } else if status == :decided_absent {
-      row.push(reasons.overruling(findings, none, at))
+      row.push(reasons.overruling(findings.overrules(none, at)))
     }
 
     rows.push(row)
@@ -340,7 +340,7 @@ fn decided_rows(findings: Findings, scope: Scope) -> List<List<Text>> {
     :decided(owner) = verdict else continue
     if not scope.shows_sheet(findings, sheet) { continue }
     label = findings.scan.sheets[sheet].label
-    flag = reasons.overruling(findings, sheet, owner)
+    flag = reasons.overruling(findings.overrules(sheet, owner))
     if owner is some(student) {
       rows.push([label, students[student].number, students[student].name, flag])
     } else {
