@@ -1,4 +1,5 @@
 // Terms for the claims about what the report and the CSV list.
+import ./attendance { Status }
 import ./candidates { includes }
 import ./matching { Findings }
 import ./scope { Scope }
@@ -79,6 +80,13 @@ pub spec fn is_decided_absent(findings: Findings, number: Str, is_flagged: Bool)
       and findings.decisions.is_absent(at)
       and is_flagged == findings.overrules(none, at)
   }
+}
+
+// The status agrees with the outcome and the decisions. It may be undecided or likely absent alike.
+pub spec fn is_status(findings: Findings, student: Size, status: Status) -> Bool {
+  (status == :matched) == findings.outcome.has_sheet(student)
+    and (status is :absent | :decided_absent) == findings.outcome.absent.has(student)
+    and (status == :decided_absent) == findings.decisions.is_absent(student)
 }
 
 pub spec fn is_held(findings: Findings, label: Str) -> Bool {

@@ -1,3 +1,4 @@
+import ./attendance { Status }
 import ./brute_force
 import ./matching
 import ./roster
@@ -53,7 +54,7 @@ fn flag_for(row: brute_force.Row, without: [Verdict]) -> Text {
   if moves_sheet or moves_student { " (overrules a confident match)" } else { "" }
 }
 
-// The claims stop at the contents, so this covers laying them out.
+// The claims stop at the sections, so this covers laying them out.
 test "the printed report reads back as the outcome" (sheets: List<Written>, seed: u32) {
   class_list = roster.parse(samples.roster_csv).students
   students = class_list.map(student => "{student.number} {student.name}")

@@ -2,7 +2,7 @@
 // no sheet. A student who has one is on its row.
 import ./attendance { Status }
 import ./candidates { Candidate }
-import ./listings { is_decided_sheet, is_held, is_match, lists_sheet, lists_student }
+import ./listings { is_decided_sheet, is_held, is_match, is_status, lists_sheet, lists_student }
 import ./matching { Findings }
 import ./reasons
 import ./roster { Student }
@@ -61,9 +61,7 @@ pub spec fn StudentRow.is_true(self, findings: Findings) -> Bool {
   @position < findings.roster.students.size
     and @student == findings.roster.students[@position]
     and @status != :matched
-    and not findings.outcome.has_sheet(@position)
-    and (@status is :absent | :decided_absent) == findings.outcome.absent.has(@position)
-    and (@status == :decided_absent) == findings.decisions.is_absent(@position)
+    and is_status(findings, @position, @status)
     and @overrules == (@status == :decided_absent and findings.overrules(none, @position))
 }
 
