@@ -40,3 +40,42 @@ test "of a short row and a stray quote, the one that comes first is named" {
     == "2: expected 2 cells, as in the header, but found 1"
   expect problem_in(parse, "a,b\n2,\"\n3,\"\n1\n") == "2: {stray_quote}"
 }
+
+// The lines of the rows that are returned, and the problem that's named after them.
+fn read_until_malformed(text: Str) -> Text {
+  (file, malformed) = parse_until_malformed(text) catch problem {
+    return "no table, {problem.line}: {problem.message}"
+  }
+
+  named = if malformed is some(problem) { "{problem.line}: {problem.message}" } else { "none" }
+  "{file.rows.map(row => row.line)}, {named}"
+}
+
+const unclosed = "a quote isn't closed"
+
+test "invalid CSV is named before a malformed row above it, unless the first line is wanted" {
+  short_row = "a,b\n1,2\n3\n4,5\n6,\"7"
+  expect problem_in(parse, short_row) == "5: {unclosed}"
+  expect read_until_malformed(short_row)
+    == "[2], 3: expected 2 cells, as in the header, but found 1"
+
+  bad_header = "a,\"\n,\"\n1,\"2"
+  expect problem_in(parse, bad_header) == "3: {unclosed}"
+  expect read_until_malformed(bad_header) == "no table, 1: {stray_quote}"
+}
+
+test "a file with no header is called empty only if it's valid CSV" {
+  blanks = each("", " ,\n", "\"\n\"\n")
+  expect problem_in(parse, blanks) == "1: the file is empty"
+  expect read_until_malformed(blanks) == "no table, 1: the file is empty"
+
+  line = blanks.count("\n") + 1
+  expect problem_in(parse, "{blanks}\"a") == "{line}: {unclosed}"
+  expect read_until_malformed("{blanks}\"a") == "no table, {line}: {unclosed}"
+}
+
+test "an empty row may have any number of cells, but is judged for hiding rows before it's trimmed" {
+  expect read_until_malformed("a,b\n \n,\u{a0},\n1,2") == "[4], none"
+  expect read_until_malformed("a\n1\n\"\n\"\n2") == "[2], 3: {stray_quote}"
+  expect read_until_malformed("\"\n\"\na\n1") == "no table, 1: {stray_quote}"
+}
