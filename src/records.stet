@@ -21,7 +21,12 @@ pub spec fn Table.cell(self, row: Int, heading: [u8]) -> Str {
   }
 }
 
-// Rows of empty cells, which spreadsheets leave at the end of a file, are skipped.
+spec fn filled_rows(written: [Record]) -> [Record] {
+  written.map(row => trimmed(row)).filter(row => any cell in row.cells { cell != "" })
+}
+
+// Rows of empty cells, which spreadsheets leave at the end of a file, are skipped. Invalid CSV is
+// named before a malformed row, even one on an earlier line.
 pub fn parse(text: Str) -> Table {
   // No other row is lost, and each cell stays in its column.
   claim if succeeds and read_rows(text) returns (written, broken) {
@@ -44,55 +49,59 @@ pub fn parse(text: Str) -> Table {
   }
 
   (written, broken) = read_rows(text)
-  if broken is some(problem) { fail problem }
-  tabulate(written)
+  (rows, malformed) = rows_until_malformed(written)
+  if (broken else malformed) is some(problem) { fail problem }
+  tabulate(rows)
 }
 
-// Returns the table above the first malformed row, and what's wrong with that row if there is one.
-// So the caller can look for a mistake on an earlier line.
+// Returns the table above the first line at fault, and what's wrong with that line if there is one.
+// So the caller can look for a mistake of its own on an earlier line.
 pub fn parse_until_malformed(text: Str) -> (Table, Problem?) {
   claim if succeeds and result.1 is none { parse(text) returns file and file == result.0 }
 
   (written, broken) = read_rows(text)
-  if broken is some(problem) and filled_rows(written).is_empty() { fail problem }
-  file = tabulate(written) catch problem {
-    above = tabulate(written.filter(row => row.line < problem.line)) catch _ {
-      fail problem  // The header is missing or at fault.
-    }
-
-    return (above, problem)
-  }
-
-  (file, broken)
+  (rows, malformed) = rows_until_malformed(written)
+  first = malformed else broken  // Only rows above the invalid CSV were read.
+  if rows.is_empty() and first is some(problem) { fail problem }
+  (tabulate(rows), first)
 }
 
-fn tabulate(written: [Record]) -> Table {
-  var rows = filled_rows(written)
-  if rows.is_empty() { fail Problem { line: 1, message: "the file is empty" } }
-  first = rows.remove(0)
-  for row in written {
-    if row.cells.any(cell => may_hide_rows(cell, first.cells.size)) {
-      fail row.problem("a stray quote may be hiding rows in a cell of several lines")
-    }
-
-    if row.cells.size != first.cells.size and is_filled(trimmed(row)) {
-      fail row.problem(
-        "expected {first.cells.size} cells, as in the header, but found {row.cells.size}"
-      )
-    }
+// Returns the header and the filled rows, trimmed, as far as the first row that's at fault, and
+// what's wrong with that one.
+fn rows_until_malformed(written: [Record]) -> (List<Record>, Problem?) {
+  claim every row in result.0 { row.cells.size == result.0[0].cells.size }
+  claim if result.1 is none { result.0 == filled_rows(written) }
+  claim if result.1 is none and result.0.size > 0 {
+    every row in written { fault_in(row, result.0[0].cells.size) is none }
   }
 
-  Table { header: Record { ..first, cells: first.cells.map(cell => cell.lower_ascii()) }, rows }
+  header = written.first_where(row => is_filled(row)) else return ([], none)
+  var rows = List<Record>()
+  for at, row in written {
+    invariant rows == filled_rows(written[..at])
+    invariant every kept in rows { kept.cells.size == header.cells.size }
+
+    if fault_in(row, header.cells.size) is some(problem) { return (rows, problem) }
+    if is_filled(row) { rows.push(trimmed(row)) }
+  }
+
+  (rows, none)
+}
+
+fn fault_in(row: Record, column_count: Size) -> Problem? {
+  if row.cells.any(cell => may_hide_rows(cell, column_count)) {
+    row.problem("a stray quote may be hiding rows in a cell of several lines")
+  } else if row.cells.size != column_count and is_filled(row) {
+    row.problem("expected {column_count} cells, as in the header, but found {row.cells.size}")
+  } else {
+    none
+  }
 }
 
 // Two stray quotes in one column make a single cell of all that's between them, and leave the row
 // with the right number of cells. Trimming could drop the line break, so this needs the whole cell.
 fn may_hide_rows(cell: Str, column_count: Size) -> Bool {
   (cell.has('\n') or cell.has('\r')) and cell.bytes.count(byte => byte == ',') >= column_count - 1
-}
-
-fn filled_rows(written: [Record]) -> List<Record> {
-  written.map(row => trimmed(row)).filter(row => is_filled(row))
 }
 
 fn trimmed(row: Record) -> Record {
@@ -103,9 +112,17 @@ fn trimmed(row: Record) -> Record {
 }
 
 fn is_filled(row: Record) -> Bool {
-  claim result == any cell in row.cells { cell != "" }
+  claim result == any cell in row.cells { unicode.trim(cell) != "" }
 
-  row.cells.any(cell => not cell.is_empty())
+  row.cells.any(cell => not unicode.trim(cell).is_empty())
+}
+
+fn tabulate(take rows: List<Record>) -> Table {
+  proved require every row in rows { row.cells.size == rows[0].cells.size }
+
+  if rows.is_empty() { fail Problem { line: 1, message: "the file is empty" } }
+  first = rows.remove(0)
+  Table { header: Record { ..first, cells: first.cells.map(cell => cell.lower_ascii()) }, rows }
 }
 
 // Reads as far as the text is valid CSV, and says what stopped it.
