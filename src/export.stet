@@ -1,5 +1,4 @@
 // The findings as CSV, to join with the scores by sheet or with a gradebook by student number.
-import csv
 import ./attendance
 import ./candidates { Candidate }
 import ./listings {
@@ -15,13 +14,7 @@ import ./spreadsheet
 const header: List<Text> = ["status", "sheet", "number", "name", "reasons", "candidates"]
 
 pub fn render(findings: Findings, scope: Scope = :whole_class) -> Text {
-  // A CSV reader gets just these rows back, whatever is in their cells, but for ' marks.
-  claim csv.is_written_table(
-    result,
-    all_lines(findings, scope).map(row => spreadsheet.unmarked(row)),
-    ',',
-    true,
-  )
+  claim spreadsheet.reads_back_as(result, all_lines(findings, scope))
   claim spreadsheet.has_no_formula(result)
 
   spreadsheet.write(all_lines(findings, scope))

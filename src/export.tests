@@ -1,3 +1,4 @@
+import csv
 import ./brute_force
 import ./roster
 import ./samples { Seat, Written }
