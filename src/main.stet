@@ -1,4 +1,4 @@
-// exam-sheets ROSTER SHEETS [--decisions FILE] [--room ROOM]
+// exam-sheets ROSTER SHEETS [--decisions FILE] [--margin POINTS] [--room ROOM] [--csv]
 //
 // Reads the files and prints the report. It exits with 1 for a mistake in a file, with 2 for a
 // wrong option, an unknown room or a file that can't be read, and with 3 if output was lost.
@@ -33,22 +33,33 @@ Options is cli.Cli {
   room as "--room ROOM"
 }
 
+// Add each new Bool of Options here. `reject_repeats` refuses a second use only of an option that
+// takes a value, so `read_options` has to count the flags itself.
+const flags = ["--csv"]
+
 fn Options.scope(self) -> Scope {
   if @room is some(room) { :room(room) } else { :whole_class }
 }
 
 type Failure { exit_code: u8, message: Text }
 
-fn read_text(file: cli.File) -> Text {
+// A file's text, and its name for the messages.
+data Input { name: Text, text: Text }
+
+fn read_input(file: cli.File) -> Input {
   claim if succeeds {
-    any io.read_text(path, _) returned text { path == file.path() and text == result }
+    any io.read_text(path, _) returned text { path == file.path() and text == result.text }
   }
 
-  io.read_text(file.path()) catch e { fail Failure { exit_code: 2, message: "{e.unquoted()}" } }
+  text = io.read_text(file.path()) catch e {
+    fail Failure { exit_code: 2, message: "{e.unquoted()}" }
+  }
+
+  Input { name: "{file.setting()}", text }
 }
 
-fn mistake_in(file: cli.File, problem: Problem) -> Failure {
-  Failure { exit_code: 1, message: "{file.setting()}: line {problem.line}: {problem.message}" }
+fn Input.mistake(self, problem: Problem) -> Failure {
+  Failure { exit_code: 1, message: "{@name}: line {problem.line}: {problem.message}" }
 }
 
 fn output_for(
@@ -68,16 +79,16 @@ fn output_for(
 fn run(options: Options) {
   claim never uses files except [files.read]
   claim if succeeds {
-    any read_text(roster_file) returned roster_text {
-      any read_text(sheets_file) returned sheets_text {
+    any read_input(roster_file) returned roster_input {
+      any read_input(sheets_file) returned sheets_input {
         roster_file == options.roster
           and sheets_file == options.sheets
-          and roster.parse(roster_text) returns class_list
-          and scan.parse(sheets_text, class_list.width) returns scanned
+          and roster.parse(roster_input.text) returns class_list
+          and scan.parse(sheets_input.text, class_list.width) returns scanned
           and if options.decisions is some(file) {
-            any read_text(decisions_file) returned decisions_text {
+            any read_input(decisions_file) returned decisions_input {
               decisions_file == file
-                and decisions.parse(decisions_text, class_list, scanned) returns decided
+                and decisions.parse(decisions_input.text, class_list, scanned) returns decided
                 and io.printed() == output_for(class_list, scanned, decided, options)
             }
           } else {
@@ -88,18 +99,22 @@ fn run(options: Options) {
     }
   }
 
-  roster_text = read_text(options.roster)
-  sheets_text = read_text(options.sheets)
-  decisions_text = options.decisions.map(file => read_text(file))
-  class_list = roster.parse(roster_text) catch e { fail mistake_in(options.roster, e) }
-  scanned = scan.parse(sheets_text, class_list.width) catch e { fail mistake_in(options.sheets, e) }
-  decided = if options.decisions is some(file) and decisions_text is some(text) {
-    decisions.parse(text, class_list, scanned) catch e { fail mistake_in(file, e) }
-  } else {
-    Decisions(scanned.sheets.size, class_list.students.size)
+  // A file that can't be read is named before a mistake in another.
+  roster_input = read_input(options.roster)
+  sheets_input = read_input(options.sheets)
+  decisions_input = options.decisions.map(file => read_input(file))
+
+  class_list = roster.parse(roster_input.text) catch e { fail roster_input.mistake(e) }
+  scanned = scan.parse(sheets_input.text, class_list.width) catch e { fail sheets_input.mistake(e) }
+  decided = match decisions_input {
+    some(input) => decisions.parse(input.text, class_list, scanned) catch e {
+      fail input.mistake(e)
+    }
+    none => Decisions(scanned.sheets.size, class_list.students.size)
   }
 
-  if options.room is some(room) and options.scope().is_empty(class_list, scanned) {
+  scope = options.scope()
+  if scope is :room(room) and scope.is_empty(class_list, scanned) {
     fail Failure { exit_code: 2, message: "room \"{room}\" has no sheet and no student" }
   }
 
@@ -112,11 +127,13 @@ fn run(options: Options) {
 fn read_options() -> Options {
   options = cli.read<Options>("exam-sheets", reject_repeats: true)
 
-  // That leaves out flags. Whatever follows `--` is a file's name.
+  // Whatever follows `--` is a file's name.
   args = Env.args()
   end = args.find_where(arg => arg == "--") else args.size
-  if args[..end].count(arg => arg == "--csv") > 1 {
-    fail cli.invalid("exam-sheets", "--csv was given twice")
+  for flag in flags {
+    if args[..end].count(arg => arg == flag) > 1 {
+      fail cli.invalid("exam-sheets", "{system.unquoted_line(flag)} was given twice")
+    }
   }
 
   options

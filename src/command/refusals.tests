@@ -150,6 +150,18 @@ test "no option may be given twice, even with the same value" with scenarios {
   })
 }
 
+// This goes by the help, so it covers a new flag as soon as there is one.
+test "no flag may be given twice" with scenarios {
+  with_tool(() => {
+    usages = run_command("--help").stdout.lines().map(line => Text(line.trim().cut_text("  ").0))
+    flags = usages.filter(usage => usage.starts_with("--") and not usage.has(' '))
+    expect flags.has("--csv")
+    for flag in flags {
+      expect run_command("roster sheets {flag} {flag}") == given_twice(flag)
+    }
+  })
+}
+
 test "a file or a room that's called --csv isn't that option again" with scenarios {
   with_tool(() => {
     write_file("./--csv", samples.scan_csv(["p1,305179,ANN LEE,--csv"]))
