@@ -1,45 +1,128 @@
 # Exam Sheets Without Owners
 
-`exam-sheets` assigns scanned answer sheets to a class roster despite badly filled student numbers.
-It weighs each sheet's bubbles, name and room against every student, and assigns all the sheets
-together. You get confident matches with reasons, sheets to inspect by hand, and the students who
-appear to have been absent. A course of 900 takes about a second.
+In a large course, dozens of students fill in their student number wrongly on a bubble form.
+`exam-sheets` works out whose sheets those are. You give it the class roster and the scanner's
+readings, and it weighs each sheet's bubbles, name and room against every student, and assigns all the
+sheets together. It tells you which matches are confident and why, which sheets to inspect by hand,
+and which students appear to have been absent. A course of 900 takes about a second.
 
-## Running it
+## From a scan to a gradebook
+Build the command from this folder with `stet release -o out/exam-sheets`. The example below has nine
+students in [example/roster.csv](example/roster.csv) and seven sheets in
+[example/sheets.csv](example/sheets.csv). [The files](#the-files) says what yours need.
 
-    stet release -o out/exam-sheets
-    out/exam-sheets example/roster.csv example/sheets.csv
-    out/exam-sheets example/roster.csv example/sheets.csv --csv --margin 30
-    out/exam-sheets example/roster.csv example/sheets.csv --decisions example/decisions.csv
-    out/exam-sheets example/roster.csv example/sheets.csv --room 101
+**1. Run the first report.**
 
-The first run prints [example/report.txt](example/report.txt), in which `_` is a blank column and
-`*` a double mark. The last two print [example/decided_report.txt](example/decided_report.txt) and
-[example/room_report.txt](example/room_report.txt).
+```console
+$ out/exam-sheets example/roster.csv example/sheets.csv
+Sheets: 5 matched, 2 to inspect
+Students: 5 matched, 3 undecided, 0 likely absent, 1 absent
 
-- `--margin POINTS` holds a sheet if an assignment of the whole class that gives it another owner,
-  or nobody on the roster, is at most that far behind the best one. Each 10 points stand for a factor
-  of ten in the odds. The default is 25.
+INSPECT BY HAND
+p3: another assignment is nearly as good (read: number 84620_, room 102)
+  best  846201 Cy Novak   number 84620_ (blank in column 6); no name; right room
+  best  846202 Di Haddad  number 84620_ (blank in column 6); no name; right room
+
+p7: another assignment is nearly as good (read: number 962054, name MAX POWER, room 102)
+  best       962054 Ravi Iyer      exact number; name MAX POWER conflicts; right room
+  18 behind  nobody on the roster
+
+UNDECIDED: A HELD SHEET POINTS TO THEM
+846201  Cy Novak   see p3
+846202  Di Haddad  see p3
+962054  Ravi Iyer  see p7
+
+APPEAR TO BE ABSENT
+Unless one of these sheets is theirs: p7
+583967  Tom Becker
+
+CONFIDENT MATCHES
+p1  305179  Ann Lee          number 301579 (digits 3 and 4 swapped); name ANN L?E fits; right room; bears the number of Bo Okafor, who has sheet p2
+p2  301579  Bo Okafor        exact number; name OKAFOR BO fits; right room
+p4  729438  Eve Tanaka       number _72943 (shifted right by 1); name TAN??A E fits; right room
+p5  058816  José de la Peña  number 58816_ (shifted left by 1); name DELAPENA fits; right room
+p6  417730  Margaret Smith   number 4*7730 (double mark in column 2); name M SM?TH fits; room 102 instead of 101
+```
+
+In a number, `_` is a blank column and `*` is a double mark. Five sheets are matched, though four of
+them have a slip in the number. The other two are *held*, which means that you should look at them.
+Under each held sheet are its *candidates*, the owners whom it could have, with how many
+[points](#how-sheets-are-weighed) each is behind the best.
+
+**2. Decide the held sheets.** Say that you find Di Haddad's signature on the back of p3, that p7 was
+a visitor's, and that Tom Becker sent a sick note. Write that in a file, and run the command again.
+
+```console
+$ cat example/decisions.csv
+decision,sheet,number,note
+match,p3,846202,signed on the back
+set aside,p7,,a visitor
+absent,,583967,sent a sick note
+```
+
+```console
+$ out/exam-sheets example/roster.csv example/sheets.csv --decisions example/decisions.csv
+Sheets: 6 matched, 0 to inspect, 1 set aside
+Students: 6 matched, 0 undecided, 0 likely absent, 3 absent
+
+APPEAR TO BE ABSENT
+846201  Cy Novak
+962054  Ravi Iyer
+
+DECIDED BY HAND
+p3: 846202 Di Haddad
+p7: set aside
+583967 Tom Becker: absent
+
+CONFIDENT MATCHES
+p1  305179  Ann Lee          number 301579 (digits 3 and 4 swapped); name ANN L?E fits; right room; bears the number of Bo Okafor, who has sheet p2
+p2  301579  Bo Okafor        exact number; name OKAFOR BO fits; right room
+p4  729438  Eve Tanaka       number _72943 (shifted right by 1); name TAN??A E fits; right room
+p5  058816  José de la Peña  number 58816_ (shifted left by 1); name DELAPENA fits; right room
+p6  417730  Margaret Smith   number 4*7730 (double mark in column 2); name M SM?TH fits; room 102 instead of 101
+```
+
+**3. Print the result as CSV.** Only a match has both a sheet and a number, so you can join these rows
+with the scores by sheet, and then with a gradebook by number.
+
+```console
+$ out/exam-sheets example/roster.csv example/sheets.csv --decisions example/decisions.csv --csv
+status,sheet,number,name,reasons,candidates
+"matched","p1","305179","Ann Lee","number 301579 (digits 3 and 4 swapped); name ANN L?E fits; right room; bears the number of Bo Okafor, who has sheet p2",""
+"matched","p2","301579","Bo Okafor","exact number; name OKAFOR BO fits; right room",""
+matched,p3,846202,Di Haddad,decided by hand,
+"matched","p4","729438","Eve Tanaka","number _72943 (shifted right by 1); name TAN??A E fits; right room",""
+"matched","p5","058816","José de la Peña","number 58816_ (shifted left by 1); name DELAPENA fits; right room",""
+"matched","p6","417730","Margaret Smith","number 4*7730 (double mark in column 2); name M SM?TH fits; room 102 instead of 101",""
+set aside,p7,,,decided by hand,
+absent,,846201,Cy Novak,,
+absent,,962054,Ravi Iyer,,
+absent,,583967,Tom Becker,decided by hand,
+```
+
+**Before you give a zero,** look at the sheets in the warning "Unless one of these sheets is theirs".
+Those are the *unexplained* sheets, which are held and have "nobody on the roster" as a candidate,
+however far behind. Any of them may belong to a student who's listed as absent or likely absent. The
+report gives five labels at most. `--csv` gives them all in the `reasons` cell of each `likely absent`
+or `absent` row, unless you decided that absence by hand.
+
+## Options and exit codes
 - `--decisions FILE` takes what you [decided by hand](#deciding-by-hand), and works out the rest.
+- `--margin POINTS` holds a sheet if an assignment of the whole class that gives it another owner,
+  or nobody on the roster, is at most that far behind the best one. Such an assignment is *nearly as
+  good*. Each 10 points stand for a factor of ten in the odds. The default is 25.
 - `--room ROOM` reports on [one room](#one-room), for its proctor to check.
-- `--csv` prints a row for each sheet and each unmatched student. Only a match has both a sheet and a
-  number, so you can join it with the scores and then with a gradebook. A cell that a spreadsheet
-  would run as a formula gets a `'` in front, so `=A1` becomes `'=A1`. To keep the two apart, `'=A1`
-  becomes `''=A1`. Check any join on such labels. One like `'0012` is printed as it is.
+- `--csv` prints a row for each sheet and each unmatched student, in place of the report. A cell that
+  a spreadsheet would run as a formula gets a `'` in front, so `=A1` becomes `'=A1`. To keep the two
+  apart, `'=A1` becomes `''=A1`. Check any join on such labels. One like `'0012` is printed as it is.
 
-A held sheet is *unexplained* if "nobody on the roster" is one of its candidates, however far behind.
-It may be the sheet of a student who's listed as absent or likely absent, so look at it before you
-give a zero. The report warns of these under LIKELY ABSENT and APPEAR TO BE ABSENT, with five labels
-at most. `--csv` gives all their labels in the `reasons` cell of each `likely absent` or `absent`
-row, unless that absence is by hand.
-
-It exits with 0 after a report, even if sheets are held, with 1 for a mistake in a file, with 2 for a
-wrong option, one that's given twice, a room that has no sheet and no student, or a file that can't
-be read as UTF-8, and with 3 if output was lost.
+The command exits with 0 after a report, even if sheets are held, and with 1 for a mistake in a file.
+It exits with 2 if an option is wrong or is given twice, if the room has no sheet and no student, or
+if a file can't be read as UTF-8. It exits with 3 if output was lost.
 
 ## The files
-Both are CSV with a header. Columns may be in any order, `room` may be left out, and all other
-columns, such as scores, are ignored.
+The roster and the sheets are both CSV with a header. Columns may be in any order, `room` may be left
+out, and all other columns, such as scores, are ignored.
 
 | File | Column | What it holds |
 |-|-|-|
@@ -70,7 +153,7 @@ decide any sheet or student, held or not, in one row at most. A mistake names it
 is printed.
 
 A decision stands even if the name or the number conflicts. The points stay as they are, and the rest
-is decided among just the assignments that obey you, so settling one sheet can settle its rivals.
+is worked out among just the assignments that obey you, so deciding one sheet can settle its rivals.
 
 The report lists your decisions under DECIDED BY HAND, and counts them at its top. In `--csv` they
 have the status `matched`, `set aside` or `absent`, and the reasons `decided by hand`. One is marked
@@ -81,6 +164,7 @@ confident match. Check those for slips.
 `--room 101` lists the sheets on which the scanner read that room, and the students whom the roster
 assigns to it. Case, spaces and leading zeros don't count. The report begins with `Room 101`, and the
 next two lines count just those sheets and students. `--csv` has its usual header and their rows.
+For the example, the report is [example/room_report.txt](example/room_report.txt).
 
 The whole class is still assigned together, with `--margin` and all of `--decisions`, so each row
 says what it does in the whole report. A mistake in a file is refused whichever room it's about.
