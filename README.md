@@ -189,84 +189,78 @@ A sheet earns points for each student, and 0 for going to nobody.
 A number or a name at -35 *conflicts* with the student's.
 
 ## How sure it is
-The proofs are about runs that finish, and they trust the libraries' claims. They show that the
-result follows from the points, and not that a match is right: see [Limits](#limits).
+These are the promises that you rely on. Each is proved for every input, whatever you decide by hand.
+1. **No student receives two sheets, and no sheet goes to two students.** Every sheet is matched, held
+   or set aside.
+2. **Test scores never influence a match,** not even if the scan is sorted by score.
+3. **A sheet is held whenever another assignment is nearly as good,** even if it bears a valid number.
+4. **Nobody is listed as absent if a nearly as good assignment gives them a sheet.**
+5. **Your decisions always stand,** and are never shown as the program's own matches.
 
-**Checked on every run.** A library finds the best assignment. The program stops if that gives a
-student two sheets, or if another assignment earns more. The proofs below start from those two checks.
+The proofs show that the result follows from the points, and not that a match is right: see
+[Limits](#limits). The points that a number or a name earns are only tested, and so is laying the
+report out as text. The proofs are about runs that finish, and they trust the libraries' claims.
 
-**Proved about the matching,** whatever points the numbers, names and rooms earn, and whatever is
-decided by hand. Only the assignments that obey the decisions by hand count here.
-- Every decision by hand stands, and none is taken for the program's own match. A decided student is
-  no other sheet's match or candidate.
-- Any other sheet is matched if every assignment within the margin of the best gives it to the same
-  student. Otherwise it's held.
-- A held sheet's candidates are just the owners that those assignments give it, and a student is
-  absent exactly when none of them gives that student a sheet.
-- Every sheet is matched, held or set aside, and no student number is on two matches, by hand or not.
-- The points for a sheet and a student are 10 plus those for that sheet's number, name and room
-  against that student's, and the same evidence is kept for the reasons. Decisions don't change them.
-- At a margin of 20 or more, a confident match has no number or name that conflicts, and at least
-  one of the two earns points.
-- A decision counts as overruling exactly when, with no decisions and at the same margin, its sheet or
-  its student would have another confident match.
-- Swapping any two sheets in the scan, along with what's decided about them, changes no match,
-  candidate or absence, so sorting it by score doesn't. Two sheets with the same name, room and
-  bubbles are both held, unless one is decided by hand. A second scan that was read differently
-  counts as another paper.
+They also start from two things that are checked on every run. A library finds the best assignment,
+and the program stops if that gives a student two sheets, or if another assignment earns more.
 
-**Proved about the bubbles:** a column whose ten bubbles all have a darkness of 50 or more favors no
-digit.
+### What else is proved
+**The matching.** Only the assignments that obey your decisions count here. A sheet that you haven't
+decided is matched if all the nearly as good ones give it to the same student, and otherwise its
+candidates are just the owners that they give it. A student is absent exactly when none of them gives
+that student a sheet, and a decided student is no other sheet's match or candidate. A decision counts
+as overruling exactly when, with no decisions and at the same margin, its sheet or its student would
+have another confident match.
 
-**Proved about the files,** if they're accepted:
-- No cell has both a line break and as many commas as separate the header's cells. With fewer, it's
-  taken for a note, even if stray quotes made it.
-- In the scan and the roster, each row after the header that isn't empty becomes one sheet or one
-  student, made from just the columns under "The files". No label or number is accepted twice.
-- Each row of the decisions is carried out, and nothing else is decided by hand. The order of the
-  rows and any other columns make no difference.
-- Scores can't influence the output. It's worked out from just the columns under "The files", the
-  decisions and the options.
+Swapping any two sheets in the scan, along with what's decided about them, changes no match, candidate
+or absence. Two sheets with the same name, room and bubbles are both held, unless you decide one.
 
-**Proved about the output.** For the report, the proofs stop before it's laid out as text. For
+**The points.** The points for a sheet and a student are 10 plus those for the number, the name and the
+room, and the same evidence is kept for the reasons. Decisions don't change them. At a margin of 20 or
+more, a confident match has no number or name that conflicts, and at least one of the two earns
+points. A column whose ten bubbles all have a darkness of 50 or more favors no digit.
+
+**The files, if they're accepted.** Each row of the scan or the roster that isn't empty becomes one
+sheet or one student, and no label or number is there twice. Each row of the decisions is carried
+out, in whatever order they are, and nothing else is decided by hand. The output is worked out from
+just the columns that this page names, and the options. No cell has both a line break and as many
+commas as separate the header's cells. With fewer, it's taken for a note, even if stray quotes made it.
+
+**The output.** For the report, these proofs stop before its sections are laid out as text. For
 `--csv`, they leave out how many `'` marks a cell is printed with.
-- No line of `--csv` has a cell that a spreadsheet would run as a formula.
 - Both list each sheet once and each student once. What they call matched, set aside, held or absent
   is what the matching found.
-- Decisions by hand are marked if, and only if, they overrule. The report has a section for them, and
-  in `--csv` they say `decided by hand` and have no candidates.
-- In `--csv`, only a match has both a sheet and a number.
-- In `--csv`, each `absent` or `likely absent` row that isn't by hand names all the unexplained sheets
-  and no others, once each and sorted as text. The report's warnings are made from the same list.
-- A sheet that isn't on that list was set aside, or else every assignment within the margin gives it
-  to a student who isn't absent.
+- Your decisions are listed as decided by hand, and are marked if, and only if, they overrule.
+- In `--csv`, only a match has both a sheet and a number, your decisions have no candidates, and no
+  line has a cell that a spreadsheet would run as a formula.
+- In `--csv`, each `absent` or `likely absent` row that isn't by hand names just the unexplained
+  sheets, once each and sorted as text. The report's warnings are made from the same list. Any other
+  sheet was set aside, or goes to a student who isn't absent in every nearly as good assignment.
 - With `--room`, the rows are those of the room's sheets and students, and of any that are matched
-  with them. Only the room's own are counted as matched, and the warning still covers the whole class.
-  The report's warning has the room's own sheets first and then the others, each sorted as text.
+  with them. Only the room's own are counted as matched. The warning still covers the whole class,
+  and the report's has the room's own sheets first.
 - A sheet or a student is in the room that's spelled exactly like theirs, and in none if theirs is
-  empty or has a `?`. Telling two rooms apart is only tested, and so is leaving the other rooms out.
+  empty or has a `?`.
 
-**Only tested:**
-- The other points for bubbles, slips, names and rooms, and so which numbers and names conflict. A
-  blank grid earns none, and nor does a number with half its digits wrong. The points for numbers
-  are compared with a plain model.
-- That valid files are accepted and that the run finishes.
-- That the margin, the room and the decisions that you give are the ones that are used, and that an
-  option that's given twice is refused.
-- That a sheet or a student who's decided twice is refused, and that a mistake in the decisions names
-  the first line at fault.
-- That the default margin holds a nameless sheet whose swapped digits spell the number of a missing
-  student in the same room, and a sheet like ANNA KOWALSKI's with Piotr Kowalski's number.
-- That the roster's order changes no row.
-- That a room is found whatever its case, spaces and leading zeros, that one with no sheet and no
-  student is refused, and that its rows have the same words and order as in the whole report.
-- Which cells of `--csv` get an added `'`, and that no two labels are printed alike.
-- That a file isn't refused for a note of several lines that has fewer commas than the header, and
-  that a refusal for a stray quote names the line where its row begins.
-- The report's layout, which is read back and compared with the matching. That includes the counts
-  at its top, printing the warning, and cutting it short.
-- The wording of the reasons, the printed lists of candidates and how far each is behind, and whether
-  a student is printed as "likely absent" or "undecided".
+### What is only tested
+**The points** for bubbles, slips, names and rooms are tested, and so is which numbers and names
+conflict. Those for numbers are compared with a plain model. A blank grid earns none, and nor does a
+number with half its digits wrong. Tests show that the default margin holds a nameless sheet whose
+swapped digits spell the number of a missing student in the same room, and a sheet like ANNA
+KOWALSKI's with Piotr Kowalski's number. They also show that the roster's order changes no row.
+
+**The files and the options** are tested to show that a valid file is accepted, even with a note of
+several lines, and that the run finishes and uses the margin, the room and the decisions that you
+gave. So is refusing an option that's given twice, a sheet or a student who's decided twice, or an
+unknown room, and so is which line a refusal names.
+
+**Telling rooms apart** is tested, whatever their case, spaces and leading zeros, and so is leaving
+the other rooms out. A room's rows are compared with those of the whole report, for words and order.
+
+**The printed report** is read back and compared with the matching, along with the counts at its top
+and its warnings. The wording of the reasons, the printed candidates and how far each is behind, and
+whether a student is printed as "likely absent" or "undecided" are only tested too. So is which cells
+of `--csv` get an added `'`, and that no two labels are printed alike.
 
 ## Limits
 A confident match can still be wrong:
