@@ -263,14 +263,21 @@ whether a student is printed as "likely absent" or "undecided" are only tested t
 of `--csv` get an added `'`, and that no two labels are printed alike.
 
 ## Limits
-A confident match can still be wrong:
-- A sheet with no name goes to an absent classmate if a wrong digit spells their number. Its owner
-  is then listed as absent.
-- So does a sheet that bears an absent relative's number, if its given name is short or much like
-  theirs. EVA KOWALSKI with Piotr Kowalski's number goes to Piotr.
+A confident match can still be wrong, and the sheet's real owner may then be listed as absent with no
+warning.
+- A sheet with no name goes to an absent classmate if a wrong digit spells their number.
+- A nameless sheet whose swapped digits spell an absent classmate's number can go to them, if its
+  owner has another room or none.
+- A middle name can mislead. With a blank number, Ann Lee's ANN MARIE LEE goes to an absent Ann Marie
+  Leeds.
+- A sheet with a classmate's number can go to them if the names share a word. DAVID WU's goes to David
+  Johnson, and EVA KOWALSKI's to Piotr Kowalski. Two such students who bubble each other's numbers can
+  get each other's sheets.
 - Someone who isn't on the roster can be matched to an absent student who shares part of their name.
+  A stranger's sheet needs no name at all, if its number is close to an absent student's.
 - Each row of the scan is a different paper, so a second scan that reads differently can be matched
   to a classmate.
+- A margin below 20 can match a name that conflicts.
 
 A slip in the decisions is marked only if it overrules a confident match. If you give a held sheet to
 the wrong candidate, its rival may be matched wrongly too, and confidently.
