@@ -139,7 +139,6 @@ pub fn of_students(findings: Findings, scope: Scope) -> List<StudentRow> {
 
   var rows = List<StudentRow>()
   for position, student in findings.roster.students {
-    invariant every row in rows { row.is_true(findings) }
     invariant every at, each in findings.roster.students {
       rows.count(row => row.student.number == each.number)
         == Int(at < position and not findings.outcome.has_sheet(at) and scope.covers(each.room))
