@@ -2,7 +2,7 @@
 import ./attendance
 import ./candidates { Candidate }
 import ./listings {
-  are_unexplained, is_decided_sheet, is_held, is_match, is_decided_absent, lists_sheet,
+  are_unexplained, is_decided_absent, is_decided_sheet, is_held, is_match, lists_sheet,
   lists_student, times_listed,
 }
 import ./matching { Findings }
@@ -41,6 +41,8 @@ fn all_lines(findings: Findings, scope: Scope) -> List<List<Text>> {
   students = rows.of_students(findings, scope)
   sheet_lines = sheets.map(row => sheet_cells(findings, row))
   student_lines = students.map(row => student_cells(findings, row, warning))
+
+  // The lines list a label or a number as often as the rows do.
   prove every sheet in findings.scan.sheets {
     times_listed(sheet_lines, 1, sheet.label) == sheets.count(row => row.has_label(sheet.label))
   }
